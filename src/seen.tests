@@ -1,0 +1,56 @@
+fn id(origin: Size, number: Number) -> MessageId { MessageId { origin: HostId(origin), number } }
+
+test "an ID is still known after its record is pruned" {
+  var seen = Seen()
+  seen.add(id(0, 1), 10)
+  expect seen.has_record(id(0, 1))
+
+  seen.prune()
+  expect seen.has(id(0, 1)) and not seen.has_record(id(0, 1))
+  expect not seen.has(id(0, 2)) and not seen.has(id(1, 1))
+}
+
+test "pruning stops at a gap, and goes on once the gap is filled" {
+  var seen = Seen()
+  for number in [1, 3, 4] { seen.add(id(0, number), 0) }
+  expect not seen.has(id(0, 2))
+  expect seen.record_count() == 2
+
+  seen.add(id(0, 2), 0)
+  expect seen.record_count() == 0 and seen.mark_count() == 1
+}
+
+test "records are pruned as soon as an origin has more than the limit" {
+  var seen = Seen()
+  for number in 1..=3 { seen.add(id(0, number), 3) }
+  seen.add(id(1, 1), 3)
+  expect seen.record_count() == 4
+
+  seen.add(id(0, 4), 3)
+  expect seen.record_count() == 1
+}
+
+// With so few IDs, generated steps often repeat one or fill a gap.
+type FewOrigins = Int where 0 <= it < 2
+type FewNumbers = Int where 1 <= it <= 6
+type SmallLimit = Int where 0 <= it <= 3
+type Step = add(FewOrigins, FewNumbers) | prune
+
+test "it answers like a list that's never pruned" (steps: List<Step>, limit: SmallLimit) {
+  var seen = Seen(), model = List<MessageId>()
+  for step in steps {
+    match step {
+      :add(origin, number) => {
+        seen.add(id(origin, number), limit)
+        model.push(id(origin, number))
+      }
+      :prune => seen.prune()
+    }
+
+    for origin in 0..3 {
+      for number in 1..=7 {
+        expect seen.has(id(origin, number)) == model.has(id(origin, number))
+      }
+    }
+  }
+}
