@@ -6,3 +6,6 @@ pub type HostId = distinct Size
 pub type Number = Int where it >= 1
 
 pub data MessageId { origin: HostId, number: Number }
+
+// `path` lists the hosts that this copy has visited, starting with its origin.
+pub data Message { id: MessageId, text: Text, path: List<HostId> }

@@ -1,0 +1,137 @@
+// Everything that a host keeps on its disk. Each call that edits a Store is one save, which a crash
+// leaves whole or undone. So a message can't be posted without being recorded and queued, and a
+// number can't be used without being counted.
+import ./message { HostId, Message, MessageId }
+import ./seen { Seen }
+
+pub type Store {
+  pub readonly owner: HostId,
+  pub readonly record_limit: Size,
+  // The number of the last message that began here.
+  pub readonly last_number: Int = 0,
+  pub readonly seen: Seen = Seen.new(),
+  // For each neighbor, the messages that it isn't yet known to have, oldest first.
+  pub readonly outboxes: Map<HostId, List<Message>>,
+  // Every ID that this host has ever posted. It exists only in proofs, so it takes no space.
+  pub readonly posted: ProofOnly<List<MessageId>> = proof_only([]),
+}
+  // No message is posted twice.
+  claim every id in @posted { @posted.count_of(id) == 1 }
+
+  // However much has been pruned, the host knows exactly what it has posted.
+  claim every id: MessageId { @seen.has(id) == @posted.has(id) }
+
+  // The numbers after the last one are all unused.
+  claim @last_number >= 0
+  claim every id in @posted { id.origin != @owner or id.number <= @last_number }
+
+  // Records don't pile up.
+  claim @seen.is_within(@record_limit)
+
+pub fn Store.new(owner: HostId, neighbors: [HostId], record_limit: Size) -> Store {
+  claim result.owner == owner and result.record_limit == record_limit and result.posted.is_empty()
+  claim every neighbor in neighbors { result.outboxes.has(neighbor) }
+
+  Store {
+    owner,
+    record_limit,
+    outboxes: Map.of(neighbors, neighbor => (neighbor, List<Message>())),
+  }
+}
+
+// The message joins the outbox of each neighbor that it hasn't visited, and nothing else changes.
+pub spec fn is_queued(
+  message: Message,
+  before: Map<HostId, List<Message>>,
+  after: Map<HostId, List<Message>>,
+) -> Bool {
+  every neighbor, outbox in before {
+    after.get(neighbor) == if message.path.has(neighbor) { outbox } else { outbox + [message] }
+  }
+}
+
+fn queue(edit outboxes: Map<HostId, List<Message>>, message: Message) {
+  claim is_queued(message, old outboxes, outboxes)
+
+  for neighbor, edit outbox in outboxes {
+    if not message.path.has(neighbor) { outbox.push(message) }
+  }
+}
+
+// Posts a message that begins here, under a new ID.
+pub fn Store.write(edit self, text: Str) -> Message {
+  claim result.id.origin == @owner and not (old @posted).has(result.id)
+  claim result.text == text and result.path == [@owner]
+  claim @posted == old @posted + [result.id]
+  claim is_queued(result, old @outboxes, @outboxes)
+
+  @last_number += 1
+  id = MessageId { origin: @owner, number: @last_number }
+  message = Message { id, text, path: [@owner] }
+  @seen.add(id, @record_limit)
+  queue(edit @outboxes, message)
+  @posted = proof_only(@posted + [id])
+  message
+}
+
+// Posts a message from another host, and returns it with this host added to its path. Returns none
+// for a duplicate. A message that began here is always one, since it was posted as it was written.
+pub fn Store.accept(edit self, message: Message) -> Message? {
+  // It makes no difference how late the message is, or what has come before it.
+  claim (result is none) == (message.id.origin == @owner or (old @posted).has(message.id))
+  claim if result is some(post) {
+    post.id == message.id
+      and post.text == message.text
+      and post.path == message.path + [@owner]
+      and @posted == old @posted + [message.id]
+      and is_queued(post, old @outboxes, @outboxes)
+  } else {
+    identical(self, old self)
+  }
+
+  if message.id.origin == @owner or @seen.has(message.id) { return none }
+
+  var post = copy message
+  post.path.push(@owner)
+  @seen.add(post.id, @record_limit)
+  queue(edit @outboxes, post)
+  @posted = proof_only(@posted + [post.id])
+  post
+}
+
+// What this host tells its neighbors that it has.
+pub fn Store.summary(self) -> Seen {
+  claim every id: MessageId { result.has(id) == @posted.has(id) }
+
+  var summary = copy @seen
+  summary.prune()
+  summary
+}
+
+// Lets go of the messages that a neighbor's summary says it has. An old summary is harmless,
+// because a host never forgets an ID.
+pub fn Store.confirm(edit self, neighbor: HostId, summary: Seen) {
+  claim every host, outbox in old @outboxes {
+    @outboxes.get(host)
+      == if host == neighbor {
+        outbox.filter(message => not summary.has(message.id))
+      } else {
+        outbox
+      }
+  }
+
+  claim identical(self, Store { ..old self, outboxes: @outboxes })
+
+  edit outbox = @outboxes.get(neighbor) else panic("calls are only made between neighbors")
+  outbox.retain(message => not summary.has(message.id))
+}
+
+pub fn Store.prune(edit self) {
+  claim identical(self, Store { ..old self, seen: @seen })
+  claim @seen.is_within(0)
+
+  @seen.prune()
+}
+
+// Counts a message once for each neighbor that it's waiting for.
+pub fn Store.queued_count(self) -> Int { @outboxes.map((_, outbox) => outbox.size).sum() }

@@ -1,0 +1,51 @@
+const attic = HostId(0)
+const barn = HostId(1)
+const cellar = HostId(2)
+
+// The barn is between the other two, and prunes each record as soon as it can.
+fn new_attic() -> Store { Store(attic, [barn], 0) }
+fn new_barn() -> Store { Store(barn, [attic, cellar], 0) }
+
+test "messages are numbered in order, even after their records are pruned" {
+  var store = new_attic()
+  expect store.write("one").id == MessageId { origin: attic, number: 1 }
+  expect store.seen.record_count() == 0
+  expect store.write("two").id == MessageId { origin: attic, number: 2 }
+}
+
+test "a copy is refused after its record is pruned" {
+  var origin = new_attic(), store = new_barn()
+  message = origin.write("hello")
+  expect store.accept(message) == Message { ..message, path: [attic, barn] }
+  expect not store.seen.has_record(message.id)
+  expect store.accept(message) is none
+  expect origin.accept(message) is none
+}
+
+test "a message is accepted after later ones, and after pruning" {
+  var origin = new_attic(), store = new_barn()
+  first = origin.write("first")
+  for _ in 0..100 { expect store.accept(origin.write("later")) is not none }
+  store.prune()
+  expect store.accept(first) is not none
+  expect store.seen.record_count() == 0
+}
+
+test "a message is queued only for neighbors that it hasn't visited" {
+  var origin = new_attic(), store = new_barn()
+  post = store.accept(origin.write("hello")) else panic("it's new")
+  expect store.outboxes[attic] == [] and store.outboxes[cellar] == [post]
+}
+
+test "a message stays queued until that neighbor's summary has it" {
+  var store = new_barn(), neighbor = new_attic()
+  first = store.write("first")
+  second = store.write("second")
+  old_summary = neighbor.summary()
+  _ = neighbor.accept(second)
+
+  store.confirm(attic, neighbor.summary())
+  store.confirm(attic, old_summary)
+  expect store.outboxes[attic] == [first] and store.outboxes[cellar] == [first, second]
+  expect store.queued_count() == 3
+}
