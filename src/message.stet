@@ -1,6 +1,6 @@
 // Messages, and the names that hosts and messages go by.
 
-pub type HostId = distinct Size
+pub type HostId = distinct Int
 
 // Each host numbers the messages that begin there 1, 2, 3 and so on, with no gaps.
 pub type Number = Int where it >= 1

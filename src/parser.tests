@@ -1,0 +1,70 @@
+const a = HostId(0)
+const b = HostId(1)
+
+test "reads hosts, links, settings and orders" {
+  text = """
+    # A comment, and then a blank line.
+
+    hosts a b
+    hosts c
+    link a b
+    records 3
+    at 1m write a Hello,  world # 1
+    at 0s every 1h until 1d call b a
+      at 2s every 2s prune b
+    end 2d
+    """
+
+  expect parse(text) == Scenario {
+    sites: [
+      Site { name: "a", neighbors: [b] },
+      Site { name: "b", neighbors: [a] },
+      Site { name: "c" },
+    ],
+    record_limit: 3,
+    orders: [
+      Order { start: 60, action: :write(a, "Hello,  world # 1") },
+      Order { start: 0, period: 3600, until: 86_400, action: :call(b, a) },
+      Order { start: 2, period: 2, action: :prune(b) },
+    ],
+    end: 172_800,
+  }
+}
+
+// Returns what's wrong with a line that's added to a valid scenario.
+fn problem(line: Str) -> Text {
+  _ = parse("hosts a b c\nlink a b\nend 1d\n{line}") catch e {
+    expect e.line_number == 4
+    return e.problem
+  }
+
+  "nothing"
+}
+
+test "says what's wrong with a line" {
+  expect problem("host d") == `expected hosts, link, records, at or end, but found "host"`
+  expect problem("hosts a") == "there's already a host named a"
+  expect problem("hosts d:1").starts_with("expected a name")
+  expect problem("link a a") == "a host can't be linked to itself"
+  expect problem("link b a") == "these hosts are already linked"
+  expect problem("link a d") == "expected a host from an earlier `hosts` line, but found \"d\""
+  expect problem("link a c b") == `expected the end of the line, but found "b"`
+  expect problem("records -1") == `expected a count, but found "-1"`
+  expect problem("end 2d") == "`end` has already been given"
+  expect problem("at noon prune a") == `expected a time such as 90s, 2h or 1d12h, but found "noon"`
+  expect problem("at 1h every 0s prune a") == `expected a time of 1s or more, but found "0s"`
+  expect problem("at 2h every 1h until 1h prune a") == "`until` is before the start"
+  expect problem("at 1h call a c") == "no earlier line links a and c"
+  expect problem("at 1h write a") == "expected the text of a message, but the line ends"
+  expect problem("at 1d1s prune a") == "the run ends before this"
+  expect problem("at 1d prune a") == "nothing"
+}
+
+test "a scenario needs hosts and an end" {
+  expect parse(each("", "end 1d", "hosts a")) fails Invalid { line_number: none, .. }
+}
+
+test "any line is read or refused without a panic" (start: Text, rest: Text) {
+  keyword = each("", "hosts ", "link a ", "records ", "at ", "at 1h ", "at 1h write a ")
+  _ = parse("hosts a b\nend 1d\n{keyword}{start} {rest}") catch _ { return }
+}

@@ -1,0 +1,25 @@
+// What an operator asks the simulator to do.
+import ./clock { Seconds }
+import ./message { HostId }
+
+pub type Period = Int where it >= 1
+
+pub data Site { name: Text, neighbors: List<HostId> = [] }
+
+pub type Action = write(HostId, Text) | call(caller: HostId, callee: HostId) | prune(HostId)
+
+// An action at `start`. With a period, it happens again after each one, up to and including
+// `until`.
+pub data Order { start: Seconds, period: Period? = none, until: Seconds? = none, action: Action }
+
+pub data Scenario {
+  // A HostId is a position in this list.
+  sites: List<Site> = [],
+  record_limit: Size = 16,
+  orders: List<Order> = [],
+  end: Seconds = 0,
+}
+
+pub fn Scenario.name(self, host: HostId) -> Str { @sites[Int(host)].name }
+
+pub fn Scenario.hosts(self) -> List<HostId> { List.filled_by(@sites.size, index => HostId(index)) }
