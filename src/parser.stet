@@ -138,10 +138,12 @@ fn Parser.add_line(edit self, edit line: Line) {
     @add_order(edit line)
   } else if @accept_setting(edit line, "records") {
     @scenario.record_limit = line.value("a count", word => Size.of(try word.parse_digits(10)))
+  } else if @accept_setting(edit line, "seed") {
+    @scenario.seed = line.value("a whole number", word => word.to_int())
   } else if @accept_setting(edit line, "end") {
     @scenario.end = line.time()
   } else {
-    fail line.unexpected("hosts, link, records, at or end")
+    fail line.unexpected("hosts, link, records, seed, at or end")
   }
 
   if not line.rest.is_empty() { fail line.unexpected("the end of the line") }

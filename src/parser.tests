@@ -9,6 +9,7 @@ test "reads hosts, links, settings and orders" {
     hosts c
     link a b
     records 3
+    seed 42
     at 1m write a Hello,  world # 1
     at 0s every 1h until 1d call b a
       at 2s every 2s prune b
@@ -22,6 +23,7 @@ test "reads hosts, links, settings and orders" {
       Site { name: "c" },
     ],
     record_limit: 3,
+    seed: 42,
     orders: [
       Order { start: 60, action: :write(a, "Hello,  world # 1") },
       Order { start: 0, period: 3600, until: 86_400, action: :call(b, a) },
@@ -42,7 +44,7 @@ fn problem(line: Str) -> Text {
 }
 
 test "says what's wrong with a line" {
-  expect problem("host d") == `expected hosts, link, records, at or end, but found "host"`
+  expect problem("host d") == `expected hosts, link, records, seed, at or end, but found "host"`
   expect problem("hosts a") == "there's already a host named a"
   expect problem("hosts d:1").starts_with("expected a name")
   expect problem("link a a") == "a host can't be linked to itself"

@@ -16,6 +16,7 @@ pub data Scenario {
   // A HostId is a position in this list.
   sites: List<Site> = [],
   record_limit: Size = 16,
+  seed: Int = 1,
   orders: List<Order> = [],
   end: Seconds = 0,
 }

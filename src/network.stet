@@ -1,0 +1,193 @@
+// Runs a scenario: the hosts, their modems and the lines between them. A run reads no clock and
+// takes every chance from one seeded generator, so it can always be repeated.
+import random
+import ./clock { Seconds }
+import ./event { Call, Event }
+import ./host { Host, Input, Packet }
+import ./message { HostId }
+import ./scenario { Action, Scenario }
+import ./store { Store }
+
+const bytes_per_second = 240  // A 2400 baud modem.
+const shortest_redial = 30
+const longest_redial = 300
+
+data Envelope { from: HostId, to: HostId, packet: Packet }
+
+// A call in progress. It carries one packet at a time, and ends when neither end has more to say.
+type Line { call: Call, waiting: Deque<Envelope> = Deque() }
+type LineId = distinct Int
+
+// A host has one modem, so it's on at most one line.
+type Node { host: Host, line: LineId? = none }
+
+type Task = order(Int) | redial(Call) | transmit(LineId)
+
+// Of the tasks that are due at once, the scenario's orders go first, in the order of the file. The
+// rest go in the order that they were scheduled.
+type Appointment { at: Seconds, rank: Int, task: Task }
+
+fn is_sooner(a: Appointment, b: Appointment) -> Bool { (a.at, a.rank) < (b.at, b.rank) }
+
+type Network {
+  scenario: Scenario,
+  rng: random.Rng,
+  nodes: List<Node>,
+  now: Seconds = 0,
+  agenda: Heap<Appointment> = Heap(),
+  next_rank: Int,
+  lines: Map<LineId, Line> = Map(),
+  next_line: Int = 0,
+  redialing: Set<Call> = Set(),
+  // What has happened since the observer was last told.
+  events: List<Event> = [],
+}
+
+fn Network.new(scenario: Scenario) -> Network {
+  nodes = scenario.hosts().map(id => {
+    Node { host: Host.start(Store(id, scenario.sites[Int(id)].neighbors, scenario.record_limit)) }
+  })
+
+  var network = Network {
+    scenario,
+    rng: random.new(scenario.seed),
+    nodes,
+    next_rank: scenario.orders.size,
+  }
+
+  for index, order in scenario.orders { network.schedule_order(index, order.start) }
+  network
+}
+
+fn Network.node(self, id: HostId) -> edit Node { @nodes[Int(id)] }
+
+fn Network.schedule_order(edit self, index: Int, at: Seconds) {
+  @agenda.push(Appointment { at, rank: index, task: :order(index) }, is_sooner)
+}
+
+fn Network.schedule(edit self, wait: Seconds, take task: Task) {
+  @agenda.push(Appointment { at: @now + wait, rank: @next_rank, task }, is_sooner)
+  @next_rank += 1
+}
+
+// Gives a host one input, reports what it did with any message, and queues its packets on its line.
+fn Network.give(edit self, id: HostId, input: Input) {
+  output = @node(id).host.handle(input)
+  if output.posted is some(message) {
+    @events.push(if input is :write(_) { :written(id, message) } else { :posted(id, message) })
+  } else if input is :receive(_, :message(message)) {
+    was_pruned = not @node(id).host.store.seen.has_record(message.id)
+    @events.push(:refused(id, message.id, was_pruned))
+  }
+
+  for packet in take output.packets {
+    line_id = @node(id).line else panic("a host only speaks during a call")
+    edit line = @lines[line_id]
+    peer = if id == line.call.caller { line.call.callee } else { line.call.caller }
+    line.waiting.push_back(Envelope { from: id, to: peer, packet })
+  }
+}
+
+fn Network.dial(edit self, call: Call) {
+  if @node(call.caller).line is not none or @node(call.callee).line is not none {
+    // The wait is random so that two schedules that collide once don't collide forever.
+    @events.push(:busy(call))
+    @redialing.add(call)
+    @schedule(@rng.between(shortest_redial, longest_redial), :redial(call))
+    return
+  }
+
+  id = LineId(@next_line)
+  @next_line += 1
+  @lines[id] = Line { call }
+  @node(call.caller).line = id
+  @node(call.callee).line = id
+  @events.push(:connected(call))
+  @give(call.caller, :connect(call.callee))
+  @give(call.callee, :connect(call.caller))
+  @continue_call(id)
+}
+
+fn seconds_to_send(packet: Packet) -> Seconds {
+  if packet is :message(message) { 1 + message.text.size / bytes_per_second } else { 1 }
+}
+
+fn Network.continue_call(edit self, id: LineId) {
+  if @lines[id].waiting.first() is some(next) {
+    @schedule(seconds_to_send(next.packet), :transmit(id))
+  } else {
+    @events.push(:hung_up(@close(id)))
+  }
+}
+
+// Frees both modems. Packets that were still waiting are never sent.
+fn Network.close(edit self, id: LineId) -> Call {
+  line = @lines.swap_remove(id) else panic("only an open line is closed")
+  for end in [line.call.caller, line.call.callee] {
+    @node(end).line = none
+    @give(end, :hang_up)
+  }
+
+  line.call
+}
+
+// Finishes sending the first packet that's waiting on a line.
+fn Network.transmit(edit self, id: LineId) {
+  envelope = @lines[id].waiting.pop_front() else panic("a line with nothing to send is closed")
+  @deliver(envelope)
+  @continue_call(id)
+}
+
+fn Network.deliver(edit self, take envelope: Envelope) {
+  @give(envelope.to, :receive(envelope.from, take envelope.packet))
+}
+
+fn Network.prune(edit self, id: HostId) {
+  before = @node(id).host.store.seen.record_count()
+  @give(id, :prune)
+  @events.push(:pruned(id, before - @node(id).host.store.seen.record_count()))
+}
+
+fn Network.act(edit self, action: Action) {
+  match action {
+    :write(id, text) => @give(id, :write(text))
+    :call(caller, callee) => {
+      call = Call { caller, callee }
+      if not @redialing.has(call) { @dial(call) }
+    }
+    :prune(id) => @prune(id)
+  }
+}
+
+fn Network.follow_order(edit self, index: Int) {
+  order = @scenario.orders[index]
+  if order.period is some(period) and @now + period <= (order.until else @scenario.end) {
+    @schedule_order(index, @now + period)
+  }
+
+  @act(order.action)
+}
+
+fn Network.perform(edit self, take task: Task) {
+  match take task {
+    :order(index) => @follow_order(index)
+    :redial(call) => {
+      @redialing.swap_remove(call)
+      @dial(call)
+    }
+    :transmit(id) => @transmit(id)
+  }
+}
+
+// Tells `observe` of each event as it happens, and returns what's on each host's disk at the end.
+pub fn run<E>(scenario: Scenario, observe: fn(Seconds, Event) fails E) -> List<Store> uses nothing {
+  var network = Network(scenario)
+  while network.agenda.pop(is_sooner) is some(next) and next.at <= scenario.end {
+    network.now = next.at
+    network.perform(next.task)
+    for event in network.events { observe(network.now, event) }
+    network.events.clear()
+  }
+
+  network.nodes.map(node => node.host.store)
+}

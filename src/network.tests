@@ -1,0 +1,61 @@
+import ./parser
+import ./trace
+
+fn trace_of(text: Str) -> List<Text> {
+  scenario = parser.parse(text)
+  var lines = List<Text>()
+  _ = run(scenario, (at, event) => lines.push(trace.line(scenario, at, event)))
+  lines
+}
+
+// The events that mention a word, without their times.
+fn events_with(word: Str, text: Str) -> List<Text> {
+  trace_of(text).filter(line => line.contains(word)).map(line => copy line[13..])
+}
+
+const chain = "hosts a b c\nlink a b\nlink b c\nend 1d\n"
+
+test "a message is relayed along a chain, and gains a path" {
+  expect trace_of(chain + "at 0s write a Hi\nat 1h call a b\nat 2h call c b\nat 3h prune b") == [
+    "0d 00:00:00  a writes a:1",
+    "0d 01:00:00  call from a to b connects",
+    "0d 01:00:04  b posts a:1 (a > b)",
+    "0d 01:00:07  call from a to b ends",
+    "0d 02:00:00  call from c to b connects",
+    "0d 02:00:03  c posts a:1 (a > b > c)",
+    "0d 02:00:07  call from c to b ends",
+    "0d 03:00:00  b prunes 1 record",
+  ]
+}
+
+test "in a ring, a host isn't sent what it got the other way round" {
+  calls = "link a c\nat 0s write a Hi\nat 1h call a b\nat 2h call a c\nat 3h call b c"
+  expect events_with("a:1", chain + calls)
+    == ["a writes a:1", "b posts a:1 (a > b)", "c posts a:1 (a > c)"]
+}
+
+test "a caller that finds a modem busy redials" {
+  expect events_with("from c", chain + "at 1h call a b\nat 1h call c b")
+    == ["call from c to b finds a modem busy", "call from c to b connects", "call from c to b ends"]
+}
+
+test "hosts that never stop calling don't shut each other out" {
+  text = "hosts a b c\nlink a b\nlink b c\nend 1h\nat 0s write a Hi\n"
+  expect events_with("posts", text + "at 0s every 1s call a b\nat 0s every 1s call c b").size == 2
+}
+
+test "an order repeats up to and including its last time, or the end" {
+  expect events_with("writes", chain + "at 1h every 1h until 3h write a Hi").size == 3
+  expect events_with("writes", chain + "at 0s every 12h write a Hi").size == 3
+  expect events_with("writes", chain + "at 0s every 12h until 9d write a Hi").size == 3
+}
+
+test "orders that are due at once go in the order of the file" {
+  expect events_with("writes", chain + "at 0s every 1d write a Hi\nat 1d write b Hi")
+    == ["a writes a:1", "a writes a:2", "b writes b:1"]
+}
+
+test "a long message takes longer to send" {
+  expect trace_of(chain + "at 0s write a {"x".repeat(2400)}\nat 0s call b a")
+    .has("0d 00:00:13  b posts a:1 (a > b)")
+}
