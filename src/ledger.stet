@@ -1,0 +1,95 @@
+// Keeps account of what arrived where, and audits the hosts. It goes by their events alone and
+// never prunes, so it would notice if their records misled them.
+import ./clock { Seconds }
+import ./event { Event }
+import ./message { HostId, Message, MessageId }
+
+pub data Arrival { at: Seconds, path: List<HostId> }
+
+// A message's origin counts as its first arrival.
+pub data Entry { text: Text, arrivals: Map<HostId, Arrival> = Map() }
+
+pub table Breach | description: Str {
+  posted_twice   | "posted it twice"
+  reused_id      | "used its ID again"
+  refused_new    | "refused it without ever having posted it"
+  invented       | "posted it with a text that nobody wrote"
+}
+
+pub data Violation { at: Seconds, host: HostId, id: MessageId, breach: Breach }
+
+pub data Tally {
+  posted: Int = 0,
+  // Posts that came after a later message from the same origin.
+  out_of_order: Int = 0,
+  refused: Int = 0,
+  refused_after_pruning: Int = 0,
+}
+
+pub type Ledger {
+  // In the order that they were written.
+  pub readonly entries: Map<MessageId, Entry> = Map(),
+  // One for each host.
+  pub readonly tallies: List<Tally>,
+  pub readonly violations: List<Violation> = [],
+  // The highest number that each host has posted from each origin.
+  highest: Map<(HostId, HostId), Int> = Map(),
+}
+
+pub fn Ledger.new(host_count: Size) -> Ledger {
+  Ledger { tallies: List.filled(host_count, Tally {}) }
+}
+
+fn Ledger.has_posted(self, host: HostId, id: MessageId) -> Bool {
+  @entries.get(id) is some(entry) and entry.arrivals.has(host)
+}
+
+fn Ledger.add_post(edit self, at: Seconds, host: HostId, message: Message) {
+  id = message.id
+  if @has_posted(host, id) {
+    @violations.push(Violation { at, host, id, breach: :posted_twice })
+  } else if edit @entries.get(id) is some(entry) and entry.text == message.text {
+    entry.arrivals[host] = Arrival { at, path: message.path }
+  } else {
+    @violations.push(Violation { at, host, id, breach: :invented })
+  }
+
+  edit tally = @tallies[Int(host)]
+  edit highest = @highest.get_or_insert((host, id.origin), 0)
+  tally.posted += 1
+  if id.number < highest { tally.out_of_order += 1 } else { highest = id.number }
+}
+
+pub fn Ledger.add(edit self, at: Seconds, event: Event) {
+  match event {
+    :written(host, message) if @entries.has(message.id) => {
+      @violations.push(Violation { at, host, id: message.id, breach: :reused_id })
+    }
+    :written(host, message) => {
+      @entries[message.id] = Entry { text: message.text }
+      @add_post(at, host, message)
+    }
+    :posted(host, message) => @add_post(at, host, message)
+    :refused(host, id, was_pruned) => {
+      if not @has_posted(host, id) {
+        @violations.push(Violation { at, host, id, breach: :refused_new })
+      }
+
+      @tallies[Int(host)].refused += 1
+      if was_pruned { @tallies[Int(host)].refused_after_pruning += 1 }
+    }
+    :pruned(_, _) | :connected(_) | :busy(_) | :hung_up(_) => {}
+  }
+}
+
+// How many messages have reached every host.
+pub fn Ledger.delivered_count(self) -> Int {
+  @entries.count((_, entry) => entry.arrivals.size == @tallies.size)
+}
+
+pub type Verdict = delivered | undelivered | rule_broken
+
+pub fn Ledger.verdict(self) -> Verdict {
+  if not @violations.is_empty() { return :rule_broken }
+  if @delivered_count() == @entries.size { :delivered } else { :undelivered }
+}
