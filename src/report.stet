@@ -1,0 +1,60 @@
+// What the operator sees at the end of a run.
+import printf
+import unicode
+import ./clock
+import ./ledger { Entry, Ledger }
+import ./message { MessageId }
+import ./scenario { Scenario }
+import ./store { Store }
+import ./trace { id_text, path_text }
+
+// When a message reached each host, and by what path.
+pub fn arrivals(scenario: Scenario, id: MessageId, entry: Entry) -> Text {
+  var rows = List<List<Text>>()
+  for host in scenario.hosts() {
+    name = "  {scenario.name(host)}"
+    rows.push(match entry.arrivals.get(host) {
+      some(arrival) => [name, clock.format(arrival.at), path_text(scenario, arrival.path)]
+      none => [name, "not arrived"]
+    })
+  }
+
+  text = printf.replace_control_chars(entry.text)
+  "{id_text(scenario, id)}  {text}\n{unicode.format_table(rows, [:left, :right])}"
+}
+
+// What each host did, and how much it's still keeping.
+pub fn hosts(scenario: Scenario, ledger: Ledger, stores: [Store]) -> Text {
+  headings: List<Text> = [
+    "posted", "out of order", "refused", "after pruning", "records", "marks", "queued",
+  ]
+  var rows: List<List<Text>> = [["host"] + headings]
+  for index, store in stores {
+    tally = ledger.tallies[index]
+    counts = [
+      tally.posted,
+      tally.out_of_order,
+      tally.refused,
+      tally.refused_after_pruning,
+      store.seen.record_count(),
+      store.seen.mark_count(),
+      store.queued_count(),
+    ]
+    rows.push([copy scenario.name(store.owner)] + counts.map(count => "{count}"))
+  }
+
+  unicode.format_table(rows, [unicode.Align.left] + headings.map(_ => unicode.Align.right))
+}
+
+// One line on how the run went, and another for each time that a rule was broken.
+pub fn outcome(scenario: Scenario, ledger: Ledger) -> Text {
+  total = ledger.entries.size.with_noun("message", "messages")
+  audit = if ledger.violations.is_empty() { "No rule was broken." } else { "A RULE WAS BROKEN:" }
+  var text = "Seed {scenario.seed}: {ledger.delivered_count().with_commas()} of {total} reached every host. {audit}\n"
+  for violation in ledger.violations {
+    culprit = "{scenario.name(violation.host)} {violation.breach.description}"
+    text.add("  {clock.format(violation.at)}  {id_text(scenario, violation.id)}: {culprit}\n")
+  }
+
+  text
+}
