@@ -2,6 +2,7 @@
 import time
 
 pub type Seconds = Int where it >= 0
+pub type Period = Int where it >= 1
 
 // Reads a whole number of seconds, written as in 90s, 2h or 1d12h.
 pub fn parse(word: Str) -> Seconds? {

@@ -1,7 +1,10 @@
 // What an observer of a simulated run sees.
+import ./clock { Seconds }
+import ./host { Packet }
 import ./message { HostId, Message, MessageId }
 
 pub data Call { caller: HostId, callee: HostId }
+pub data Envelope { from: HostId, to: HostId, packet: Packet }
 
 pub type Event =
   | written(HostId, Message)
@@ -11,3 +14,7 @@ pub type Event =
   | connected(Call)
   | busy(Call)
   | hung_up(Call)
+  | dropped(Call)
+  | lost(Envelope)
+  | delayed(Envelope, Seconds)
+  | repeated(Envelope, Seconds)

@@ -26,11 +26,22 @@ pub data Tally {
   refused_after_pruning: Int = 0,
 }
 
+// How often each thing happened on the lines.
+pub data Traffic {
+  connected: Int = 0,
+  dropped: Int = 0,
+  busy: Int = 0,
+  lost: Int = 0,
+  delayed: Int = 0,
+  repeated: Int = 0,
+}
+
 pub type Ledger {
   // In the order that they were written.
   pub readonly entries: Map<MessageId, Entry> = Map(),
   // One for each host.
   pub readonly tallies: List<Tally>,
+  pub readonly traffic: Traffic = Traffic {},
   pub readonly violations: List<Violation> = [],
   // The highest number that each host has posted from each origin.
   highest: Map<(HostId, HostId), Int> = Map(),
@@ -78,7 +89,13 @@ pub fn Ledger.add(edit self, at: Seconds, event: Event) {
       @tallies[Int(host)].refused += 1
       if was_pruned { @tallies[Int(host)].refused_after_pruning += 1 }
     }
-    :pruned(_, _) | :connected(_) | :busy(_) | :hung_up(_) => {}
+    :connected(_) => @traffic.connected += 1
+    :dropped(_) => @traffic.dropped += 1
+    :busy(_) => @traffic.busy += 1
+    :lost(_) => @traffic.lost += 1
+    :delayed(_, _) => @traffic.delayed += 1
+    :repeated(_, _) => @traffic.repeated += 1
+    :pruned(_, _) | :hung_up(_) => {}
   }
 }
 

@@ -53,6 +53,7 @@ fn show_run(scenario: Scenario, options: Options, print: fn([u8]) fails io.Error
   }
 
   print("{report.hosts(scenario, ledger, stores)}\n")
+  print(report.traffic(ledger.traffic))
   print(report.outcome(scenario, ledger))
   ledger.verdict()
 }

@@ -36,6 +36,8 @@ test "shows what arrived where, and exits with 1 if something didn't" with scena
     barn         2             0        0              0        2      2       1
     cellar       2             0        0              0        2      2       0
 
+    Calls: 3 connected, 0 dropped, 0 busy.
+    Packets: 0 lost, 0 delayed, 0 repeated.
     Seed 1: 1 of 2 messages reached every host. No rule was broken.
 
     """

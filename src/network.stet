@@ -2,7 +2,8 @@
 // takes every chance from one seeded generator, so it can always be repeated.
 import random
 import ./clock { Seconds }
-import ./event { Call, Event }
+import ./event { Call, Envelope, Event }
+import ./faults { Faults }
 import ./host { Host, Input, Packet }
 import ./message { HostId }
 import ./scenario { Action, Scenario }
@@ -12,8 +13,6 @@ const bytes_per_second = 240  // A 2400 baud modem.
 const shortest_redial = 30
 const longest_redial = 300
 
-data Envelope { from: HostId, to: HostId, packet: Packet }
-
 // A call in progress. It carries one packet at a time, and ends when neither end has more to say.
 type Line { call: Call, waiting: Deque<Envelope> = Deque() }
 type LineId = distinct Int
@@ -21,7 +20,7 @@ type LineId = distinct Int
 // A host has one modem, so it's on at most one line.
 type Node { host: Host, line: LineId? = none }
 
-type Task = order(Int) | redial(Call) | transmit(LineId)
+type Task = order(Int) | redial(Call) | transmit(LineId) | arrive(Envelope)
 
 // Of the tasks that are due at once, the scenario's orders go first, in the order of the file. The
 // rest go in the order that they were scheduled.
@@ -33,6 +32,7 @@ type Network {
   scenario: Scenario,
   rng: random.Rng,
   nodes: List<Node>,
+  faults: Faults = Faults.new(),
   now: Seconds = 0,
   agenda: Heap<Appointment> = Heap(),
   next_rank: Int,
@@ -133,9 +133,32 @@ fn Network.close(edit self, id: LineId) -> Call {
 
 // Finishes sending the first packet that's waiting on a line.
 fn Network.transmit(edit self, id: LineId) {
+  if @faults.strikes(:drop, edit @rng) {
+    @events.push(:dropped(@close(id)))
+    return
+  }
+
   envelope = @lines[id].waiting.pop_front() else panic("a line with nothing to send is closed")
-  @deliver(envelope)
+  @send(envelope)
   @continue_call(id)
+}
+
+// A late copy arrives whatever has become of its call.
+fn Network.send(edit self, take envelope: Envelope) {
+  fate = @faults.fate(edit @rng)
+  if fate.repeat is some(wait) {
+    @events.push(:repeated(envelope, wait))
+    @schedule(wait, :arrive(envelope))
+  }
+
+  if fate.is_lost {
+    @events.push(:lost(envelope))
+  } else if fate.delay is some(wait) {
+    @events.push(:delayed(envelope, wait))
+    @schedule(wait, :arrive(envelope))
+  } else {
+    @deliver(envelope)
+  }
 }
 
 fn Network.deliver(edit self, take envelope: Envelope) {
@@ -156,6 +179,8 @@ fn Network.act(edit self, action: Action) {
       if not @redialing.has(call) { @dial(call) }
     }
     :prune(id) => @prune(id)
+    :randomly(fault, risk) => @faults.set(fault, risk)
+    :calm => @faults = Faults()
   }
 }
 
@@ -176,6 +201,7 @@ fn Network.perform(edit self, take task: Task) {
       @dial(call)
     }
     :transmit(id) => @transmit(id)
+    :arrive(envelope) => @deliver(envelope)
   }
 }
 

@@ -59,3 +59,33 @@ test "a long message takes longer to send" {
   expect trace_of(chain + "at 0s write a {"x".repeat(2400)}\nat 0s call b a")
     .has("0d 00:00:13  b posts a:1 (a > b)")
 }
+
+const hourly = chain + "at 0s write a Hi\nat 1h every 1h call a b\nat 90m every 1h call b c\n"
+
+test "nothing gets through while every packet is lost or every call drops, and then it does" {
+  fault = each("lose", "drop")
+  expect trace_of(hourly + "at 0s randomly {fault} 100%\nat 5h1m calm")
+      .filter(line => line.contains("posts"))
+    == ["0d 06:00:04  b posts a:1 (a > b)", "0d 06:30:04  c posts a:1 (a > b > c)"]
+}
+
+test "a repeated packet is refused, by its record or after pruning" {
+  repeats = hourly + "at 0s randomly repeat 100% up to 10m\n"
+  expect events_with("refuses", repeats + "records 1")
+    == ["b refuses a copy of a:1 (it has a record)", "c refuses a copy of a:1 (it has a record)"]
+  expect events_with("refuses", repeats + "records 0") == [
+    "b refuses a copy of a:1 (its record was pruned)",
+    "c refuses a copy of a:1 (its record was pruned)",
+  ]
+}
+
+test "a message that's delayed past the end of its call is still posted" {
+  text = chain + "at 0s write a Hi\nat 0s call a b\nat 3s randomly delay 100% up to 9h"
+  expect events_with("b", text).last_items(2) == ["call from a to b ends", "b posts a:1 (a > b)"]
+}
+
+test "the seed alone decides a run" (seed: i32) {
+  text = hourly + "at 0s randomly lose 30%\nat 0s randomly delay 30% up to 1h\n"
+  expect trace_of(text + "seed {seed}") == trace_of(text + "seed {seed}")
+  expect trace_of(text + "seed {seed}") != trace_of(text + "seed {Int(seed) + 1}")
+}

@@ -1,7 +1,8 @@
 // Reads a scenario file. README.md describes the format.
-import ./clock { Seconds }
+import ./clock { Period, Seconds }
+import ./faults { Fault, Probability, Risk }
 import ./message { HostId }
-import ./scenario { Action, Order, Period, Scenario, Site }
+import ./scenario { Action, Order, Scenario, Site }
 
 // `line_number` is none for a mistake in the file as a whole.
 pub data Invalid { line_number: Int?, problem: Text }
@@ -28,6 +29,10 @@ fn Line.accept(edit self, keyword: Str) -> Bool {
   true
 }
 
+fn Line.keyword(edit self, keyword: Str) {
+  if not @accept(keyword) { fail @unexpected("`{keyword}`") }
+}
+
 // Reads the next word as whatever `convert` makes of it.
 fn Line.value<T: Owned>(edit self, wanted: Str, convert: fn(Str) -> T?) -> T {
   value = convert(@peek()) else fail @unexpected(wanted)
@@ -44,6 +49,21 @@ fn Line.period(edit self) -> Period {
 fn Line.text(edit self) -> Text {
   if @rest.is_empty() { fail @unexpected("the text of a message") }
   replace(edit @rest, "")
+}
+
+fn as_probability(word: Str) -> Probability? {
+  percent = try word.strip_suffix("%")
+  Probability.of((try percent.to_float()) / 100.0)
+}
+
+fn Line.random_fault(edit self) -> Action {
+  fault = @value("one of {Fault.all.map(each => each.name).join(", ")}", Fault.from_name)
+  probability = @value("a chance from 0% to 100%", as_probability)
+  if not fault.takes_time { return :randomly(fault, Risk { probability }) }
+
+  @keyword("up")
+  @keyword("to")
+  :randomly(fault, Risk { probability, longest: @period() })
 }
 
 const name_characters = ascii_set_where(c => c.is_letter() or c.is_digit() or c is '-' | '_' | '.')
@@ -89,8 +109,12 @@ fn Parser.action(self, edit line: Line) -> Action {
     :call(caller, callee)
   } else if line.accept("prune") {
     :prune(@host(edit line))
+  } else if line.accept("randomly") {
+    line.random_fault()
+  } else if line.accept("calm") {
+    :calm
   } else {
-    fail line.unexpected("write, call or prune")
+    fail line.unexpected("write, call, prune, randomly or calm")
   }
 }
 

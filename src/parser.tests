@@ -58,6 +58,10 @@ test "says what's wrong with a line" {
   expect problem("at 2h every 1h until 1h prune a") == "`until` is before the start"
   expect problem("at 1h call a c") == "no earlier line links a and c"
   expect problem("at 1h write a") == "expected the text of a message, but the line ends"
+  expect problem("at 1h randomly melt 1%").starts_with("expected one of lose, delay, repeat, drop")
+  expect problem("at 1h randomly lose {each("101%", "-1%", "5", "nan%")}")
+    .starts_with("expected a chance")
+  expect problem("at 1h randomly delay 0.5%") == "expected `up`, but the line ends"
   expect problem("at 1d1s prune a") == "the run ends before this"
   expect problem("at 1d prune a") == "nothing"
 }

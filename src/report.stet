@@ -2,7 +2,7 @@
 import printf
 import unicode
 import ./clock
-import ./ledger { Entry, Ledger }
+import ./ledger { Entry, Ledger, Traffic }
 import ./message { MessageId }
 import ./scenario { Scenario }
 import ./store { Store }
@@ -44,6 +44,11 @@ pub fn hosts(scenario: Scenario, ledger: Ledger, stores: [Store]) -> Text {
   }
 
   unicode.format_table(rows, [unicode.Align.left] + headings.map(_ => unicode.Align.right))
+}
+
+pub fn traffic(counts: Traffic) -> Text {
+  "Calls: {counts.connected} connected, {counts.dropped} dropped, {counts.busy} busy.\n"
+    + "Packets: {counts.lost} lost, {counts.delayed} delayed, {counts.repeated} repeated.\n"
 }
 
 // One line on how the run went, and another for each time that a rule was broken.

@@ -1,12 +1,16 @@
 // What an operator asks the simulator to do.
-import ./clock { Seconds }
+import ./clock { Period, Seconds }
+import ./faults { Fault, Risk }
 import ./message { HostId }
-
-pub type Period = Int where it >= 1
 
 pub data Site { name: Text, neighbors: List<HostId> = [] }
 
-pub type Action = write(HostId, Text) | call(caller: HostId, callee: HostId) | prune(HostId)
+pub type Action =
+  | write(HostId, Text)
+  | call(caller: HostId, callee: HostId)
+  | prune(HostId)
+  | randomly(Fault, Risk)
+  | calm
 
 // An action at `start`. With a period, it happens again after each one, up to and including
 // `until`.

@@ -1,6 +1,6 @@
 // Puts the events of a run into words.
 import ./clock { Seconds }
-import ./event { Call, Event }
+import ./event { Call, Envelope, Event }
 import ./message { HostId, MessageId }
 import ./scenario { Scenario }
 
@@ -16,7 +16,18 @@ fn call_text(scenario: Scenario, call: Call) -> Text {
   "call from {scenario.name(call.caller)} to {scenario.name(call.callee)}"
 }
 
-fn describe(scenario: Scenario, event: Event) -> Text {
+fn packet_text(scenario: Scenario, envelope: Envelope) -> Text {
+  contents: Text = match envelope.packet {
+    :hello(_) => "hello"
+    :message(message) => id_text(scenario, message.id)
+    :done => "done"
+    :receipt(_) => "receipt"
+  }
+
+  "{contents} from {scenario.name(envelope.from)} to {scenario.name(envelope.to)}"
+}
+
+fn describe(scenario: Scenario, at: Seconds, event: Event) -> Text {
   match event {
     :written(host, message) => "{scenario.name(host)} writes {id_text(scenario, message.id)}"
     :posted(host, message) => {
@@ -31,9 +42,15 @@ fn describe(scenario: Scenario, event: Event) -> Text {
     :connected(call) => "{call_text(scenario, call)} connects"
     :busy(call) => "{call_text(scenario, call)} finds a modem busy"
     :hung_up(call) => "{call_text(scenario, call)} ends"
+    :dropped(call) => "{call_text(scenario, call)} drops"
+    :lost(envelope) => "{packet_text(scenario, envelope)} is lost"
+    :delayed(envelope, wait) =>
+      "{packet_text(scenario, envelope)} is delayed until {clock.format(at + wait)}"
+    :repeated(envelope, wait) =>
+      "{packet_text(scenario, envelope)} will be repeated at {clock.format(at + wait)}"
   }
 }
 
 pub fn line(scenario: Scenario, at: Seconds, event: Event) -> Text {
-  "{clock.format(at)}  {describe(scenario, event)}"
+  "{clock.format(at)}  {describe(scenario, at, event)}"
 }
