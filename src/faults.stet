@@ -8,6 +8,7 @@ pub table Fault | takes_time: Bool {
   delay         | true
   repeat        | true
   drop          | false
+  crash         | true
 }
 
 pub type Probability = F64 where 0.0 <= it <= 1.0

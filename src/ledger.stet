@@ -24,6 +24,7 @@ pub data Tally {
   out_of_order: Int = 0,
   refused: Int = 0,
   refused_after_pruning: Int = 0,
+  crashes: Int = 0,
 }
 
 // How often each thing happened on the lines.
@@ -31,6 +32,7 @@ pub data Traffic {
   connected: Int = 0,
   dropped: Int = 0,
   busy: Int = 0,
+  unanswered: Int = 0,
   lost: Int = 0,
   delayed: Int = 0,
   repeated: Int = 0,
@@ -39,6 +41,8 @@ pub data Traffic {
 pub type Ledger {
   // In the order that they were written.
   pub readonly entries: Map<MessageId, Entry> = Map(),
+  // Messages that never got an ID, because their host was down until the end.
+  pub readonly unwritten: List<(HostId, Text)> = [],
   // One for each host.
   pub readonly tallies: List<Tally>,
   pub readonly traffic: Traffic = Traffic {},
@@ -95,9 +99,14 @@ pub fn Ledger.add(edit self, at: Seconds, event: Event) {
     :lost(_) => @traffic.lost += 1
     :delayed(_, _) => @traffic.delayed += 1
     :repeated(_, _) => @traffic.repeated += 1
-    :pruned(_, _) | :hung_up(_) => {}
+    :unanswered(_) => @traffic.unanswered += 1
+    :crashed(host, _) => @tallies[Int(host)].crashes += 1
+    :never_written(host, text) => @unwritten.push((host, text))
+    :pruned(_, _) | :hung_up(_) | :restarted(_) => {}
   }
 }
+
+pub fn Ledger.message_count(self) -> Int { @entries.size + @unwritten.size }
 
 // How many messages have reached every host.
 pub fn Ledger.delivered_count(self) -> Int {
@@ -108,5 +117,5 @@ pub type Verdict = delivered | undelivered | rule_broken
 
 pub fn Ledger.verdict(self) -> Verdict {
   if not @violations.is_empty() { return :rule_broken }
-  if @delivered_count() == @entries.size { :delivered } else { :undelivered }
+  if @delivered_count() == @message_count() { :delivered } else { :undelivered }
 }

@@ -50,6 +50,7 @@ fn show_run(scenario: Scenario, options: Options, print: fn([u8]) fails io.Error
   if options.trace { print("\n") }
   if not options.brief {
     for id, entry in ledger.entries { print("{report.arrivals(scenario, id, entry)}\n") }
+    for (host, text) in ledger.unwritten { print("{report.unwritten(scenario, host, text)}\n") }
   }
 
   print("{report.hosts(scenario, ledger, stores)}\n")

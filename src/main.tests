@@ -31,12 +31,12 @@ test "shows what arrived where, and exits with 1 if something didn't" with scena
       barn    0d 04:00:03  cellar > barn
       cellar  0d 03:00:00  cellar
 
-    host    posted  out of order  refused  after pruning  records  marks  queued
-    attic        1             0        0              0        1      1       0
-    barn         2             0        0              0        2      2       1
-    cellar       2             0        0              0        2      2       0
+    host    posted  out of order  refused  after pruning  crashes  records  marks  queued
+    attic        1             0        0              0        0        1      1       0
+    barn         2             0        0              0        0        2      2       1
+    cellar       2             0        0              0        0        2      2       0
 
-    Calls: 3 connected, 0 dropped, 0 busy.
+    Calls: 3 connected, 0 dropped, 0 busy, 0 unanswered.
     Packets: 0 lost, 0 delayed, 0 repeated.
     Seed 1: 1 of 2 messages reached every host. No rule was broken.
 
@@ -44,6 +44,14 @@ test "shows what arrived where, and exits with 1 if something didn't" with scena
 
   with_tool(() => {
     expect run_command("", input: unfinished) == CommandResult { exit_code: 1, stdout: expected }
+  })
+}
+
+test "a message that could never be written counts as undelivered" with scenarios {
+  with_tool(() => {
+    result = run_command("", input: "hosts a\nat 0s crash a for 2d\nat 1h write a Hi\nend 1d")
+    expect result.exit_code == 1 and result.stdout.contains("0 of 1 message reached")
+    expect result.stdout.starts_with("Never written, because a was down: Hi\n")
   })
 }
 

@@ -2,7 +2,7 @@
 // takes every chance from one seeded generator, so it can always be repeated.
 import random
 import ./clock { Seconds }
-import ./event { Call, Envelope, Event }
+import ./event { Call, CrashPoint, Envelope, Event }
 import ./faults { Faults }
 import ./host { Host, Input, Packet }
 import ./message { HostId }
@@ -17,10 +17,27 @@ const longest_redial = 300
 type Line { call: Call, waiting: Deque<Envelope> = Deque() }
 type LineId = distinct Int
 
-// A host has one modem, so it's on at most one line.
-type Node { host: Host, line: LineId? = none }
+// All that's left of a host that has crashed is its disk.
+type Machine = up(Host) | down(disk: Store, until: Seconds)
 
-type Task = order(Int) | redial(Call) | transmit(LineId) | arrive(Envelope)
+type Node {
+  machine: Machine,
+  // A host has one modem, so it's on at most one line.
+  line: LineId? = none,
+  // What its users are waiting to write. They try again when it restarts.
+  drafts: Deque<Text> = Deque(),
+}
+
+fn Node.is_up(self) -> Bool { @machine is :up(_) }
+
+fn Node.store(self) -> read Store {
+  match @machine {
+    :up(host) => host.store
+    :down(disk, _) => disk
+  }
+}
+
+type Task = order(Int) | redial(Call) | transmit(LineId) | arrive(Envelope) | restart(HostId)
 
 // Of the tasks that are due at once, the scenario's orders go first, in the order of the file. The
 // rest go in the order that they were scheduled.
@@ -45,7 +62,8 @@ type Network {
 
 fn Network.new(scenario: Scenario) -> Network {
   nodes = scenario.hosts().map(id => {
-    Node { host: Host.start(Store(id, scenario.sites[Int(id)].neighbors, scenario.record_limit)) }
+    disk = Store(id, scenario.sites[Int(id)].neighbors, scenario.record_limit)
+    Node { machine: :up(Host.start(disk)) }
   })
 
   var network = Network {
@@ -72,11 +90,12 @@ fn Network.schedule(edit self, wait: Seconds, take task: Task) {
 
 // Gives a host one input, reports what it did with any message, and queues its packets on its line.
 fn Network.give(edit self, id: HostId, input: Input) {
-  output = @node(id).host.handle(input)
+  :up(host) = edit @node(id).machine else panic("a host that's down is given nothing")
+  output = host.handle(input)
   if output.posted is some(message) {
     @events.push(if input is :write(_) { :written(id, message) } else { :posted(id, message) })
   } else if input is :receive(_, :message(message)) {
-    was_pruned = not @node(id).host.store.seen.has_record(message.id)
+    was_pruned = not @node(id).store().seen.has_record(message.id)
     @events.push(:refused(id, message.id, was_pruned))
   }
 
@@ -88,7 +107,54 @@ fn Network.give(edit self, id: HostId, input: Input) {
   }
 }
 
+// Like `give`, but the host may crash while it's at work. Returns false if it did so before saving.
+fn Network.give_at_risk(edit self, id: HostId, input: Input) -> Bool {
+  downtime = @faults.strikes_for(:crash, edit @rng) else {
+    @give(id, input)
+    return true
+  }
+
+  is_saved = @rng.chance(0.5)
+  if is_saved { @give(id, input) }
+  @crash(id, if is_saved { :after_save } else { :before_save }, downtime)
+  is_saved
+}
+
+// A host that's already down stays down until the later of its two times.
+fn Network.crash(edit self, id: HostId, point: CrashPoint, downtime: Seconds) {
+  @schedule(downtime, :restart(id))
+  back_at = @now + downtime
+  if edit @node(id).machine is :down(_, until) {
+    until = max(until, back_at)
+    return
+  }
+
+  @node(id).machine = :down(@node(id).store(), back_at)
+  @events.push(:crashed(id, point))
+  if @node(id).line is some(line) { @events.push(:dropped(@close(line))) }
+}
+
+fn Network.restart_if_due(edit self, id: HostId) {
+  if @node(id).machine is :down(disk, until) and until <= @now {
+    @node(id).machine = :up(Host.start(disk))
+    @events.push(:restarted(id))
+    @write_drafts(id)
+  }
+}
+
+fn Network.write_drafts(edit self, id: HostId) {
+  while @node(id).is_up() and @node(id).drafts.pop_front() is some(text) {
+    if not @give_at_risk(id, :write(text)) { @node(id).drafts.push_front(text) }
+  }
+}
+
 fn Network.dial(edit self, call: Call) {
+  if not @node(call.caller).is_up() { return }
+  if not @node(call.callee).is_up() {
+    @events.push(:unanswered(call))
+    return
+  }
+
   if @node(call.caller).line is not none or @node(call.callee).line is not none {
     // The wait is random so that two schedules that collide once don't collide forever.
     @events.push(:busy(call))
@@ -113,7 +179,8 @@ fn seconds_to_send(packet: Packet) -> Seconds {
 }
 
 fn Network.continue_call(edit self, id: LineId) {
-  if @lines[id].waiting.first() is some(next) {
+  line = @lines.get(id) else return  // The last packet made a host crash.
+  if line.waiting.first() is some(next) {
     @schedule(seconds_to_send(next.packet), :transmit(id))
   } else {
     @events.push(:hung_up(@close(id)))
@@ -125,7 +192,7 @@ fn Network.close(edit self, id: LineId) -> Call {
   line = @lines.swap_remove(id) else panic("only an open line is closed")
   for end in [line.call.caller, line.call.callee] {
     @node(end).line = none
-    @give(end, :hang_up)
+    if @node(end).is_up() { @give(end, :hang_up) }
   }
 
   line.call
@@ -133,6 +200,7 @@ fn Network.close(edit self, id: LineId) -> Call {
 
 // Finishes sending the first packet that's waiting on a line.
 fn Network.transmit(edit self, id: LineId) {
+  if not @lines.has(id) { return }  // The call dropped while the packet was on its way.
   if @faults.strikes(:drop, edit @rng) {
     @events.push(:dropped(@close(id)))
     return
@@ -162,23 +230,31 @@ fn Network.send(edit self, take envelope: Envelope) {
 }
 
 fn Network.deliver(edit self, take envelope: Envelope) {
-  @give(envelope.to, :receive(envelope.from, take envelope.packet))
+  if @node(envelope.to).is_up() {
+    _ = @give_at_risk(envelope.to, :receive(envelope.from, take envelope.packet))
+  } else {
+    @events.push(:lost(envelope))
+  }
 }
 
 fn Network.prune(edit self, id: HostId) {
-  before = @node(id).host.store.seen.record_count()
+  before = @node(id).store().seen.record_count()
   @give(id, :prune)
-  @events.push(:pruned(id, before - @node(id).host.store.seen.record_count()))
+  @events.push(:pruned(id, before - @node(id).store().seen.record_count()))
 }
 
 fn Network.act(edit self, action: Action) {
   match action {
-    :write(id, text) => @give(id, :write(text))
+    :write(id, text) => {
+      @node(id).drafts.push_back(text)
+      @write_drafts(id)
+    }
     :call(caller, callee) => {
       call = Call { caller, callee }
       if not @redialing.has(call) { @dial(call) }
     }
-    :prune(id) => @prune(id)
+    :prune(id) => if @node(id).is_up() { @prune(id) }
+    :crash(id, downtime) => @crash(id, :between_steps, downtime)
     :randomly(fault, risk) => @faults.set(fault, risk)
     :calm => @faults = Faults()
   }
@@ -202,6 +278,7 @@ fn Network.perform(edit self, take task: Task) {
     }
     :transmit(id) => @transmit(id)
     :arrive(envelope) => @deliver(envelope)
+    :restart(id) => @restart_if_due(id)
   }
 }
 
@@ -215,5 +292,9 @@ pub fn run<E>(scenario: Scenario, observe: fn(Seconds, Event) fails E) -> List<S
     network.events.clear()
   }
 
-  network.nodes.map(node => node.host.store)
+  for id in scenario.hosts() {
+    for text in network.node(id).drafts { observe(scenario.end, :never_written(id, text)) }
+  }
+
+  network.nodes.map(node => copy node.store())
 }

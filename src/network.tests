@@ -89,3 +89,41 @@ test "the seed alone decides a run" (seed: i32) {
   expect trace_of(text + "seed {seed}") == trace_of(text + "seed {seed}")
   expect trace_of(text + "seed {seed}") != trace_of(text + "seed {Int(seed) + 1}")
 }
+
+test "a crash drops the call, and the host picks up from its disk" {
+  orders = """
+    at 0s write a One
+    at 0s write a Two
+    at 0s every 1h until 2h call b a
+    at 4s crash a for 90m
+    at 1m write a Three
+    """
+
+  expect trace_of(chain + orders) == [
+    "0d 00:00:00  a writes a:1",
+    "0d 00:00:00  a writes a:2",
+    "0d 00:00:00  call from b to a connects",
+    "0d 00:00:03  b posts a:1 (a > b)",
+    "0d 00:00:04  a crashes",
+    "0d 00:00:04  call from b to a drops",
+    "0d 01:00:00  call from b to a gets no answer",
+    "0d 01:30:04  a restarts",
+    "0d 01:30:04  a writes a:3",
+    "0d 02:00:00  call from b to a connects",
+    "0d 02:00:03  b posts a:2 (a > b)",
+    "0d 02:00:04  b posts a:3 (a > b)",
+    "0d 02:00:08  call from b to a ends",
+  ]
+}
+
+test "a host that crashes again while it's down restarts once, at the later time" {
+  crashes = "at 0s crash a for 2h\nat 1m crash a for 1m\nat 1h crash a for 2h"
+  expect trace_of(chain + crashes) == ["0d 00:00:00  a crashes", "0d 03:00:00  a restarts"]
+}
+
+test "a host that crashes at every write still gives each message one ID" {
+  text = chain + "at 0s randomly crash 100% up to 1m\nat 0s every 1s until 19s write a Hi"
+  expect events_with("writes", text) == List.filled_by(20, index => "a writes a:{index + 1}")
+  expect events_with("just after saving", text).size == 20
+  expect not events_with("before it can save", text).is_empty()
+}

@@ -109,12 +109,16 @@ fn Parser.action(self, edit line: Line) -> Action {
     :call(caller, callee)
   } else if line.accept("prune") {
     :prune(@host(edit line))
+  } else if line.accept("crash") {
+    victim = @host(edit line)
+    line.keyword("for")
+    :crash(victim, line.period())
   } else if line.accept("randomly") {
     line.random_fault()
   } else if line.accept("calm") {
     :calm
   } else {
-    fail line.unexpected("write, call, prune, randomly or calm")
+    fail line.unexpected("write, call, prune, crash, randomly or calm")
   }
 }
 

@@ -62,6 +62,7 @@ test "says what's wrong with a line" {
   expect problem("at 1h randomly lose {each("101%", "-1%", "5", "nan%")}")
     .starts_with("expected a chance")
   expect problem("at 1h randomly delay 0.5%") == "expected `up`, but the line ends"
+  expect problem("at 1h crash a 2h") == "expected `for`, but found \"2h\""
   expect problem("at 1d1s prune a") == "the run ends before this"
   expect problem("at 1d prune a") == "nothing"
 }

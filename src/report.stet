@@ -3,7 +3,7 @@ import printf
 import unicode
 import ./clock
 import ./ledger { Entry, Ledger, Traffic }
-import ./message { MessageId }
+import ./message { HostId, MessageId }
 import ./scenario { Scenario }
 import ./store { Store }
 import ./trace { id_text, path_text }
@@ -23,10 +23,14 @@ pub fn arrivals(scenario: Scenario, id: MessageId, entry: Entry) -> Text {
   "{id_text(scenario, id)}  {text}\n{unicode.format_table(rows, [:left, :right])}"
 }
 
+pub fn unwritten(scenario: Scenario, host: HostId, text: Str) -> Text {
+  "Never written, because {scenario.name(host)} was down: {printf.replace_control_chars(text)}\n"
+}
+
 // What each host did, and how much it's still keeping.
 pub fn hosts(scenario: Scenario, ledger: Ledger, stores: [Store]) -> Text {
   headings: List<Text> = [
-    "posted", "out of order", "refused", "after pruning", "records", "marks", "queued",
+    "posted", "out of order", "refused", "after pruning", "crashes", "records", "marks", "queued",
   ]
   var rows: List<List<Text>> = [["host"] + headings]
   for index, store in stores {
@@ -36,6 +40,7 @@ pub fn hosts(scenario: Scenario, ledger: Ledger, stores: [Store]) -> Text {
       tally.out_of_order,
       tally.refused,
       tally.refused_after_pruning,
+      tally.crashes,
       store.seen.record_count(),
       store.seen.mark_count(),
       store.queued_count(),
@@ -47,13 +52,13 @@ pub fn hosts(scenario: Scenario, ledger: Ledger, stores: [Store]) -> Text {
 }
 
 pub fn traffic(counts: Traffic) -> Text {
-  "Calls: {counts.connected} connected, {counts.dropped} dropped, {counts.busy} busy.\n"
+  "Calls: {counts.connected} connected, {counts.dropped} dropped, {counts.busy} busy, {counts.unanswered} unanswered.\n"
     + "Packets: {counts.lost} lost, {counts.delayed} delayed, {counts.repeated} repeated.\n"
 }
 
 // One line on how the run went, and another for each time that a rule was broken.
 pub fn outcome(scenario: Scenario, ledger: Ledger) -> Text {
-  total = ledger.entries.size.with_noun("message", "messages")
+  total = ledger.message_count().with_noun("message", "messages")
   audit = if ledger.violations.is_empty() { "No rule was broken." } else { "A RULE WAS BROKEN:" }
   var text = "Seed {scenario.seed}: {ledger.delivered_count().with_commas()} of {total} reached every host. {audit}\n"
   for violation in ledger.violations {

@@ -9,6 +9,7 @@ pub type Action =
   | write(HostId, Text)
   | call(caller: HostId, callee: HostId)
   | prune(HostId)
+  | crash(HostId, downtime: Period)
   | randomly(Fault, Risk)
   | calm
 

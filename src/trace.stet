@@ -43,6 +43,10 @@ fn describe(scenario: Scenario, at: Seconds, event: Event) -> Text {
     :busy(call) => "{call_text(scenario, call)} finds a modem busy"
     :hung_up(call) => "{call_text(scenario, call)} ends"
     :dropped(call) => "{call_text(scenario, call)} drops"
+    :unanswered(call) => "{call_text(scenario, call)} gets no answer"
+    :crashed(host, point) => "{scenario.name(host)} {point.description}"
+    :restarted(host) => "{scenario.name(host)} restarts"
+    :never_written(host, _) => "{scenario.name(host)} is still down, with a user waiting to write"
     :lost(envelope) => "{packet_text(scenario, envelope)} is lost"
     :delayed(envelope, wait) =>
       "{packet_text(scenario, envelope)} is delayed until {clock.format(at + wait)}"
