@@ -1,6 +1,8 @@
 // What can go wrong in a run, and how it's decided when it does.
 import random
 import ./clock { Period, Seconds }
+import ./event { Envelope }
+import ./message { HostId, MessageId }
 
 // A fault that takes time is given the longest that it may take.
 pub table Fault | takes_time: Bool {
@@ -19,11 +21,39 @@ pub data Risk { probability: Probability, longest: Period? = none }
 // extra copy.
 pub data Fate { is_lost: Bool = false, delay: Seconds? = none, repeat: Seconds? = none }
 
-pub type Faults { risks: Map<Fault, Risk> }
+// A fate that the operator has chosen for the next packet that carries a message to a host.
+pub data Trap { id: MessageId, to: HostId, fate: Fate }
+
+fn Trap.catches(self, envelope: Envelope) -> Bool {
+  envelope.to == @to and envelope.packet is :message(message) and message.id == @id
+}
+
+pub type Faults {
+  risks: Map<Fault, Risk>,
+  traps: List<Trap> = [],
+  // When each link that has been cut works again, under both orders of its ends.
+  cuts: Map<(HostId, HostId), Seconds> = Map(),
+}
 
 pub fn Faults.new() -> Faults { Faults { risks: Map() } }
 
 pub fn Faults.set(edit self, fault: Fault, risk: Risk) { @risks[fault] = risk }
+
+pub fn Faults.calm(edit self) { @risks.clear() }
+
+pub fn Faults.add_trap(edit self, trap: Trap) { @traps.push(trap) }
+
+// A link that's already cut stays cut until the later of its two times.
+pub fn Faults.cut(edit self, a: HostId, b: HostId, until: Seconds) {
+  for link in [(a, b), (b, a)] {
+    edit mended_at = @cuts.get_or_insert(link, until)
+    mended_at = max(mended_at, until)
+  }
+}
+
+pub fn Faults.is_cut(self, a: HostId, b: HostId, now: Seconds) -> Bool {
+  @cuts.get((a, b)) is some(until) and now < until
+}
 
 pub fn Faults.strikes(self, fault: Fault, edit rng: random.Rng) -> Bool {
   @risks.get(fault) is some(risk) and rng.chance(risk.probability)
@@ -35,7 +65,11 @@ pub fn Faults.strikes_for(self, fault: Fault, edit rng: random.Rng) -> Seconds? 
   rng.between(1, @risks[fault].longest else panic("a fault that takes time has a longest time"))
 }
 
-pub fn Faults.fate(self, edit rng: random.Rng) -> Fate {
+pub fn Faults.fate(edit self, envelope: Envelope, edit rng: random.Rng) -> Fate {
+  if @traps.find_where(trap => trap.catches(envelope)) is some(index) {
+    return @traps.remove(index).fate
+  }
+
   if @strikes(:lose, edit rng) { return Fate { is_lost: true } }
   Fate { delay: @strikes_for(:delay, edit rng), repeat: @strikes_for(:repeat, edit rng) }
 }

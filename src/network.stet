@@ -150,7 +150,7 @@ fn Network.write_drafts(edit self, id: HostId) {
 
 fn Network.dial(edit self, call: Call) {
   if not @node(call.caller).is_up() { return }
-  if not @node(call.callee).is_up() {
+  if not @node(call.callee).is_up() or @faults.is_cut(call.caller, call.callee, @now) {
     @events.push(:unanswered(call))
     return
   }
@@ -213,7 +213,7 @@ fn Network.transmit(edit self, id: LineId) {
 
 // A late copy arrives whatever has become of its call.
 fn Network.send(edit self, take envelope: Envelope) {
-  fate = @faults.fate(edit @rng)
+  fate = @faults.fate(envelope, edit @rng)
   if fate.repeat is some(wait) {
     @events.push(:repeated(envelope, wait))
     @schedule(wait, :arrive(envelope))
@@ -237,6 +237,11 @@ fn Network.deliver(edit self, take envelope: Envelope) {
   }
 }
 
+fn Network.cut(edit self, a: HostId, b: HostId, duration: Seconds) {
+  @faults.cut(a, b, @now + duration)
+  if @node(a).line is some(line) and @node(b).line == line { @events.push(:dropped(@close(line))) }
+}
+
 fn Network.prune(edit self, id: HostId) {
   before = @node(id).store().seen.record_count()
   @give(id, :prune)
@@ -255,8 +260,10 @@ fn Network.act(edit self, action: Action) {
     }
     :prune(id) => if @node(id).is_up() { @prune(id) }
     :crash(id, downtime) => @crash(id, :between_steps, downtime)
+    :cut(a, b, duration) => @cut(a, b, duration)
+    :trap(trap) => @faults.add_trap(trap)
     :randomly(fault, risk) => @faults.set(fault, risk)
-    :calm => @faults = Faults()
+    :calm => @faults.calm()
   }
 }
 

@@ -127,3 +127,44 @@ test "a host that crashes at every write still gives each message one ID" {
   expect events_with("just after saving", text).size == 20
   expect not events_with("before it can save", text).is_empty()
 }
+
+test "a cut drops the call on that link, and blocks calls both ways until it's over" {
+  orders = "at 0s every 1h until 2h call a b\nat 2s cut b a for 1h59m58s\nat 1m cut a b for 1s"
+  expect trace_of(chain + orders) == [
+    "0d 00:00:00  call from a to b connects",
+    "0d 00:00:02  call from a to b drops",
+    "0d 01:00:00  call from a to b gets no answer",
+    "0d 02:00:00  call from a to b connects",
+    "0d 02:00:06  call from a to b ends",
+  ]
+  expect events_with("drops", chain + "at 0s call a b\nat 2s cut b c for 1h") == []
+}
+
+test "a trap catches one packet, and the next call makes up for it" {
+  expect events_with("a:1", hourly + "at 0s lose a:1 to c")
+    == ["a writes a:1", "b posts a:1 (a > b)", "a:1 from b to c is lost", "c posts a:1 (a > b > c)"]
+}
+
+test "a copy that turns up after a prune and a crash is refused" {
+  orders = "at 0s repeat a:1 to b after 9h\nat 2h prune b\nat 3h crash b for 1m"
+  expect events_with("a:1", hourly + orders) == [
+    "a writes a:1",
+    "a:1 from a to b will be repeated at 0d 10:00:04",
+    "b posts a:1 (a > b)",
+    "c posts a:1 (a > b > c)",
+    "b refuses a copy of a:1 (its record was pruned)",
+  ]
+}
+
+test "a message that turns up after a later one, a prune and a crash is posted" {
+  orders = """
+    at 0s write a One
+    at 0s write a Two
+    at 0s delay a:1 to b by 9h
+    at 1h call a b
+    at 2h prune b
+    at 3h crash b for 1m
+    """
+
+  expect events_with("posts", chain + orders) == ["b posts a:2 (a > b)", "b posts a:1 (a > b)"]
+}

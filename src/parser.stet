@@ -1,7 +1,7 @@
 // Reads a scenario file. README.md describes the format.
 import ./clock { Period, Seconds }
-import ./faults { Fault, Probability, Risk }
-import ./message { HostId }
+import ./faults { Fate, Fault, Probability, Risk, Trap }
+import ./message { HostId, MessageId, Number }
 import ./scenario { Action, Order, Scenario, Site }
 
 // `line_number` is none for a mistake in the file as a whole.
@@ -46,6 +46,11 @@ fn Line.period(edit self) -> Period {
   @value("a time of 1s or more", word => Period.of(try clock.parse(word)))
 }
 
+fn Line.period_after(edit self, keyword: Str) -> Period {
+  @keyword(keyword)
+  @period()
+}
+
 fn Line.text(edit self) -> Text {
   if @rest.is_empty() { fail @unexpected("the text of a message") }
   replace(edit @rest, "")
@@ -62,8 +67,7 @@ fn Line.random_fault(edit self) -> Action {
   if not fault.takes_time { return :randomly(fault, Risk { probability }) }
 
   @keyword("up")
-  @keyword("to")
-  :randomly(fault, Risk { probability, longest: @period() })
+  :randomly(fault, Risk { probability, longest: @period_after("to") })
 }
 
 const name_characters = ascii_set_where(c => c.is_letter() or c.is_digit() or c is '-' | '_' | '.')
@@ -100,6 +104,26 @@ fn Parser.linked_hosts(self, edit line: Line) -> (HostId, HostId) {
   (a, b)
 }
 
+fn Parser.as_message_id(self, word: Str) -> MessageId? {
+  (name, number) = word.cut(':')
+  MessageId {
+    origin: try @hosts_by_name.get(name),
+    number: try Number.of(try (try number).parse_digits(10)),
+  }
+}
+
+// Reads words such as "attic:3 to barn".
+fn Parser.target(self, edit line: Line) -> (MessageId, HostId) {
+  id = line.value("a message ID, as in HOST:1", word => @as_message_id(word))
+  line.keyword("to")
+  to = @host(edit line)
+  if to == id.origin {
+    fail line.invalid("a message is never sent back to its origin")
+  }
+
+  (id, to)
+}
+
 fn Parser.action(self, edit line: Line) -> Action {
   if line.accept("write") {
     author = @host(edit line)
@@ -111,14 +135,25 @@ fn Parser.action(self, edit line: Line) -> Action {
     :prune(@host(edit line))
   } else if line.accept("crash") {
     victim = @host(edit line)
-    line.keyword("for")
-    :crash(victim, line.period())
+    :crash(victim, line.period_after("for"))
+  } else if line.accept("cut") {
+    (a, b) = @linked_hosts(edit line)
+    :cut(a, b, line.period_after("for"))
+  } else if line.accept("lose") {
+    (id, to) = @target(edit line)
+    :trap(Trap { id, to, fate: Fate { is_lost: true } })
+  } else if line.accept("delay") {
+    (id, to) = @target(edit line)
+    :trap(Trap { id, to, fate: Fate { delay: line.period_after("by") } })
+  } else if line.accept("repeat") {
+    (id, to) = @target(edit line)
+    :trap(Trap { id, to, fate: Fate { repeat: line.period_after("after") } })
   } else if line.accept("randomly") {
     line.random_fault()
   } else if line.accept("calm") {
     :calm
   } else {
-    fail line.unexpected("write, call, prune, crash, randomly or calm")
+    fail line.unexpected("write, call, prune, crash, cut, lose, delay, repeat, randomly or calm")
   }
 }
 

@@ -63,6 +63,11 @@ test "says what's wrong with a line" {
     .starts_with("expected a chance")
   expect problem("at 1h randomly delay 0.5%") == "expected `up`, but the line ends"
   expect problem("at 1h crash a 2h") == "expected `for`, but found \"2h\""
+  expect problem("at 1h cut a c for 1h") == "no earlier line links a and c"
+  expect problem("at 1h lose {each("a", "a:0", "d:1", "a:x")} to b")
+    .starts_with("expected a message ID")
+  expect problem("at 1h lose a:1 to a") == "a message is never sent back to its origin"
+  expect problem("at 1h delay a:1 to b") == "expected `by`, but the line ends"
   expect problem("at 1d1s prune a") == "the run ends before this"
   expect problem("at 1d prune a") == "nothing"
 }

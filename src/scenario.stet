@@ -1,6 +1,6 @@
 // What an operator asks the simulator to do.
 import ./clock { Period, Seconds }
-import ./faults { Fault, Risk }
+import ./faults { Fault, Risk, Trap }
 import ./message { HostId }
 
 pub data Site { name: Text, neighbors: List<HostId> = [] }
@@ -10,6 +10,8 @@ pub type Action =
   | call(caller: HostId, callee: HostId)
   | prune(HostId)
   | crash(HostId, downtime: Period)
+  | cut(HostId, HostId, Period)
+  | trap(Trap)
   | randomly(Fault, Risk)
   | calm
 
