@@ -1,0 +1,158 @@
+// Tests the rules in NOTES.md on whole networks, with generated shapes, messages and faults. The
+// expectations are worked out here from the scenario, without the ledger.
+import ./ledger { Ledger }
+import ./message { HostId, MessageId }
+import ./network
+import ./parser
+
+type Pick = Int where 0 <= it < 6
+type Minute = Int where 0 <= it < 240
+type SmallLimit = Int where 0 <= it <= 3
+
+table Chance | percent: Int {
+  never_once | 0
+  sometimes  | 10
+  often      | 40
+  always     | 100
+}
+
+table Span      | text: Str {
+  within_a_call | "10s"
+  a_few_calls   | "1h"
+  past_the_calm | "8h"
+}
+
+type Trouble =
+  | crash(Pick, Span)
+  | prune(Pick)
+  | cut(Pick, Span)
+  | lose(Chance)
+  | drop(Chance)
+  | delay(Chance, Span)
+  | repeat(Chance, Span)
+  | crash_at_work(Chance, Span)
+
+data World {
+  seed: Int,
+  record_limit: SmallLimit,
+  // Each host after the first is linked to an earlier one, so the network is connected.
+  parents: List<Pick>,
+  extra_links: List<(Pick, Pick)>,
+  authors: List<(Minute, Pick)>,
+  troubles: List<(Minute, Trouble)>,
+}
+
+const messages_per_author = 4
+
+fn World.host_count(self) -> Int { 2 + @parents.first_items(4).size }
+
+fn World.host(self, pick: Pick) -> Text { "h{pick % @host_count()}" }
+
+fn World.links(self) -> List<Text> {
+  var links = Set.of([(0, 1)])
+  for index, parent in @parents.first_items(4) { links.add((parent % (index + 2), index + 2)) }
+  for (a, b) in @extra_links {
+    if a < b < @host_count() { links.add((a, b)) }
+  }
+
+  links.map(((a, b)) => "h{a} h{b}")
+}
+
+fn World.action(self, trouble: Trouble) -> Text {
+  match trouble {
+    :crash(pick, span) => "crash {@host(pick)} for {span.text}"
+    :prune(pick) => "prune {@host(pick)}"
+    :cut(pick, span) => "cut {@links()[pick % @links().size]} for {span.text}"
+    :lose(chance) => "randomly lose {chance.percent}%"
+    :drop(chance) => "randomly drop {chance.percent}%"
+    :delay(chance, span) => "randomly delay {chance.percent}% up to {span.text}"
+    :repeat(chance, span) => "randomly repeat {chance.percent}% up to {span.text}"
+    :crash_at_work(chance, span) => "randomly crash {chance.percent}% up to {span.text}"
+  }
+}
+
+// The troubles stop at 5h, and the last of their effects by 13h. That leaves time for a message to
+// cross every link in turn.
+fn World.text(self) -> Text {
+  var text = "seed {@seed}\nrecords {@record_limit}\nend 18h\nat 5h calm\n"
+  for index in 0..@host_count() { text.add("hosts h{index}\nat 18h prune h{index}\n") }
+  for link in @links() { text.add("link {link}\nat 0s every 20m call {link}\n") }
+  for index, (minute, pick) in @authors {
+    for part in 0..messages_per_author {
+      text.add("at {minute + 7 * part}m write {@host(pick)} Part {part} by author {index}\n")
+    }
+  }
+
+  for (minute, trouble) in @troubles { text.add("at {minute}m {@action(trouble)}\n") }
+  text
+}
+
+// Returns the ledger, so that a caller can see how much trouble there was.
+fn check_rules(world: World) -> Ledger {
+  scenario = parser.parse(world.text())
+  var boards = List.filled(world.host_count(), List<Text>())
+  var texts = Map<MessageId, Text>(), ledger = Ledger(world.host_count())
+  stores = network.run(scenario, (at, event) => {
+    ledger.add(at, event)
+    if event is :written(_, message) {
+      expect not texts.has(message.id)
+      texts[message.id] = message.text
+    }
+
+    if event is :written(host, message) | :posted(host, message) {
+      path = message.path
+      expect path.first() == message.id.origin and path.last() == host
+      expect Set.of(path).size == path.size
+      for hop in 1..path.size {
+        expect scenario.sites[Int(path[hop])].neighbors.has(path[hop - 1])
+      }
+
+      boards[Int(host)].push(message.text)
+    }
+
+    if event is :refused(host, id, _) { expect boards[Int(host)].has(texts[id]) }
+  })
+
+  // Every board ends up with every message exactly once.
+  var expected = List<Text>()
+  for index in 0..world.authors.size {
+    for part in 0..messages_per_author { expected.push("Part {part} by author {index}") }
+  }
+
+  for board in boards { expect board.sorted() == expected.sorted() }
+  expect ledger.verdict() == :delivered
+
+  // And all that a host still keeps is a mark for each origin.
+  for store in stores {
+    expect store.seen.record_count() == 0 and store.queued_count() == 0
+  }
+
+  ledger
+}
+
+test "the rules hold in any network, whatever goes wrong" (world: World) {
+  set_time_limit(120s)
+  _ = check_rules(world)
+}
+
+test "the rules hold in a storm that brings about each of the hard cases" {
+  set_time_limit(120s)
+  ledger = check_rules(World {
+    seed: each(0..20),
+    record_limit: 1,
+    parents: [1, 2, 3, 4],
+    extra_links: [(0, 5), (1, 4)],
+    authors: List.filled_by(24, index => (index * 5, index % 6)),
+    troubles: [
+      (0, :lose(:sometimes)),
+      (0, :drop(:sometimes)),
+      (0, :delay(:often, :a_few_calls)),
+      (0, :repeat(:often, :past_the_calm)),
+      (120, :crash_at_work(:sometimes, :within_a_call)),
+    ],
+  })
+
+  expect ledger.tallies.sum(tally => tally.refused_after_pruning) > 0
+  expect ledger.tallies.sum(tally => tally.out_of_order) > 0
+  expect ledger.tallies.sum(tally => tally.crashes) > 0
+}
