@@ -36,6 +36,13 @@ pub fn Host.start(take store: Store) -> Host {
   Host { store }
 }
 
+// All that a crash leaves of a host.
+pub fn Host.into_store(take self) -> Store {
+  claim identical(result, old @store)
+
+  @store
+}
+
 pub fn Host.handle(edit self, input: Input) -> Output {
   // A message is posted only if it never has been, and the store's history misses no post.
   claim if result.posted is some(post) {

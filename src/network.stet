@@ -20,6 +20,21 @@ type LineId = distinct Int
 // All that's left of a host that has crashed is its disk.
 type Machine = up(Host) | down(disk: Store, until: Seconds)
 
+// These two move the disk from one state to the other, since a backlog can be too large to copy.
+fn Machine.stopped(take self, back_at: Seconds) -> Machine {
+  match take self {
+    :up(host) => :down(host.into_store(), back_at)
+    :down(disk, until) => :down(disk, max(until, back_at))
+  }
+}
+
+fn Machine.started(take self) -> Machine {
+  match take self {
+    :up(host) => :up(host)
+    :down(disk, _) => :up(Host.start(disk))
+  }
+}
+
 type Node {
   machine: Machine,
   // A host has one modem, so it's on at most one line.
@@ -124,19 +139,19 @@ fn Network.give_at_risk(edit self, id: HostId, input: Input) -> Bool {
 fn Network.crash(edit self, id: HostId, point: CrashPoint, downtime: Seconds) {
   @schedule(downtime, :restart(id))
   back_at = @now + downtime
-  if edit @node(id).machine is :down(_, until) {
-    until = max(until, back_at)
-    return
-  }
+  edit node = @node(id)
+  was_up = node.is_up()
+  node.machine = node.machine.stopped(back_at)
+  if not was_up { return }
 
-  @node(id).machine = :down(@node(id).store(), back_at)
   @events.push(:crashed(id, point))
   if @node(id).line is some(line) { @events.push(:dropped(@close(line))) }
 }
 
 fn Network.restart_if_due(edit self, id: HostId) {
-  if @node(id).machine is :down(disk, until) and until <= @now {
-    @node(id).machine = :up(Host.start(disk))
+  if @node(id).machine is :down(_, until) and until <= @now {
+    edit node = @node(id)
+    node.machine = node.machine.started()
     @events.push(:restarted(id))
     @write_drafts(id)
   }
