@@ -17,7 +17,10 @@ data Options {
   seed: Int?,       // use this seed in place of the scenario's
   trace: Bool,      // print each event as it happens
   brief: Bool,      // leave out the list of messages
-}
+  runs: RunCount?,  // try this many seeds in a row, and print one line for each
+} where runs is none or not trace, "--trace shows one run, so it can't go with --runs"
+
+type RunCount = Int where it >= 1
 
 Options is cli.Cli { file as "SCENARIO" }
 
@@ -59,6 +62,21 @@ fn show_run(scenario: Scenario, options: Options, print: fn([u8]) fails io.Error
   ledger.verdict()
 }
 
+// Runs the scenario with each seed from its own to `last_seed`, and returns the worst exit code.
+fn show_runs(take scenario: Scenario, last_seed: Int, print: fn([u8]) fails io.Error) -> u8 {
+  var worst: u8 = 0
+  first_seed = scenario.seed
+  for seed in first_seed..=last_seed {
+    scenario.seed = seed
+    var ledger = Ledger(scenario.sites.size)
+    _ = network.run(scenario, (at, event) => ledger.add(at, event))
+    print(report.outcome(scenario, ledger))
+    worst = max(worst, exit_code(ledger.verdict()))
+  }
+
+  worst
+}
+
 fn main() -> u8 {
   options = cli.read<Options>("relay") catch e { return cli.report(e) }
   var scenario = read_scenario(options.file) catch e {
@@ -66,9 +84,17 @@ fn main() -> u8 {
   }
 
   if options.seed is some(seed) { scenario.seed = seed }
+  last_seed = scenario.seed.checked_add((options.runs else 1) - 1)
+    else return io.report(bad_input, "relay: --runs goes past the largest seed")
 
   var code: u8 = 0
-  io.with_stdout(print => { code = exit_code(show_run(scenario, options, print)) }) catch e {
+  io.with_stdout(print => {
+    code = if options.runs is none {
+      exit_code(show_run(scenario, options, print))
+    } else {
+      show_runs(scenario, last_seed, print)
+    }
+  }) catch e {
     return io.report(101, "relay: the output is incomplete: {e}")
   }
 

@@ -66,6 +66,27 @@ test "the options choose the seed and how much is shown" with scenarios {
   })
 }
 
+test "--runs gives each seed the outcome that it has alone, and exits with the worst"
+    with scenarios {
+  lossy = finished + "\nat 0s randomly lose 10%"
+  with_tool(() => {
+    alone = List.filled_by(10, index => run_command("--seed {index + 3}", input: lossy))
+    expect alone.any(run => run.exit_code == 0) and alone.any(run => run.exit_code == 1)
+
+    outcomes = alone.map(run => "{run.stdout.lines().last() else panic("a run prints")}\n")
+    expect run_command("--seed 3 --runs 10", input: lossy)
+      == CommandResult { exit_code: 1, stdout: outcomes.join("") }
+  })
+}
+
+test "--runs refuses what it can't do" with scenarios {
+  with_tool(() => {
+    options = each("--runs 0", "--runs 2 --trace", "--runs 2 --seed {Int.max_value()}")
+    expect run_command("finished {options}").exit_code == 2
+    expect run_command("finished --runs 1 --seed {Int.max_value()}").exit_code == 0
+  })
+}
+
 test "a message can't send escape codes to the terminal" with scenarios {
   with_tool(() => {
     expect run_command("", input: "hosts a\nat 0s write a \u{1b}[2J\nend 0s").stdout
