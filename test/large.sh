@@ -1,0 +1,48 @@
+#!/bin/sh
+# Runs a long backlog and a wide network through the built program, $PROGRAM.
+set -eu
+
+cat > backlog <<END
+hosts a b c
+link a b
+link b c
+at 0s every 1s until 99999s write a Hi
+at 0s cut b c for 10d
+at 0s every 1h call a b
+at 30m every 1h call b c
+at 0s randomly lose 20%
+at 0s randomly repeat 20% up to 5d
+at 0s randomly crash 0.01% up to 1m
+at 20d calm
+at 30d prune a
+at 30d prune b
+at 30d prune c
+end 30d
+END
+"$PROGRAM" backlog > out
+grep -qF '100,000 of 100,000 messages reached every host' out
+# Each host is left with no records, one mark and nothing queued.
+[ "$(grep -cE '^[abc] +100000 .* 0 +1 +0$' out)" = 3 ]
+
+{
+  echo hosts $(seq -f h%g 0 99)
+  for host in $(seq 0 99); do
+    for step in 1 10; do
+      pair="h$host h$(((host + step) % 100))"
+      echo "link $pair"
+      echo "at ${step}m every 2h call $pair"
+    done
+    echo "at ${host}m every 6h until 59h write h$host News"
+  done
+  cat <<END
+at 0s randomly lose 10%
+at 0s randomly delay 10% up to 1d
+at 0s randomly repeat 10% up to 3d
+at 0s randomly drop 1%
+at 0s randomly crash 0.1% up to 1h
+at 3d calm
+end 7d
+END
+} > wide
+"$PROGRAM" wide --brief > out
+grep -qF '1,000 of 1,000 messages reached every host' out
