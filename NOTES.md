@@ -14,5 +14,24 @@
 2. A message that's merely late or out of order is still accepted.
 3. Every message reaches every host once calls get through.
 4. A host never uses an ID twice, however often it crashes and restarts.
-5. Records don't pile up: a host keeps more than its limit only while it waits for a missing message.
+5. Records don't pile up: a host keeps more than its limit for an origin only while it waits for a
+   missing message from there.
 6. The same scenario with the same seed gives the same run.
+
+## Other rules
+- Calls happen only when the scenario orders them. A host with no route of calls to it gets nothing.
+- A host has one modem. If either end is busy, the caller redials after 30 seconds to 5 minutes, and
+  further orders for that call are skipped meanwhile. A call that gets no answer isn't redialed.
+- A call carries one packet at a time. Each takes a second, and one more for every 240 bytes of text.
+- A host that's down skips its calls and prunes, and a late packet that reaches it is lost.
+- A user whose host is down, or crashes before saving, writes the message when it restarts. If the run
+  ends first, the message is listed as never written, and counts as not having arrived.
+- A delayed or repeated packet arrives even if its call has ended, its link is cut or `calm` has come.
+- Crashes of one host that overlap, or cuts of one link, last until the latest of their ends.
+- A packet that `lose`, `delay` or `repeat` catches isn't also lost, delayed or repeated at random. If
+  several are aimed at one message and host, they catch one packet each, in order.
+- Orders that are due at once run in the order of the file. `until` and `end` include their own second,
+  and an order that starts after `end` is refused.
+- Names are made of ASCII letters, digits, dots, dashes and underscores, and case matters.
+- A message is one line. Control characters in it are shown as U+FFFD.
+- The trace shows a prune that the scenario orders, but not one that a host makes at its limit.
