@@ -54,8 +54,8 @@ fn Node.store(self) -> read Store {
 
 type Task = order(Int) | redial(Call) | transmit(LineId) | arrive(Envelope) | restart(HostId)
 
-// Of the tasks that are due at once, the scenario's orders go first, in the order of the file. The
-// rest go in the order that they were scheduled.
+// Of the tasks that are due at once, restarts go first, and then the scenario's orders, in the
+// order of the file. The rest go in the order that they were scheduled.
 type Appointment { at: Seconds, rank: Int, task: Task }
 
 fn is_sooner(a: Appointment, b: Appointment) -> Bool { (a.at, a.rank) < (b.at, b.rank) }
@@ -93,6 +93,10 @@ fn Network.new(scenario: Scenario) -> Network {
 }
 
 fn Network.node(self, id: HostId) -> edit Node { @nodes[Int(id)] }
+
+fn Network.schedule_restart(edit self, id: HostId, at: Seconds) {
+  @agenda.push(Appointment { at, rank: Int(id) - @nodes.size, task: :restart(id) }, is_sooner)
+}
 
 fn Network.schedule_order(edit self, index: Int, at: Seconds) {
   @agenda.push(Appointment { at, rank: index, task: :order(index) }, is_sooner)
@@ -137,8 +141,8 @@ fn Network.give_at_risk(edit self, id: HostId, input: Input) -> Bool {
 
 // A host that's already down stays down until the later of its two times.
 fn Network.crash(edit self, id: HostId, point: CrashPoint, downtime: Seconds) {
-  @schedule(downtime, :restart(id))
   back_at = @now + downtime
+  @schedule_restart(id, back_at)
   edit node = @node(id)
   was_up = node.is_up()
   node.machine = node.machine.stopped(back_at)

@@ -116,6 +116,11 @@ test "a crash drops the call, and the host picks up from its disk" {
   ]
 }
 
+test "a host is back in time for a call at the second that it restarts" {
+  expect events_with("call", chain + "at 1h crash b for 1h\nat 2h call a b")
+    == ["call from a to b connects", "call from a to b ends"]
+}
+
 test "a host that crashes again while it's down restarts once, at the later time" {
   crashes = "at 0s crash a for 2h\nat 1m crash a for 1m\nat 1h crash a for 2h"
   expect trace_of(chain + crashes) == ["0d 00:00:00  a crashes", "0d 03:00:00  a restarts"]
