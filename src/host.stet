@@ -44,6 +44,8 @@ pub fn Host.into_store(take self) -> Store {
 }
 
 pub fn Host.handle(edit self, input: Input) -> Output {
+  claim @store.owner == old @store.owner and @store.record_limit == old @store.record_limit
+
   // A message is posted only if it never has been, and the store's history misses no post.
   claim if result.posted is some(post) {
     not (old @store.posted).has(post.id) and @store.posted == old @store.posted + [post.id]
@@ -62,6 +64,15 @@ pub fn Host.handle(edit self, input: Input) -> Output {
     result.posted is some(post) and post.id.origin == @store.owner and post.text == text
   }
 
+  // A post's path is the way that it came, and then this host.
+  claim if result.posted is some(post) {
+    if input is :receive(_, :message(message)) {
+      post.path == message.path + [@store.owner]
+    } else {
+      post.path == [@store.owner]
+    }
+  }
+
   // Whatever is posted is queued for the neighbors that it hasn't visited.
   claim if result.posted is some(post) { is_queued(post, old @store.outboxes, @store.outboxes) }
 
@@ -71,6 +82,14 @@ pub fn Host.handle(edit self, input: Input) -> Output {
       (@store.outboxes.get(neighbor) is some(kept) and kept.has(message))
         or is_confirmation(input, neighbor, message.id)
     }
+  }
+
+  // A call opens with a hello, and stays as it is until the peer's hello or a hang-up.
+  claim match input {
+    :connect(peer) => @call == Call { peer } and result.packets is [:hello(_)]
+    :hang_up => @call is none
+    :receive(from, :hello(_)) => @call == old @call or old @call == Call { peer: from }
+    else => @call == old @call
   }
 
   // The first hello of a call is answered with every queued message that the peer lacks.
