@@ -29,9 +29,16 @@ type Call { peer: HostId, has_sent_messages: Bool = false }
 // `store` is on the disk, and `call` is only in memory.
 pub type Host { pub readonly store: Store, call: Call? = none }
 
+pub spec fn Host.is_on_line(self, peer: HostId) -> Bool {
+  @call is some(call) and call.peer == peer
+}
+
+// It's on a call with this peer, and hasn't yet answered a hello.
+pub spec fn Host.awaits_hello(self, peer: HostId) -> Bool { @call == Call { peer } }
+
 // Starts a host from what's on its disk, for the first time or after a crash.
 pub fn Host.start(take store: Store) -> Host {
-  claim identical(result.store, old store)
+  claim identical(result.store, old store) and result.call is none
 
   Host { store }
 }
@@ -64,6 +71,15 @@ pub fn Host.handle(edit self, input: Input) -> Output {
     result.posted is some(post) and post.id.origin == @store.owner and post.text == text
   }
 
+  // Nothing else is ever posted.
+  claim if result.posted is some(post) {
+    match input {
+      :write(_) => true
+      :receive(_, :message(message)) => post.id == message.id and post.text == message.text
+      else => false
+    }
+  }
+
   // A post's path is the way that it came, and then this host.
   claim if result.posted is some(post) {
     if input is :receive(_, :message(message)) {
@@ -84,16 +100,49 @@ pub fn Host.handle(edit self, input: Input) -> Output {
     }
   }
 
-  // A call opens with a hello, and stays as it is until the peer's hello or a hang-up.
+  // It does leave then. Unless there's a post, nothing joins an outbox or moves within one.
+  claim if result.posted is none {
+    every neighbor, outbox in old @store.outboxes {
+      @store.outboxes.get(neighbor)
+        == outbox.filter(message => not is_confirmation(input, neighbor, message.id))
+    }
+  }
+
+  // Each neighbor keeps its outbox, even when it's empty, and nobody else gets one.
+  claim every host: HostId { @store.outboxes.has(host) == (old @store.outboxes).has(host) }
+
+  // A call stays as it is until the peer's first hello or a hang-up.
   claim match input {
-    :connect(peer) => @call == Call { peer } and result.packets is [:hello(_)]
+    :connect(peer) => @awaits_hello(peer)
     :hang_up => @call is none
-    :receive(from, :hello(_)) => @call == old @call or old @call == Call { peer: from }
+    :receive(from, :hello(_)) if (old self).awaits_hello(from) => {
+      @is_on_line(from) and not @awaits_hello(from)
+    }
     else => @call == old @call
   }
 
+  // This is all that a host ever says. A call opens with a hello. The peer's first hello gets
+  // what's still queued for it, oldest first, and then `done`. The peer's `done` gets a receipt.
+  claim match input {
+    :connect(_) => result.packets is [:hello(_)]
+    :receive(from, :hello(_)) if (old self).awaits_hello(from) => {
+      result.packets == @store.outboxes[from].map(message => Packet.message(message)) + [:done]
+    }
+    :receive(from, :done) if (old self).is_on_line(from) => result.packets is [:receipt(_)]
+    else => result.packets.is_empty()
+  }
+
+  // A message is sent only to a neighbor that it was queued for, and whose hello lacks it.
+  claim every packet in result.packets {
+    if packet is :message(message) {
+      input is :receive(from, :hello(summary))
+        and (old @store.outboxes)[from].has(message)
+        and not summary.has(message.id)
+    }
+  }
+
   // The first hello of a call is answered with every queued message that the peer lacks.
-  claim if input is :receive(from, :hello(summary)) and old @call == Call { peer: from } {
+  claim if input is :receive(from, :hello(summary)) and (old self).awaits_hello(from) {
     every message in (old @store.outboxes)[from] {
       summary.has(message.id) or result.packets.has(:message(message))
     }
@@ -105,6 +154,9 @@ pub fn Host.handle(edit self, input: Input) -> Output {
       every id: MessageId { summary.has(id) == @store.posted.has(id) }
     }
   }
+
+  // An order to prune leaves only the records that wait behind a missing message.
+  claim if input is :prune { @store.seen.is_within(0) }
 
   match input {
     :write(text) => Output { posted: @store.write(text) }

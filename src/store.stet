@@ -25,12 +25,18 @@ pub type Store {
   claim @last_number >= 0
   claim every id in @posted { id.origin != @owner or id.number <= @last_number }
 
+  // No number is skipped, since other hosts would wait for it forever, and never prune past it.
+  claim every id: MessageId {
+    if id.origin == @owner and id.number <= @last_number { @posted.has(id) }
+  }
+
   // Records don't pile up.
   claim @seen.is_within(@record_limit)
 
 pub fn Store.new(owner: HostId, neighbors: [HostId], record_limit: Size) -> Store {
   claim result.owner == owner and result.record_limit == record_limit and result.posted.is_empty()
-  claim every neighbor in neighbors { result.outboxes.has(neighbor) }
+  claim every host: HostId { result.outboxes.has(host) == neighbors.has(host) }
+  claim every _, outbox in result.outboxes { outbox.is_empty() }
 
   Store {
     owner,
@@ -45,7 +51,7 @@ pub spec fn is_queued(
   before: Map<HostId, List<Message>>,
   after: Map<HostId, List<Message>>,
 ) -> Bool {
-  every neighbor, outbox in before {
+  (every neighbor, _ in after { before.has(neighbor) }) and every neighbor, outbox in before {
     after.get(neighbor) == if message.path.has(neighbor) { outbox } else { outbox + [message] }
   }
 }
@@ -120,6 +126,7 @@ pub fn Store.confirm(edit self, neighbor: HostId, summary: Seen) {
       }
   }
 
+  claim every host, _ in @outboxes { (old @outboxes).has(host) }
   claim identical(self, Store { ..old self, outboxes: @outboxes })
 
   edit outbox = @outboxes.get(neighbor) else panic("calls are only made between neighbors")
