@@ -4,7 +4,8 @@ import random
 import ./clock { Seconds }
 import ./event { Call, CrashPoint, Envelope, Event }
 import ./faults { Faults }
-import ./host { Host, Input, Packet }
+import ./fleet { Fleet }
+import ./host { Input, Packet }
 import ./message { HostId }
 import ./scenario { Action, Scenario }
 import ./store { Store }
@@ -17,39 +18,12 @@ const longest_redial = 300
 type Line { call: Call, waiting: Deque<Envelope> = Deque() }
 type LineId = distinct Int
 
-// All that's left of a host that has crashed is its disk.
-type Machine = up(Host) | down(disk: Store, until: Seconds)
-
-// These two move the disk from one state to the other, since a backlog can be too large to copy.
-fn Machine.stopped(take self, back_at: Seconds) -> Machine {
-  match take self {
-    :up(host) => :down(host.into_store(), back_at)
-    :down(disk, until) => :down(disk, max(until, back_at))
-  }
-}
-
-fn Machine.started(take self) -> Machine {
-  match take self {
-    :up(host) => :up(host)
-    :down(disk, _) => :up(Host.start(disk))
-  }
-}
-
+// What the simulator keeps for each host, apart from its machine.
 type Node {
-  machine: Machine,
   // A host has one modem, so it's on at most one line.
   line: LineId? = none,
   // What its users are waiting to write. They try again when it restarts.
   drafts: Deque<Text> = Deque(),
-}
-
-fn Node.is_up(self) -> Bool { @machine is :up(_) }
-
-fn Node.store(self) -> read Store {
-  match @machine {
-    :up(host) => host.store
-    :down(disk, _) => disk
-  }
 }
 
 type Task = order(Int) | redial(Call) | transmit(LineId) | arrive(Envelope) | restart(HostId)
@@ -63,6 +37,7 @@ fn is_sooner(a: Appointment, b: Appointment) -> Bool { (a.at, a.rank) < (b.at, b
 type Network {
   scenario: Scenario,
   rng: random.Rng,
+  fleet: Fleet,
   nodes: List<Node>,
   faults: Faults = Faults.new(),
   now: Seconds = 0,
@@ -76,15 +51,11 @@ type Network {
 }
 
 fn Network.new(scenario: Scenario) -> Network {
-  nodes = scenario.hosts().map(id => {
-    disk = Store(id, scenario.sites[Int(id)].neighbors, scenario.record_limit)
-    Node { machine: :up(Host.start(disk)) }
-  })
-
   var network = Network {
     scenario,
     rng: random.new(scenario.seed),
-    nodes,
+    fleet: Fleet(scenario.sites, scenario.record_limit),
+    nodes: List.filled(scenario.sites.size, Node {}),
     next_rank: scenario.orders.size,
   }
 
@@ -109,12 +80,11 @@ fn Network.schedule(edit self, wait: Seconds, take task: Task) {
 
 // Gives a host one input, reports what it did with any message, and queues its packets on its line.
 fn Network.give(edit self, id: HostId, input: Input) {
-  :up(host) = edit @node(id).machine else panic("a host that's down is given nothing")
-  output = host.handle(input)
+  output = @fleet.give(id, input)
   if output.posted is some(message) {
     @events.push(if input is :write(_) { :written(id, message) } else { :posted(id, message) })
   } else if input is :receive(_, :message(message)) {
-    was_pruned = not @node(id).store().seen.has_record(message.id)
+    was_pruned = not @fleet.store(id).seen.has_record(message.id)
     @events.push(:refused(id, message.id, was_pruned))
   }
 
@@ -139,13 +109,11 @@ fn Network.give_at_risk(edit self, id: HostId, input: Input) -> Bool {
   is_saved
 }
 
-// A host that's already down stays down until the later of its two times.
 fn Network.crash(edit self, id: HostId, point: CrashPoint, downtime: Seconds) {
   back_at = @now + downtime
   @schedule_restart(id, back_at)
-  edit node = @node(id)
-  was_up = node.is_up()
-  node.machine = node.machine.stopped(back_at)
+  was_up = @fleet.is_up(id)
+  @fleet.crash(id, back_at)
   if not was_up { return }
 
   @events.push(:crashed(id, point))
@@ -153,23 +121,22 @@ fn Network.crash(edit self, id: HostId, point: CrashPoint, downtime: Seconds) {
 }
 
 fn Network.restart_if_due(edit self, id: HostId) {
-  if @node(id).machine is :down(_, until) and until <= @now {
-    edit node = @node(id)
-    node.machine = node.machine.started()
+  if @fleet.is_due_to_restart(id, @now) {
+    @fleet.restart(id)
     @events.push(:restarted(id))
     @write_drafts(id)
   }
 }
 
 fn Network.write_drafts(edit self, id: HostId) {
-  while @node(id).is_up() and @node(id).drafts.pop_front() is some(text) {
+  while @fleet.is_up(id) and @node(id).drafts.pop_front() is some(text) {
     if not @give_at_risk(id, :write(text)) { @node(id).drafts.push_front(text) }
   }
 }
 
 fn Network.dial(edit self, call: Call) {
-  if not @node(call.caller).is_up() { return }
-  if not @node(call.callee).is_up() or @faults.is_cut(call.caller, call.callee, @now) {
+  if not @fleet.is_up(call.caller) { return }
+  if not @fleet.is_up(call.callee) or @faults.is_cut(call.caller, call.callee, @now) {
     @events.push(:unanswered(call))
     return
   }
@@ -211,7 +178,7 @@ fn Network.close(edit self, id: LineId) -> Call {
   line = @lines.swap_remove(id) else panic("only an open line is closed")
   for end in [line.call.caller, line.call.callee] {
     @node(end).line = none
-    if @node(end).is_up() { @give(end, :hang_up) }
+    if @fleet.is_up(end) { @give(end, :hang_up) }
   }
 
   line.call
@@ -249,7 +216,7 @@ fn Network.send(edit self, take envelope: Envelope) {
 }
 
 fn Network.deliver(edit self, take envelope: Envelope) {
-  if @node(envelope.to).is_up() {
+  if @fleet.is_up(envelope.to) {
     _ = @give_at_risk(envelope.to, :receive(envelope.from, take envelope.packet))
   } else {
     @events.push(:lost(envelope))
@@ -262,9 +229,9 @@ fn Network.cut(edit self, a: HostId, b: HostId, duration: Seconds) {
 }
 
 fn Network.prune(edit self, id: HostId) {
-  before = @node(id).store().seen.record_count()
+  before = @fleet.store(id).seen.record_count()
   @give(id, :prune)
-  @events.push(:pruned(id, before - @node(id).store().seen.record_count()))
+  @events.push(:pruned(id, before - @fleet.store(id).seen.record_count()))
 }
 
 fn Network.act(edit self, action: Action) {
@@ -277,7 +244,7 @@ fn Network.act(edit self, action: Action) {
       call = Call { caller, callee }
       if not @redialing.has(call) { @dial(call) }
     }
-    :prune(id) => if @node(id).is_up() { @prune(id) }
+    :prune(id) => if @fleet.is_up(id) { @prune(id) }
     :crash(id, downtime) => @crash(id, :between_steps, downtime)
     :cut(a, b, duration) => @cut(a, b, duration)
     :trap(trap) => @faults.add_trap(trap)
@@ -322,5 +289,5 @@ pub fn run<E>(scenario: Scenario, observe: fn(Seconds, Event) fails E) -> List<S
     for text in network.node(id).drafts { observe(scenario.end, :never_written(id, text)) }
   }
 
-  network.nodes.map(node => copy node.store())
+  scenario.hosts().map(id => copy network.fleet.store(id))
 }
