@@ -1,8 +1,8 @@
 // The machines that all of the hosts run on. Only this module can give a host an input, or crash or
 // restart it.
 import ./clock { Seconds }
-import ./host { Host, Input, Output }
-import ./message { HostId }
+import ./host { Host, Input, Output, Packet }
+import ./message { HostId, Message, MessageId }
 import ./scenario { Site }
 import ./store { Store }
 
@@ -33,8 +33,71 @@ fn Machine.started(take self) -> Machine {
 
 // A HostId is a position in `machines`.
 pub type Fleet { machines: List<Machine> }
+  claim every index, machine in @machines { machine.store().owner == HostId(index) }
+
+  // No message is dropped on the way. What a host has posted, each of its neighbors has posted too,
+  // or else it's still queued for that neighbor.
+  claim every host: HostId, neighbor: HostId, id: MessageId {
+    if @is_linked(host, neighbor) and @has_posted(host, id) {
+      @has_posted(neighbor, id) or @outbox(host, neighbor).any(message => message.id == id)
+    }
+  }
+
+  claim every host: HostId, neighbor: HostId {
+    if @is_linked(host, neighbor) {
+      every message in @outbox(host, neighbor) { @is_genuine(message) }
+    }
+  }
+
+pub spec fn Fleet.has(self, host: HostId) -> Bool { 0 <= Int(host) < @machines.size }
+
+pub spec fn Fleet.is_linked(self, host: HostId, neighbor: HostId) -> Bool {
+  @has(host) and @machines[Int(host)].store().outboxes.has(neighbor)
+}
+
+pub spec fn Fleet.outbox(self, host: HostId, neighbor: HostId) -> [Message] {
+  if @is_linked(host, neighbor) { @machines[Int(host)].store().outboxes[neighbor] } else { [] }
+}
+
+pub spec fn Fleet.has_posted(self, host: HostId, id: MessageId) -> Bool {
+  @has(host) and @machines[Int(host)].store().posted.has(id)
+}
+
+// Its origin and every host on its path have posted it.
+pub spec fn Fleet.is_genuine(self, message: Message) -> Bool {
+  @has_posted(message.id.origin, message.id)
+    and every host in message.path { @has_posted(host, message.id) }
+}
+
+// A host only says what's true, and that stays true however long the packet takes to arrive.
+pub spec fn Fleet.is_truthful(self, from: HostId, packet: Packet) -> Bool {
+  match packet {
+    :hello(summary) | :receipt(summary) => {
+      every id: MessageId {
+        if summary.has(id) { @has_posted(from, id) }
+      }
+    }
+    :message(message) => @is_genuine(message)
+    :done => true
+  }
+}
+
+// The hosts and links are the same, and no host has forgotten a post.
+pub spec fn Fleet.follows(self, earlier: Fleet) -> Bool {
+  (every host: HostId { @has(host) == earlier.has(host) })
+    and (every a: HostId, b: HostId { @is_linked(a, b) == earlier.is_linked(a, b) })
+    and every host: HostId, id: MessageId {
+      if earlier.has_posted(host, id) { @has_posted(host, id) }
+    }
+}
 
 pub fn Fleet.new(sites: [Site], record_limit: Size) -> Fleet {
+  claim every host: HostId { result.has(host) == (0 <= Int(host) < sites.size) }
+  claim every host: HostId, neighbor: HostId {
+    result.is_linked(host, neighbor)
+      == (result.has(host) and sites[Int(host)].neighbors.has(neighbor))
+  }
+
   Fleet {
     machines: List.filled_by(sites.size, index => {
       Machine.up(Host.start(Store(HostId(index), sites[index].neighbors, record_limit)))
@@ -51,17 +114,25 @@ pub fn Fleet.is_due_to_restart(self, id: HostId, now: Seconds) -> Bool {
 }
 
 pub fn Fleet.give(edit self, id: HostId, input: Input) -> Output {
+  proved require if input is :receive(from, packet) { @is_truthful(from, packet) }
+  claim @follows(old self)
+  claim every packet in result.packets { @is_truthful(id, packet) }
+
   :up(host) = edit @machines[Int(id)] else panic("a host that's down is given nothing")
   host.handle(input)
 }
 
 // A host that's already down stays down until the later of its two times.
 pub fn Fleet.crash(edit self, id: HostId, back_at: Seconds) {
+  claim @follows(old self)
+
   edit machine = @machines[Int(id)]
   machine = machine.stopped(back_at)
 }
 
 pub fn Fleet.restart(edit self, id: HostId) {
+  claim @follows(old self)
+
   edit machine = @machines[Int(id)]
   machine = machine.started()
 }

@@ -49,6 +49,16 @@ type Network {
   // What has happened since the observer was last told.
   events: List<Event> = [],
 }
+  // No packet is forged or garbled, whether it's waiting on a line or is going to arrive late.
+  claim every _, line in @lines {
+    every envelope in line.waiting { @fleet.is_truthful(envelope.from, envelope.packet) }
+  }
+
+  claim every appointment in @agenda.items() { is_truthful(@fleet, appointment.task) }
+
+spec fn is_truthful(fleet: Fleet, task: Task) -> Bool {
+  if task is :arrive(envelope) { fleet.is_truthful(envelope.from, envelope.packet) } else { true }
+}
 
 fn Network.new(scenario: Scenario) -> Network {
   var network = Network {
@@ -74,12 +84,16 @@ fn Network.schedule_order(edit self, index: Int, at: Seconds) {
 }
 
 fn Network.schedule(edit self, wait: Seconds, take task: Task) {
+  proved require is_truthful(@fleet, task)
+
   @agenda.push(Appointment { at: @now + wait, rank: @next_rank, task }, is_sooner)
   @next_rank += 1
 }
 
 // Gives a host one input, reports what it did with any message, and queues its packets on its line.
 fn Network.give(edit self, id: HostId, input: Input) {
+  proved require if input is :receive(from, packet) { @fleet.is_truthful(from, packet) }
+
   output = @fleet.give(id, input)
   if output.posted is some(message) {
     @events.push(if input is :write(_) { :written(id, message) } else { :posted(id, message) })
@@ -98,6 +112,8 @@ fn Network.give(edit self, id: HostId, input: Input) {
 
 // Like `give`, but the host may crash while it's at work. Returns false if it did so before saving.
 fn Network.give_at_risk(edit self, id: HostId, input: Input) -> Bool {
+  proved require if input is :receive(from, packet) { @fleet.is_truthful(from, packet) }
+
   downtime = @faults.strikes_for(:crash, edit @rng) else {
     @give(id, input)
     return true
@@ -199,6 +215,8 @@ fn Network.transmit(edit self, id: LineId) {
 
 // A late copy arrives whatever has become of its call.
 fn Network.send(edit self, take envelope: Envelope) {
+  proved require @fleet.is_truthful(envelope.from, envelope.packet)
+
   fate = @faults.fate(envelope, edit @rng)
   if fate.repeat is some(wait) {
     @events.push(:repeated(envelope, wait))
@@ -216,6 +234,8 @@ fn Network.send(edit self, take envelope: Envelope) {
 }
 
 fn Network.deliver(edit self, take envelope: Envelope) {
+  proved require @fleet.is_truthful(envelope.from, envelope.packet)
+
   if @fleet.is_up(envelope.to) {
     _ = @give_at_risk(envelope.to, :receive(envelope.from, take envelope.packet))
   } else {
@@ -263,6 +283,8 @@ fn Network.follow_order(edit self, index: Int) {
 }
 
 fn Network.perform(edit self, take task: Task) {
+  proved require is_truthful(@fleet, task)
+
   match take task {
     :order(index) => @follow_order(index)
     :redial(call) => {
