@@ -63,6 +63,10 @@ pub spec fn Fleet.has_posted(self, host: HostId, id: MessageId) -> Bool {
   @has(host) and @machines[Int(host)].store().posted.has(id)
 }
 
+pub spec fn Fleet.awaits_hello(self, host: HostId, peer: HostId) -> Bool {
+  @has(host) and @machines[Int(host)] is :up(running) and running.awaits_hello(peer)
+}
+
 // Its origin and every host on its path have posted it.
 pub spec fn Fleet.is_genuine(self, message: Message) -> Bool {
   @has_posted(message.id.origin, message.id)
@@ -117,6 +121,24 @@ pub fn Fleet.give(edit self, id: HostId, input: Input) -> Output {
   proved require if input is :receive(from, packet) { @is_truthful(from, packet) }
   claim @follows(old self)
   claim every packet in result.packets { @is_truthful(id, packet) }
+
+  // Once a message has arrived, the host has posted it, now or earlier. There's no exception.
+  claim if input is :receive(_, :message(message)) { @has_posted(id, message.id) }
+
+  // A call opens with a hello, and what one host does leaves the others' calls alone.
+  claim if input is :connect(peer) { @awaits_hello(id, peer) and result.packets is [:hello(_)] }
+  claim every other: HostId, peer: HostId {
+    other == id or @awaits_hello(other, peer) == (old self).awaits_hello(other, peer)
+  }
+
+  // The reply to a call's first hello has every message that the peer lacks, however old the hello.
+  claim if input is :receive(peer, :hello(_)) and (old self).awaits_hello(id, peer) {
+    every posted: MessageId {
+      if @has_posted(id, posted) and not @has_posted(peer, posted) {
+        result.packets.any(packet => packet is :message(message) and message.id == posted)
+      }
+    }
+  }
 
   :up(host) = edit @machines[Int(id)] else panic("a host that's down is given nothing")
   host.handle(input)
