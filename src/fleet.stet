@@ -31,9 +31,23 @@ fn Machine.started(take self) -> Machine {
   }
 }
 
-// A HostId is a position in `machines`.
-pub type Fleet { machines: List<Machine> }
+pub type Fleet {
+  // A HostId is a position in this list.
+  machines: List<Machine>,
+  // Every message that a user has written anywhere. It exists only in proofs.
+  written: ProofOnly<List<(MessageId, Text)>> = proof_only([]),
+}
   claim every index, machine in @machines { machine.store().owner == HostId(index) }
+
+  // An ID stands for one message, and every host posts only what was written.
+  claim every (id, _) in @written { @has_posted(id.origin, id) }
+  claim every index, (id, _) in @written {
+    every (earlier, _) in @written[..index] { earlier != id }
+  }
+
+  claim every host: HostId, id: MessageId {
+    if @has_posted(host, id) { @has_posted(id.origin, id) }
+  }
 
   // No message is dropped on the way. What a host has posted, each of its neighbors has posted too,
   // or else it's still queued for that neighbor.
@@ -67,9 +81,9 @@ pub spec fn Fleet.awaits_hello(self, host: HostId, peer: HostId) -> Bool {
   @has(host) and @machines[Int(host)] is :up(running) and running.awaits_hello(peer)
 }
 
-// Its origin and every host on its path have posted it.
+// A user wrote this text under this ID, and every host on its path has posted it.
 pub spec fn Fleet.is_genuine(self, message: Message) -> Bool {
-  @has_posted(message.id.origin, message.id)
+  @written.has((message.id, message.text))
     and every host in message.path { @has_posted(host, message.id) }
 }
 
@@ -86,9 +100,10 @@ pub spec fn Fleet.is_truthful(self, from: HostId, packet: Packet) -> Bool {
   }
 }
 
-// The hosts and links are the same, and no host has forgotten a post.
+// The hosts and links are the same, and nothing that was written or posted has been forgotten.
 pub spec fn Fleet.follows(self, earlier: Fleet) -> Bool {
-  (every host: HostId { @has(host) == earlier.has(host) })
+  (every message in earlier.written { @written.has(message) })
+    and (every host: HostId { @has(host) == earlier.has(host) })
     and (every a: HostId, b: HostId { @is_linked(a, b) == earlier.is_linked(a, b) })
     and every host: HostId, id: MessageId {
       if earlier.has_posted(host, id) { @has_posted(host, id) }
@@ -122,6 +137,14 @@ pub fn Fleet.give(edit self, id: HostId, input: Input) -> Output {
   claim @follows(old self)
   claim every packet in result.packets { @is_truthful(id, packet) }
 
+  // A post has the text that was written under its ID, and a path that it really took.
+  claim if result.posted is some(post) { @is_genuine(post) }
+  claim if input is :write(text) {
+    result.posted is some(post) and @written == old @written + [(post.id, text)]
+  } else {
+    @written == old @written
+  }
+
   // Once a message has arrived, the host has posted it, now or earlier. There's no exception.
   claim if input is :receive(_, :message(message)) { @has_posted(id, message.id) }
 
@@ -141,7 +164,12 @@ pub fn Fleet.give(edit self, id: HostId, input: Input) -> Output {
   }
 
   :up(host) = edit @machines[Int(id)] else panic("a host that's down is given nothing")
-  host.handle(input)
+  output = host.handle(input)
+  if input is :write(text) and output.posted is some(post) {
+    @written = proof_only(@written + [(post.id, text)])
+  }
+
+  output
 }
 
 // A host that's already down stays down until the later of its two times.
