@@ -173,3 +173,88 @@ test "a message that turns up after a later one, a prune and a crash is posted" 
 
   expect events_with("posts", chain + orders) == ["b posts a:2 (a > b)", "b posts a:1 (a > b)"]
 }
+
+// In this call, each packet takes a second: a's hello at 1s, b's hello at 2s, b's done at 3s, a:1
+// at 4s, a's done at 5s, a's receipt at 6s and b's receipt at 7s.
+const one_call = chain + "at 0s write a Hi\nat 0s call a b\n"
+
+// Turns a fault on for just the packet that's sent at this second.
+fn only_at(second: Int, fault: Str, longest: Str) -> Text {
+  "at {second}s randomly {fault} 100% up to {longest}\nat {second + 1}s calm\n"
+}
+
+fn disks_after(text: Str) -> List<Store> {
+  run(parser.parse(text), (_, _) => {})
+}
+
+test "a late packet of any kind turns up when the trace says, and is lost if its host is down" {
+  second = each(1..=7)
+  fault = each("delay", "repeat")
+  orders = only_at(second, fault, "20h") + "at 10s crash a for 2d\nat 10s crash b for 2d"
+  var promised = List<(Seconds, Envelope)>(), lost = List<(Seconds, Envelope)>()
+  _ = run(parser.parse(one_call + orders), (at, event) => {
+    if event is :delayed(envelope, wait) | :repeated(envelope, wait) {
+      promised.push((at + wait, envelope))
+    }
+
+    if event is :lost(envelope) { lost.push((at, envelope)) }
+  })
+
+  expect promised.size == 1 and lost == promised
+}
+
+test "a late receipt or hello still empties the outbox" {
+  // The receipt is lost, so the message stays queued until b's hello in a second call.
+  no_receipt = one_call + "at 7s randomly lose 100%\nat 8s calm\n"
+  expect disks_after(no_receipt)[0].queued_count() == 1
+  expect disks_after(no_receipt + "at 1m call a b\n" + only_at(62, "delay", "20h"))[0]
+      .queued_count()
+    == 0
+  expect disks_after(one_call + only_at(7, "delay", "20h"))[0].queued_count() == 0
+}
+
+test "a hello or a done that's repeated during its call is heard twice" {
+  // Only the first hello is answered, but each done gets a receipt, which takes a second.
+  expect trace_of(one_call + only_at(2, "repeat", "1s")).last()
+    == "0d 00:00:07  call from a to b ends"
+  expect trace_of(one_call + only_at(3, "repeat", "1s")).last()
+    == "0d 00:00:08  call from a to b ends"
+}
+
+test "a late packet arrives even if its link is cut, or calm has come" {
+  meanwhile = each("cut a b for 1d", "calm")
+  expect trace_of(one_call + "at 0s delay a:1 to b by 1h\nat 1m {meanwhile}").last()
+    == "0d 01:00:04  b posts a:1 (a > b)"
+  expect trace_of(one_call + "at 0s repeat a:1 to b after 1h\nat 1m {meanwhile}").last()
+    == "0d 01:00:04  b refuses a copy of a:1 (it has a record)"
+}
+
+// Runs `one_call` with a crash at the packet that's sent at this second, for each of many seeds.
+fn crashes_at(second: Int) -> List<(CrashPoint, List<Store>)> {
+  List.filled_by(20, seed => {
+    var points = List<CrashPoint>()
+    text = one_call + only_at(second, "crash", "1m") + "seed {seed}"
+    disks = run(parser.parse(text), (_, event) => {
+      if event is :crashed(_, point) { points.push(point) }
+    })
+
+    expect points.size == 1
+    (points[0], disks)
+  })
+}
+
+test "a packet is on the disk after a crash only if the host had saved it" {
+  at_message = crashes_at(4)
+  at_receipt = crashes_at(7)
+  for (point, disks) in at_message {
+    expect disks[1].seen.record_count() == if point == :after_save { 1 } else { 0 }
+  }
+
+  for (point, disks) in at_receipt {
+    expect disks[0].queued_count() == if point == :after_save { 0 } else { 1 }
+  }
+
+  for crashes in [at_message, at_receipt] {
+    expect Set.of(crashes.map(crash => crash.0)) == Set.of([CrashPoint.before_save, :after_save])
+  }
+}
