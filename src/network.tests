@@ -258,3 +258,8 @@ test "a packet is on the disk after a crash only if the host had saved it" {
     expect Set.of(crashes.map(crash => crash.0)) == Set.of([CrashPoint.before_save, :after_save])
   }
 }
+
+test "a trap that's waiting when calm comes still catches its packet" {
+  expect events_with("lost", hourly + "at 0s lose a:1 to b\nat 1m calm")
+    == ["a:1 from a to b is lost"]
+}
