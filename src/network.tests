@@ -263,3 +263,52 @@ test "a trap that's waiting when calm comes still catches its packet" {
   expect events_with("lost", hourly + "at 0s lose a:1 to b\nat 1m calm")
     == ["a:1 from a to b is lost"]
 }
+
+// Every ten minutes, a takes up the modem at b.
+const collisions = "hosts a b c\nlink a b\nlink b c\nat 0s every 10m call a b\n"
+
+test "a redial comes after 30 seconds to 5 minutes, whichever end was busy" {
+  call = each("c b", "b c")
+  var busy_at: Seconds? = none, waits = Set<Int>()
+  _ = run(parser.parse(collisions + "at 0s every 10m call {call}\nend 20d"), (at, event) => {
+    if event is :busy(_) { busy_at = at }
+    if event is :connected(_) and busy_at.take() is some(earlier) { waits.add(at - earlier) }
+  })
+
+  expect waits.keys().sorted() == List.filled_by(271, index => 30 + index)
+}
+
+test "orders for a call are skipped while its redial is waiting" {
+  expect events_with("from c", chain + "at 0s call a b\nat 0s every 1s until 29s call c b")
+    == ["call from c to b finds a modem busy", "call from c to b connects", "call from c to b ends"]
+}
+
+test "a call that gets no answer isn't redialed" {
+  expect events_with("call", chain + "at 0s {each("crash b", "cut a b")} for 10s\nat 0s call a b")
+    == ["call from a to b gets no answer"]
+}
+
+test "a host that's down skips its calls and prunes" {
+  expect events_with("", chain + "at 0s crash a for 1h\nat 1m call a b\nat 1m prune a")
+    == ["a crashes", "a restarts"]
+}
+
+test "a packet takes another second for each whole 240 bytes" {
+  (size, second) = each((239, 3), (240, 4), (479, 4), (480, 5))
+  expect trace_of(chain + "at 0s write a {"x".repeat(size)}\nat 0s call b a")
+    .has("0d 00:00:0{second}  b posts a:1 (a > b)")
+}
+
+test "messages that waited for a host are written in order, however often it crashes" {
+  writes = "at 0s crash a for 1h\nat 1s write a One\nat 2s write a Two\nat 3s write a Three\n"
+  text = chain + writes + "at 0s randomly crash 100% up to 1m\nseed {each(0..10)}"
+  expect disks_after(text)[0].outboxes[HostId(1)].map(message => message.text)
+    == ["One", "Two", "Three"]
+}
+
+test "a host keeps as many records as the scenario allows, or else 16" {
+  (setting, limit) = each(("records 3", 3), ("", 16))
+  writes = "{chain}{setting}\nat 1s every 1s until"
+  expect disks_after("{writes} {limit}s write a Hi")[0].seen.record_count() == limit
+  expect disks_after("{writes} {limit + 1}s write a Hi")[0].seen.record_count() == 0
+}
