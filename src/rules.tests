@@ -1,5 +1,7 @@
 // Tests the rules in NOTES.md on whole networks, with generated shapes, messages and faults. The
 // expectations are worked out here from the scenario, without the ledger.
+import ./clock { Seconds }
+import ./event { Call, Envelope, Event }
 import ./ledger { Ledger }
 import ./message { HostId, MessageId }
 import ./network
@@ -87,13 +89,89 @@ fn World.text(self) -> Text {
   text
 }
 
+// A call that's in progress, and what its two ends had posted when it began.
+data OpenCall { call: Call, owed: Set<MessageId>, is_good: Bool = true }
+
+// Follows a run's events, to check that the simulated network does what it says.
+type Watcher {
+  posted: List<Set<MessageId>>,
+  down: Set<HostId> = Set(),
+  calls: List<OpenCall> = [],
+  // The late messages that haven't yet turned up, with when and where they're due.
+  late: List<(Seconds, HostId, MessageId)> = [],
+}
+
+fn has_end(call: Call, host: HostId) -> Bool { call.caller == host or call.callee == host }
+
+// src/delivery.stet proves that a good call gives both ends all that either had. This checks that
+// the simulator's calls do so too, with late packets and everything else going on around them.
+fn Watcher.follow_calls(edit self, event: Event) {
+  match event {
+    :connected(call) => {
+      for end in [call.caller, call.callee] {
+        expect not @down.has(end) and not @calls.any(open => has_end(open.call, end))
+      }
+
+      owed = @posted[Int(call.caller)].union(@posted[Int(call.callee)])
+      @calls.push(OpenCall { call, owed })
+    }
+    :lost(envelope) | :delayed(envelope, _) => for edit open in @calls {
+      if has_end(open.call, envelope.from) and has_end(open.call, envelope.to) {
+        open.is_good = false
+      }
+    }
+    :hung_up(call) | :dropped(call) => {
+      open = @calls.remove(@calls.find_where(each => each.call == call) else panic("it connected"))
+      if open.is_good and event is :hung_up(_) {
+        for end in [call.caller, call.callee] { expect @posted[Int(end)].has_all(open.owed) }
+      }
+    }
+    else => {}
+  }
+}
+
+// A late message is posted, refused, lost or crashed on, at the second that the trace gave for it.
+fn Watcher.follow_late_messages(edit self, at: Seconds, event: Event) {
+  expect @late.all(((due, _, _)) => due >= at)
+  match event {
+    :delayed(envelope, wait) | :repeated(envelope, wait) => {
+      if envelope.packet is :message(message) { @late.push((at + wait, envelope.to, message.id)) }
+    }
+    :posted(host, message) | :lost(Envelope { to: host, packet: :message(message), .. }) => {
+      @turn_up(at, host, message.id)
+    }
+    :refused(host, id, _) => @turn_up(at, host, id)
+    :crashed(host, :before_save) => @late.retain(((due, to, _)) => (due, to) != (at, host))
+    else => {}
+  }
+}
+
+fn Watcher.turn_up(edit self, at: Seconds, host: HostId, id: MessageId) {
+  if @late.find((at, host, id)) is some(index) { @late.remove(index) }
+}
+
+fn Watcher.add(edit self, at: Seconds, event: Event) {
+  @follow_calls(event)
+  @follow_late_messages(at, event)
+  match event {
+    :written(host, message) | :posted(host, message) => {
+      expect not @down.has(host) and @posted[Int(host)].add(message.id)
+    }
+    :crashed(host, _) => expect @down.add(host)
+    :restarted(host) => expect @down.swap_remove(host)
+    else => {}
+  }
+}
+
 // Returns the ledger, so that a caller can see how much trouble there was.
 fn check_rules(world: World) -> Ledger {
   scenario = parser.parse(world.text())
   var boards = List.filled(world.host_count(), List<Text>())
   var texts = Map<MessageId, Text>(), ledger = Ledger(world.host_count())
+  var watcher = Watcher { posted: List.filled(world.host_count(), Set<MessageId>()) }
   stores = network.run(scenario, (at, event) => {
     ledger.add(at, event)
+    watcher.add(at, event)
     if event is :written(_, message) {
       expect not texts.has(message.id)
       texts[message.id] = message.text
@@ -121,6 +199,7 @@ fn check_rules(world: World) -> Ledger {
 
   for board in boards { expect board.sorted() == expected.sorted() }
   expect ledger.verdict() == :delivered
+  expect watcher.late.is_empty() and watcher.down.is_empty()
 
   // And all that a host still keeps is a mark for each origin.
   for store in stores {
