@@ -214,10 +214,9 @@ test "the rules hold in any network, whatever goes wrong" (world: World) {
   _ = check_rules(world)
 }
 
-test "the rules hold in a storm that brings about each of the hard cases" {
-  set_time_limit(120s)
-  ledger = check_rules(World {
-    seed: each(0..20),
+fn storm(seed: Int) -> World {
+  World {
+    seed,
     record_limit: 1,
     parents: [1, 2, 3, 4],
     extra_links: [(0, 5), (1, 4)],
@@ -229,9 +228,65 @@ test "the rules hold in a storm that brings about each of the hard cases" {
       (0, :repeat(:often, :past_the_calm)),
       (120, :crash_at_work(:sometimes, :within_a_call)),
     ],
-  })
+  }
+}
 
+test "the rules hold in a storm that brings about each of the hard cases" {
+  set_time_limit(120s)
+  ledger = check_rules(storm(each(0..20)))
   expect ledger.tallies.sum(tally => tally.refused_after_pruning) > 0
   expect ledger.tallies.sum(tally => tally.out_of_order) > 0
   expect ledger.tallies.sum(tally => tally.crashes) > 0
+}
+
+// Stops the run in the thick of its troubles, while there are still gaps.
+fn check_records(world: World, stop: Minute) {
+  var scenario = parser.parse(world.text())
+  scenario.end = stop * 60
+  var posted = List.filled(world.host_count(), Set<MessageId>())
+  stores = network.run(scenario, (_, event) => {
+    if event is :written(host, message) | :posted(host, message) {
+      posted[Int(host)].add(message.id)
+    }
+  })
+
+  for index, store in stores {
+    var record_count = 0
+    origins = posted[index].keys().group_by(id => id.origin)
+    for origin, ids in origins {
+      var missing = 1
+      while posted[index].has(MessageId { origin, number: missing }) { missing += 1 }
+
+      records = ids.filter(id => store.seen.has_record(id))
+      expect records.size <= world.record_limit or records.all(id => id.number > missing)
+      record_count += records.size
+    }
+
+    // The counts that the report shows leave nothing out.
+    expect store.seen.record_count() == record_count and store.seen.mark_count() == origins.size
+  }
+}
+
+test "at any moment, records are over the limit only behind a missing message" (
+  world: World,
+  stop: Minute,
+) {
+  set_time_limit(120s)
+  check_records(world, stop)
+}
+
+test "records in a storm are over the limit only behind a missing message" {
+  set_time_limit(120s)
+  check_records(storm(each(0..5)), each(30, 90, 150, 239))
+}
+
+fn events_of(world: World) -> List<(Seconds, Event)> {
+  var events = List<(Seconds, Event)>()
+  _ = network.run(parser.parse(world.text()), (at, event) => events.push((at, event)))
+  events
+}
+
+test "any run repeats, event for event" (world: World) {
+  set_time_limit(120s)
+  expect events_of(world) == events_of(world)
 }
