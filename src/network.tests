@@ -1,3 +1,4 @@
+import ./clock
 import ./parser
 import ./trace
 
@@ -311,4 +312,73 @@ test "a host keeps as many records as the scenario allows, or else 16" {
   writes = "{chain}{setting}\nat 1s every 1s until"
   expect disks_after("{writes} {limit}s write a Hi")[0].seen.record_count() == limit
   expect disks_after("{writes} {limit + 1}s write a Hi")[0].seen.record_count() == 0
+}
+
+test "every fault can strike every packet of a call" {
+  (second, packet, to) = each(
+    (1, "hello from a to b", "b"),
+    (2, "hello from b to a", "a"),
+    (3, "done from b to a", "a"),
+    (4, "a:1 from a to b", "b"),
+    (5, "done from a to b", "b"),
+    (6, "receipt from a to b", "b"),
+    (7, "receipt from b to a", "a"),
+  )
+
+  (fault, outcome) = each<(Text, Text)>(
+    ("lose 100%", "{packet} is lost"),
+    ("drop 100%", "call from a to b drops"),
+    ("delay 100% up to 1s", "{packet} is delayed until {clock.format(second + 1)}"),
+    ("repeat 100% up to 1s", "{packet} will be repeated at {clock.format(second + 1)}"),
+    ("crash 100% up to 1s", "{to} crashes "),
+  )
+
+  expect trace_of(one_call + "at {second}s randomly {fault}")
+    .any(line => line.starts_with("{clock.format(second)}  {outcome}"))
+}
+
+test "a packet that's both delayed and repeated turns up twice" {
+  faults = only_at(4, "delay", "1h") + only_at(4, "repeat", "1h")
+  expect events_with("a:1", one_call + faults).last_items(2)
+    == ["b posts a:1 (a > b)", "b refuses a copy of a:1 (it has a record)"]
+}
+
+test "a random crash comes before the save about half the time, and lasts up to its longest time" {
+  text = chain + "at 0s randomly crash 100% up to 5s\nat 0s every 2m write a Hi"
+  var crashed_at = 0, downtimes = Set<Int>(), points = List<CrashPoint>()
+  _ = run(parser.parse(text), (at, event) => {
+    if event is :crashed(_, point) {
+      crashed_at = at
+      points.push(point)
+    }
+
+    if event is :restarted(_) { downtimes.add(at - crashed_at) }
+  })
+
+  expect downtimes.keys().sorted() == [1, 2, 3, 4, 5]
+  expect 45 <= 100 * points.count(point => point == :before_save) / points.size <= 55
+}
+
+test "a crash that ends a second after another one keeps the host down for that second" {
+  crashes = each("crash a for 9s\nat 0s crash a for 10s", "crash a for 10s\nat 0s crash a for 9s")
+  expect trace_of(chain + "at 0s {crashes}")
+    == ["0d 00:00:00  a crashes", "0d 00:00:10  a restarts"]
+}
+
+test "a cut leaves alone the calls that its two ends are making to others" {
+  orders = "hosts d\nlink c d\nat 0s call a b\nat 0s call c d\nat 2s cut b c for 1h"
+  expect events_with("drops", chain + orders) == []
+}
+
+test "a prune doesn't count the records that wait behind a missing message" {
+  orders = "at 0s write a Two\nat 0s write a Three\nat 0s lose a:2 to b\nat 1h prune b"
+  expect events_with("prunes", one_call + orders) == ["b prunes 1 record"]
+}
+
+test "every message that's still waiting at the end is listed" {
+  expect events_with("", chain + "at 0s crash a for 2d\nat 1h every 1h until 2h write a Hi") == [
+    "a crashes",
+    "a is still down, with a user waiting to write",
+    "a is still down, with a user waiting to write",
+  ]
 }
