@@ -62,6 +62,8 @@ test "the options choose the seed and how much is shown" with scenarios {
     expect result.stdout.ends_with(
       "Seed 7: 2 of 2 messages reached every host. No rule was broken.\n"
     )
+    seed = each("0", "-7")
+    expect run_command("finished --runs 1 --seed {seed}").stdout.starts_with("Seed {seed}: ")
     expect run_command("finished --trace").stdout.starts_with("0d 00:00:00  attic writes attic:1\n")
   })
 }
@@ -76,6 +78,11 @@ test "--runs gives each seed the outcome that it has alone, and exits with the w
     outcomes = alone.map(run => "{run.stdout.lines().last() else panic("a run prints")}\n")
     expect run_command("--seed 3 --runs 10", input: lossy)
       == CommandResult { exit_code: 1, stdout: outcomes.join("") }
+
+    // A good run doesn't hide the bad ones before it.
+    last_good = alone.find_last_where(run => run.exit_code == 0) else panic("one is good")
+    expect alone[..last_good].any(run => run.exit_code == 1)
+    expect run_command("--seed 3 --runs {last_good + 1}", input: lossy).exit_code == 1
   })
 }
 

@@ -80,3 +80,26 @@ test "any line is read or refused without a panic" (start: Text, rest: Text) {
   keyword = each("", "hosts ", "link a ", "records ", "at ", "at 1h ", "at 1h write a ")
   _ = parse("hosts a b\nend 1d\n{keyword}{start} {rest}") catch _ { return }
 }
+
+fn order_of(line: Str) -> Order { parse("hosts a b\nlink a b\nend 1d\n{line}").orders[0] }
+
+test "reads each fault with its chance and its time" {
+  expect order_of("at 0s randomly lose 12.5%").action
+    == :randomly(:lose, Risk { probability: 0.125 })
+  expect order_of("at 0s randomly crash 50% up to 5d").action
+    == :randomly(:crash, Risk { probability: 0.5, longest: 432_000 })
+  expect order_of("at 0s crash b for 3d").action == :crash(b, 259_200)
+  expect order_of("at 0s cut b a for 3d").action == :cut(b, a, 259_200)
+  expect order_of("at 0s delay a:12 to b by 3d").action
+    == :trap(Trap { id: MessageId { origin: a, number: 12 }, to: b, fate: Fate { delay: 259_200 } })
+}
+
+test "`until` may be the start itself" {
+  expect order_of("at 1h every 1h until 1h calm").until == 3600
+}
+
+test "a name may have digits, dots, dashes and underscores, and its case matters" {
+  expect problem("hosts A Node-1.east_2") == "nothing"
+  expect problem("at 1h prune A").starts_with("expected a host")
+  expect problem("hosts é").starts_with("expected a name")
+}
