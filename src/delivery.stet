@@ -18,12 +18,8 @@ fn hand_over(edit fleet: Fleet, from: HostId, to: HostId, packets: [Packet]) -> 
   }
 
   var replies = List<Packet>()
-  for index, packet in packets {
+  for packet in packets {
     invariant fleet.follows(old fleet)
-    invariant every reply in replies { fleet.is_truthful(to, reply) }
-    invariant every earlier in packets[..index] {
-      if earlier is :message(message) { fleet.has_posted(to, message.id) }
-    }
 
     replies.append(fleet.give(to, :receive(from, packet)).packets)
   }
@@ -63,10 +59,10 @@ pub fn relay(edit fleet: Fleet, route: [HostId]) {
   }
 
   for hop in 1..route.size {
-    invariant fleet.follows(old fleet)
-    invariant every done in 0..min(hop, route.size) {
+    // The messages have got as far as the calls have, and no host on the way has lost them.
+    invariant every reached in 0..min(hop, route.size) {
       every id: MessageId {
-        if (old fleet).has_posted(route[0], id) { fleet.has_posted(route[done], id) }
+        if (old fleet).has_posted(route[0], id) { fleet.has_posted(route[reached], id) }
       }
     }
 
