@@ -26,6 +26,7 @@ hadn't by the end, 2 for a bad scenario or option, and 3 if a host broke a rule.
   the path. It stays queued until that neighbor's hello or receipt shows that it has it.
 
 The rules are in src/host.stet, src/store.stet and src/seen.stet, which know nothing of the simulator.
+src/fleet.stet holds all of a run's hosts, and the claims that join them.
 
 ## Scenarios
     # A line that begins with # is a comment.
@@ -70,17 +71,51 @@ host, the messages that it `posted`, how many of those came `out of order`, the 
 still keeps: `records`, `marks`, and messages `queued` for its neighbors.
 
 ## What's proved, and what's tested
-These are proved of one host, for any series of writes, packets, prunes and restarts:
-- It never posts an ID twice, and a message that's written there gets an ID that it has never used.
+### Proved of one host
+These hold for any series of writes, packets, prunes and restarts:
+- It never posts an ID twice. A message that's written there gets an ID that it has never used, and no
+  number is skipped.
 - It posts any message from another origin that it hasn't posted before, however late or out of order.
 - It has more records for an origin than the limit only while they all wait behind a missing message.
-- It queues each post for every neighbor that isn't on the path, and keeps it until that neighbor says
-  it has it. It answers the first hello of a call with every queued message that the hello lacks.
+- It queues each post for every neighbor that isn't on the path. The message leaves that outbox when
+  that neighbor says it has it, and at no other time. No outbox is ever added or removed.
+- It opens a call with a hello. It answers the peer's first hello with just the queued messages that the
+  hello lacks, in order, and then `done`. It answers the peer's `done` with a receipt, and says nothing
+  else.
 - Its hellos and receipts cover exactly the messages that it has posted.
 
-The proofs take a save to be all or nothing, as it is in the simulator.
+### Proved of all the hosts together
+These hold after every step of every simulated run, whatever the faults:
+- Whatever a host has posted, each of its neighbors has posted too, or it's still queued for that neighbor.
+- No host forgets a post, and a host that handles a message has then posted it, now or earlier.
+- An ID stands for one text. Every post has the text that was written under its ID, and every host on its
+  path has posted it.
+- No packet, however late, says that a host has a message that it hasn't.
 
-That every message reaches every host once calls get through is only tested, on generated networks and
-faults, and on runs of 100 hosts and of 100,000 messages. Repeatable runs, the simulator, the scenario
-reader and the report are only tested too. Every run is also audited as it goes, by a ledger that never
-prunes, for a double post, a reused ID, a new message that was refused or a text that nobody wrote.
+### Proved of delivery
+Start from any state that faults can leave. After one good call between two neighbors, each has every
+message that either had. After one good call on each link of a route, in order, every host on the route
+has all that the first one had. A good call is one between hosts that are up, in which no packet is lost
+or delayed and which doesn't drop.
+
+That proof, in src/delivery.stet, uses the simulator's hosts but makes its own calls, one at a time. That
+the simulator's good calls do as much, with late packets and other calls going on, is only tested. So is
+that it makes the calls that a scenario orders, and so that a whole run ends with every message delivered.
+
+### Where the proofs stop
+- They take a save to be all or nothing, as it is in the simulator.
+- They say nothing of a step that panics or never ends. That none does is only tested.
+- They're about what the hosts post. The events that tell of it, and the report, are only tested.
+
+### Only tested
+- Delivery in whole runs, on generated networks and faults, and with 100 hosts and with 100,000 messages.
+- That the network is as harsh as it says: every fault can strike every kind of packet, at the chance
+  that's given, late packets arrive when they're due, and a crash before a save loses that work.
+- That a path is the route that the message really took, and has no host twice.
+- That the same scenario and seed give the same run. The compiler does check that the simulator uses no
+  clock, file or outside source of chance.
+- The timing of calls and redials, the scenario reader, the trace and the report.
+
+### Checked as it runs
+Every run is audited by a ledger that never prunes, for a double post, a reused ID, a new message that was
+refused or a text that nobody wrote.

@@ -39,7 +39,7 @@ pub type Fleet {
 }
   claim every index, machine in @machines { machine.store().owner == HostId(index) }
 
-  // An ID stands for one message, and every host posts only what was written.
+  // An ID stands for one message, and no host has it before its origin does.
   claim every (id, _) in @written { @has_posted(id.origin, id) }
   claim every index, (id, _) in @written {
     every (earlier, _) in @written[..index] { earlier != id }
@@ -57,6 +57,7 @@ pub type Fleet {
     }
   }
 
+  // A path decides who isn't sent a message, so a queued one must name only hosts that have it.
   claim every host: HostId, neighbor: HostId {
     if @is_linked(host, neighbor) {
       every message in @outbox(host, neighbor) { @is_genuine(message) }
@@ -137,7 +138,7 @@ pub fn Fleet.give(edit self, id: HostId, input: Input) -> Output {
   claim @follows(old self)
   claim every packet in result.packets { @is_truthful(id, packet) }
 
-  // A post has the text that was written under its ID, and a path that it really took.
+  // A post has the text that was written under its ID, and every host on its path has posted it.
   claim if result.posted is some(post) { @is_genuine(post) }
   claim if input is :write(text) {
     result.posted is some(post) and @written == old @written + [(post.id, text)]

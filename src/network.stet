@@ -49,7 +49,7 @@ type Network {
   // What has happened since the observer was last told.
   events: List<Event> = [],
 }
-  // No packet is forged or garbled, whether it's waiting on a line or is going to arrive late.
+  // Every packet tells the truth, whether it's waiting on a line or is going to arrive late.
   claim every _, line in @lines {
     every envelope in line.waiting { @fleet.is_truthful(envelope.from, envelope.packet) }
   }
