@@ -284,6 +284,15 @@ test "orders for a call are skipped while its redial is waiting" {
     == ["call from c to b finds a modem busy", "call from c to b connects", "call from c to b ends"]
 }
 
+test "a caller that crashes forgets its redial, and makes the next call that's ordered" {
+  orders = "at 0s call a b\nat 0s call c b\nat 1s crash c for 9s\nat 20s call c b"
+  expect trace_of(chain + orders).filter(line => line.contains("from c")) == [
+    "0d 00:00:00  call from c to b finds a modem busy",
+    "0d 00:00:20  call from c to b connects",
+    "0d 00:00:26  call from c to b ends",
+  ]
+}
+
 test "a call that gets no answer isn't redialed" {
   expect events_with("call", chain + "at 0s {each("crash b", "cut a b")} for 10s\nat 0s call a b")
     == ["call from a to b gets no answer"]
