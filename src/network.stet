@@ -22,6 +22,8 @@ type LineId = distinct Int
 type Node {
   // A host has one modem, so it's on at most one line.
   line: LineId? = none,
+  // When it's going to redial each neighbor. That's only in its memory, so a crash loses it.
+  redials: Map<HostId, Seconds> = Map(),
   // What its users are waiting to write. They try again when it restarts.
   drafts: Deque<Text> = Deque(),
 }
@@ -45,7 +47,6 @@ type Network {
   next_rank: Int,
   lines: Map<LineId, Line> = Map(),
   next_line: Int = 0,
-  redialing: Set<Call> = Set(),
   // What has happened since the observer was last told.
   events: List<Event> = [],
 }
@@ -133,6 +134,7 @@ fn Network.crash(edit self, id: HostId, point: CrashPoint, downtime: Seconds) {
   if not was_up { return }
 
   @events.push(:crashed(id, point))
+  @node(id).redials.clear()
   if @node(id).line is some(line) { @events.push(:dropped(@close(line))) }
 }
 
@@ -158,10 +160,12 @@ fn Network.dial(edit self, call: Call) {
   }
 
   if @node(call.caller).line is not none or @node(call.callee).line is not none {
-    // The wait is random so that two schedules that collide once don't collide forever.
     @events.push(:busy(call))
-    @redialing.add(call)
-    @schedule(@rng.between(shortest_redial, longest_redial), :redial(call))
+
+    // The wait is random so that two schedules that collide once don't collide forever.
+    wait = @rng.between(shortest_redial, longest_redial)
+    @node(call.caller).redials[call.callee] = @now + wait
+    @schedule(wait, :redial(call))
     return
   }
 
@@ -174,6 +178,14 @@ fn Network.dial(edit self, call: Call) {
   @give(call.caller, :connect(call.callee))
   @give(call.callee, :connect(call.caller))
   @continue_call(id)
+}
+
+fn Network.redial_if_due(edit self, call: Call) {
+  edit redials = @node(call.caller).redials
+  if redials.get(call.callee) == @now {
+    redials.swap_remove(call.callee)
+    @dial(call)
+  }
 }
 
 fn seconds_to_send(packet: Packet) -> Seconds {
@@ -261,8 +273,7 @@ fn Network.act(edit self, action: Action) {
       @write_drafts(id)
     }
     :call(caller, callee) => {
-      call = Call { caller, callee }
-      if not @redialing.has(call) { @dial(call) }
+      if not @node(caller).redials.has(callee) { @dial(Call { caller, callee }) }
     }
     :prune(id) => if @fleet.is_up(id) { @prune(id) }
     :crash(id, downtime) => @crash(id, :between_steps, downtime)
@@ -287,10 +298,7 @@ fn Network.perform(edit self, take task: Task) {
 
   match take task {
     :order(index) => @follow_order(index)
-    :redial(call) => {
-      @redialing.swap_remove(call)
-      @dial(call)
-    }
+    :redial(call) => @redial_if_due(call)
     :transmit(id) => @transmit(id)
     :arrive(envelope) => @deliver(envelope)
     :restart(id) => @restart_if_due(id)
