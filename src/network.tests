@@ -45,6 +45,12 @@ test "hosts that never stop calling don't shut each other out" {
   expect events_with("posts", text + "at 0s every 1s call a b\nat 0s every 1s call c b").size == 2
 }
 
+test "a caller gets through to a modem that's free for one second between calls" {
+  // Each call from a takes six seconds.
+  orders = "at 0s write c Hi\nat 0s every 7s call a b\nat 1s call c b"
+  expect events_with("posts", chain + orders) == ["b posts c:1 (c > b)", "a posts c:1 (c > b > a)"]
+}
+
 test "an order repeats up to and including its last time, or the end" {
   expect events_with("writes", chain + "at 1h every 1h until 3h write a Hi").size == 3
   expect events_with("writes", chain + "at 0s every 12h write a Hi").size == 3
