@@ -53,13 +53,16 @@ fn calls_ordered(scenario: Scenario, now: Seconds) -> Set<Call> {
 
 type Switchboard {
   down: Set<HostId> = Set(),
+  on_line: Set<HostId> = Set(),
   // When each call that's to be redialed found a modem busy. A host never saves this.
   busy_at: Map<Call, Seconds> = Map(),
 }
 
 fn Switchboard.check_second(edit self, now: Seconds, ordered: Set<Call>, events: [Event]) {
-  var dialed = Set<Call>()
+  var dialed = Set<Call>(), turned_away = List<Call>()
   for event in events {
+    if event is :busy(call) and @busy_at.has(call) { turned_away.push(call) }
+
     // A host dials only when it's ordered to, or to redial a call that it made since it started.
     if event is :connected(call) | :busy(call) | :unanswered(call) {
       match @busy_at.swap_remove(call) {
@@ -72,6 +75,10 @@ fn Switchboard.check_second(edit self, now: Seconds, ordered: Set<Call>, events:
 
     match event {
       :busy(call) => @busy_at[call] = now
+      :connected(call) => expect @on_line.add(call.caller) and @on_line.add(call.callee)
+      :hung_up(call) | :dropped(call) => {
+        expect @on_line.swap_remove(call.caller) and @on_line.swap_remove(call.callee)
+      }
       :crashed(host, _) => {
         @down.add(host)
         @busy_at.retain((call, _) => call.caller != host)
@@ -87,6 +94,11 @@ fn Switchboard.check_second(edit self, now: Seconds, ordered: Set<Call>, events:
   }
 
   for _, earlier in @busy_at { expect now - earlier < 300 }
+
+  // Nobody is shut out: a redial is never turned away from modems that are then left idle.
+  for call in turned_away {
+    expect @on_line.has(call.caller) or @on_line.has(call.callee)
+  }
 }
 
 fn check_dialing(exchange: Exchange) {
