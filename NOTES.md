@@ -23,6 +23,7 @@
 - A host has one modem. If either end is busy, the caller redials after 30 seconds to 5 minutes, and
   further orders for that call are skipped meanwhile. A call that gets no answer isn't redialed, and a
   caller that crashes forgets its redials.
+- A redial comes after all else in its second, so it can have a modem that came free in that second.
 - A call carries one packet at a time. Each takes a second, and one more for every 240 bytes of text.
 - A host that's down skips its calls and prunes, and a late packet that reaches it is lost.
 - A user whose host is down, or crashes before saving, writes the message when it restarts. If the run

@@ -30,11 +30,22 @@ type Node {
 
 type Task = order(Int) | redial(Call) | transmit(LineId) | arrive(Envelope) | restart(HostId)
 
-// Of the tasks that are due at once, restarts go first, and then the scenario's orders, in the
-// order of the file. The rest go in the order that they were scheduled.
+// When a task runs within its second. Redials come last, so that one can have a modem that has just
+// come free, before the next second's orders take it again.
+table stage(task: Task) -> Int {
+  :restart(_)                => 0
+  :order(_)                  => 1
+  :transmit(_) or :arrive(_) => 2
+  :redial(_)                 => 3
+}
+
+// Within a stage, `rank` puts restarts in the order of their hosts, the scenario's orders in the
+// order of the file, and the rest in the order that they were scheduled.
 type Appointment { at: Seconds, rank: Int, task: Task }
 
-fn is_sooner(a: Appointment, b: Appointment) -> Bool { (a.at, a.rank) < (b.at, b.rank) }
+fn is_sooner(a: Appointment, b: Appointment) -> Bool {
+  (a.at, stage(a.task), a.rank) < (b.at, stage(b.task), b.rank)
+}
 
 type Network {
   scenario: Scenario,
@@ -44,7 +55,7 @@ type Network {
   faults: Faults = Faults.new(),
   now: Seconds = 0,
   agenda: Heap<Appointment> = Heap(),
-  next_rank: Int,
+  next_rank: Int = 0,
   lines: Map<LineId, Line> = Map(),
   next_line: Int = 0,
   // What has happened since the observer was last told.
@@ -67,7 +78,6 @@ fn Network.new(scenario: Scenario) -> Network {
     rng: random.new(scenario.seed),
     fleet: Fleet(scenario.sites, scenario.record_limit),
     nodes: List.filled(scenario.sites.size, Node {}),
-    next_rank: scenario.orders.size,
   }
 
   for index, order in scenario.orders { network.schedule_order(index, order.start) }
@@ -77,7 +87,7 @@ fn Network.new(scenario: Scenario) -> Network {
 fn Network.node(self, id: HostId) -> edit Node { @nodes[Int(id)] }
 
 fn Network.schedule_restart(edit self, id: HostId, at: Seconds) {
-  @agenda.push(Appointment { at, rank: Int(id) - @nodes.size, task: :restart(id) }, is_sooner)
+  @agenda.push(Appointment { at, rank: Int(id), task: :restart(id) }, is_sooner)
 }
 
 fn Network.schedule_order(edit self, index: Int, at: Seconds) {
