@@ -32,7 +32,8 @@
 - Crashes of one host that overlap, or cuts of one link, last until the latest of their ends.
 - A packet that `lose`, `delay` or `repeat` catches isn't also lost, delayed or repeated at random. If
   several are aimed at one message and host, they catch one packet each, in order.
-- Orders that are due at once run in the order of the file, after any restart that's due then.
+- Orders that are due at once run in the order of the file, after any restart that's due then. Restarts
+  go in the order that the hosts were declared.
 - `until` and `end` include their own second, and an order that starts after `end` is refused.
 - Names are made of ASCII letters, digits, dots, dashes and underscores, and case matters.
 - A message is one line. Control characters in it are shown as U+FFFD.

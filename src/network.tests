@@ -128,6 +128,12 @@ test "a host is back in time for a call at the second that it restarts" {
     == ["call from a to b connects", "call from a to b ends"]
 }
 
+test "hosts that restart at the same second do so in the order that they were declared" {
+  (first, second) = each(("a", "c"), ("c", "a"))
+  expect events_with("restarts", chain + "at 0s crash {first} for 2m\nat 1m crash {second} for 1m")
+    == ["a restarts", "c restarts"]
+}
+
 test "a host that crashes again while it's down restarts once, at the later time" {
   crashes = "at 0s crash a for 2h\nat 1m crash a for 1m\nat 1h crash a for 2h"
   expect trace_of(chain + crashes) == ["0d 00:00:00  a crashes", "0d 03:00:00  a restarts"]
