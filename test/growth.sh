@@ -19,3 +19,26 @@ printf '%s\n' "$steady" 'at 0s every 10s lose b:1 to a' | expect_quick 'traps th
 printf '%s\n' "$steady" 'records 1000000' | expect_quick 'records that are never pruned'
 { echo 'end 0s'; printf 'hosts '; seq -f 'h%g' 0 799999 | tr '\n' ' '; } | expect_quick 'a long line'
 { echo 'end 0s'; seq -f 'hosts h%g' 0 799999; seq -f 'link h0 h%g' 1 799999; } | expect_quick 'a hub'
+
+# No order may make the rest of the run slower, however often it's given and whatever the limit.
+while read -r action; do
+  for limit in 0 1000000; do
+    printf '%s\n' "$steady" "records $limit" "at 10s every 20s until 100000m $action" \
+      | expect_quick "$action, with records $limit"
+  done
+done <<END
+write b Hi
+call b a
+prune b
+crash a for 1s
+cut a b for 1s
+lose b:1 to a
+delay b:1 to a by 1h
+repeat b:1 to a after 1h
+randomly lose 1%
+randomly delay 10% up to 30d
+randomly repeat 50% up to 30d
+randomly drop 1%
+randomly crash 1% up to 1m
+calm
+END
