@@ -24,13 +24,10 @@ pub data Fate { is_lost: Bool = false, delay: Seconds? = none, repeat: Seconds? 
 // A fate that the operator has chosen for the next packet that carries a message to a host.
 pub data Trap { id: MessageId, to: HostId, fate: Fate }
 
-fn Trap.catches(self, envelope: Envelope) -> Bool {
-  envelope.to == @to and envelope.packet is :message(message) and message.id == @id
-}
-
 pub type Faults {
   risks: Map<Fault, Risk>,
-  traps: List<Trap> = [],
+  // The fates that are waiting for each message on its way to each host, in order.
+  traps: Map<(MessageId, HostId), Deque<Fate>> = Map(),
   // When each link that has been cut works again, under both orders of its ends.
   cuts: Map<(HostId, HostId), Seconds> = Map(),
 }
@@ -41,7 +38,15 @@ pub fn Faults.set(edit self, fault: Fault, risk: Risk) { @risks[fault] = risk }
 
 pub fn Faults.calm(edit self) { @risks.clear() }
 
-pub fn Faults.add_trap(edit self, trap: Trap) { @traps.push(trap) }
+pub fn Faults.add_trap(edit self, trap: Trap) {
+  @traps.get_or_insert((trap.id, trap.to), Deque()).push_back(trap.fate)
+}
+
+fn Faults.spring_trap(edit self, envelope: Envelope) -> Fate? {
+  :message(message) = envelope.packet else return none
+  edit fates = @traps.get((message.id, envelope.to)) else return none
+  fates.pop_front()
+}
 
 // A link that's already cut stays cut until the later of its two times.
 pub fn Faults.cut(edit self, a: HostId, b: HostId, until: Seconds) {
@@ -66,10 +71,7 @@ pub fn Faults.strikes_for(self, fault: Fault, edit rng: random.Rng) -> Seconds? 
 }
 
 pub fn Faults.fate(edit self, envelope: Envelope, edit rng: random.Rng) -> Fate {
-  if @traps.find_where(trap => trap.catches(envelope)) is some(index) {
-    return @traps.remove(index).fate
-  }
-
+  if @spring_trap(envelope) is some(fate) { return fate }
   if @strikes(:lose, edit rng) { return Fate { is_lost: true } }
   Fate { delay: @strikes_for(:delay, edit rng), repeat: @strikes_for(:repeat, edit rng) }
 }
