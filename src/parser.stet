@@ -8,7 +8,7 @@ import ./scenario { Action, Order, Scenario, Site }
 pub data Invalid { line_number: Int?, problem: Text }
 
 // The part of a line that hasn't been read yet.
-type Line { number: Int, rest: Text }
+type Line { number: Int, rest: Str }
 
 fn Line.invalid(self, problem: Str) -> Invalid { Invalid { line_number: @number, problem } }
 
@@ -79,6 +79,8 @@ fn as_name(word: Str) -> Text? {
 type Parser {
   scenario: Scenario = Scenario {},
   hosts_by_name: Map<Text, HostId> = Map(),
+  // Each link, under both orders of its ends.
+  links: Set<(HostId, HostId)> = Set(),
   // The settings that have been given, since each may be given only once.
   settings: Set<Text> = Set(),
   // The start and line number of each order, to check once the end is known.
@@ -89,7 +91,7 @@ fn Parser.host(self, edit line: Line) -> HostId {
   line.value("a host from an earlier `hosts` line", word => copy @hosts_by_name.get(word))
 }
 
-fn Parser.is_linked(self, a: HostId, b: HostId) -> Bool { @scenario.sites[Int(a)].neighbors.has(b) }
+fn Parser.is_linked(self, a: HostId, b: HostId) -> Bool { @links.has((a, b)) }
 
 fn Parser.check_linked(self, line: Line, a: HostId, b: HostId) {
   if not @is_linked(a, b) {
@@ -172,8 +174,10 @@ fn Parser.add_link(edit self, edit line: Line) {
   b = @host(edit line)
   if a == b { fail line.invalid("a host can't be linked to itself") }
   if @is_linked(a, b) { fail line.invalid("these hosts are already linked") }
-  @scenario.sites[Int(a)].neighbors.push(b)
-  @scenario.sites[Int(b)].neighbors.push(a)
+  for (host, neighbor) in [(a, b), (b, a)] {
+    @links.add((host, neighbor))
+    @scenario.sites[Int(host)].neighbors.push(neighbor)
+  }
 }
 
 fn Parser.add_order(edit self, edit line: Line) {
