@@ -3,29 +3,67 @@
 // over a gap, so it saves space without changing the answer for any ID.
 import ./message { HostId, MessageId, Number }
 
-// What has been seen from one origin: every number up to `mark`, and those in `records`.
-type Track { mark: Int = 0, records: Set<Int> = Set() }
+// What has been seen from one origin: every number up to `mark`, and those that have a record.
+type Track {
+  mark: Int = 0,
+  // The records that run on from the mark with no gap.
+  prunable: Set<Int> = Set(),
+  // The records that wait behind a missing message.
+  waiting: Set<Int> = Set(),
+}
   claim @mark >= 0
-  claim every number in @records { number > @mark }
+  claim every number: Int {
+    @prunable.has(number) == (@mark < number <= @mark + @prunable.size)
+  }
+  claim every number in @waiting { number > @mark + @prunable.size + 1 }
 
-fn Track.has(self, number: Number) -> Bool { number <= @mark or @records.has(number) }
+fn Track.has_record(self, number: Number) -> Bool { @prunable.has(number) or @waiting.has(number) }
+
+fn Track.has(self, number: Number) -> Bool { number <= @mark or @has_record(number) }
+
+fn Track.record_count(self) -> Int { @prunable.size + @waiting.size }
 
 // Nothing more can be pruned when the message just past the mark hasn't been seen.
-spec fn Track.is_pruned(self) -> Bool { not @records.has(@mark + 1) }
+spec fn Track.is_pruned(self) -> Bool {
+  not @prunable.has(@mark + 1) and not @waiting.has(@mark + 1)
+}
 
 fn Track.prune(edit self) {
   claim every number: Number { @has(number) == (old self).has(number) }
   claim @is_pruned()
 
-  while @records.swap_remove(@mark + 1) { @mark += 1 }
+  @mark += @prunable.size
+  @prunable = Set()
+}
+
+// The same as a copy that's then pruned, but it doesn't copy the records that would go.
+fn Track.pruned(self) -> Track {
+  claim every number: Number { result.has(number) == @has(number) }
+  claim result.is_pruned()
+
+  Track { mark: @mark + @prunable.size, waiting: @waiting }
 }
 
 fn Track.add(edit self, added: Number, record_limit: Size) {
   claim every number: Number { @has(number) == (number == added or (old self).has(number)) }
-  claim @records.size <= record_limit or @is_pruned()
+  claim @record_count() <= record_limit or @is_pruned()
 
-  if added > @mark { @records.add(added) }
-  if @records.size > record_limit { @prune() }
+  if not @has(added) { @waiting.add(added) }
+  while @waiting.swap_remove(@mark + @prunable.size + 1) {
+    invariant every number: Int {
+      @prunable.has(number) == (@mark < number <= @mark + @prunable.size)
+    }
+
+    invariant every number in @waiting { number > @mark + @prunable.size }
+    invariant every number: Number {
+      (number <= @mark or @prunable.has(number) or @waiting.has(number))
+        == (number == added or (old self).has(number))
+    }
+
+    @prunable.add(@mark + @prunable.size + 1)
+  }
+
+  if @record_count() > record_limit { @prune() }
 }
 
 pub type Seen { tracks: Map<HostId, Track> }
@@ -38,12 +76,12 @@ pub fn Seen.has(self, id: MessageId) -> Bool {
 
 // Returns false for an ID whose record has been pruned, as well as for one that was never seen.
 pub fn Seen.has_record(self, id: MessageId) -> Bool {
-  @tracks.get(id.origin) is some(track) and track.records.has(id.number)
+  @tracks.get(id.origin) is some(track) and track.has_record(id.number)
 }
 
 // Each origin has at most `record_limit` records, unless they all wait behind a missing message.
 pub spec fn Seen.is_within(self, record_limit: Size) -> Bool {
-  every _, track in @tracks { track.records.size <= record_limit or track.is_pruned() }
+  every _, track in @tracks { track.record_count() <= record_limit or track.is_pruned() }
 }
 
 // Records an ID, and prunes its origin's records if there are more than `record_limit`.
@@ -62,7 +100,15 @@ pub fn Seen.prune(edit self) {
   for _, edit track in @tracks { track.prune() }
 }
 
-pub fn Seen.record_count(self) -> Int { @tracks.map((_, track) => track.records.size).sum() }
+// A copy with every record pruned that can be. It takes no longer for there being many of those.
+pub fn Seen.pruned(self) -> Seen {
+  claim every id: MessageId { result.has(id) == @has(id) }
+  claim result.is_within(0)
+
+  Seen { tracks: Map.of_pairs(@tracks.map((origin, track) => (origin, track.pruned()))) }
+}
+
+pub fn Seen.record_count(self) -> Int { @tracks.map((_, track) => track.record_count()).sum() }
 
 // There's one mark for each origin that has been heard from.
 pub fn Seen.mark_count(self) -> Int { @tracks.size }

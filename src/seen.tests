@@ -47,6 +47,10 @@ test "it answers like a list that's never pruned" (steps: List<Step>, limit: Sma
       :prune => seen.prune()
     }
 
+    var pruned = copy seen
+    pruned.prune()
+    expect seen.pruned() == pruned
+
     for origin in 0..3 {
       for number in 1..=7 {
         expect seen.has(id(origin, number)) == model.has(id(origin, number))

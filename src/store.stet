@@ -109,9 +109,7 @@ pub fn Store.accept(edit self, message: Message) -> Message? {
 pub fn Store.summary(self) -> Seen {
   claim every id: MessageId { result.has(id) == @posted.has(id) }
 
-  var summary = copy @seen
-  summary.prune()
-  summary
+  @seen.pruned()
 }
 
 // Lets go of the messages that a neighbor's summary says it has. An old summary is harmless,
