@@ -20,6 +20,16 @@ printf '%s\n' "$steady" 'records 1000000' | expect_quick 'records that are never
 { echo 'end 0s'; printf 'hosts '; seq -f 'h%g' 0 799999 | tr '\n' ' '; } | expect_quick 'a long line'
 { echo 'end 0s'; seq -f 'hosts h%g' 0 799999; seq -f 'link h0 h%g' 1 799999; } | expect_quick 'a hub'
 
+expect_quick 'a long gap that was filled' <<END
+hosts a b
+link a b
+at 1s every 1s until 200000s write a Hi
+at 0s lose a:1 to b
+at 3d call a b
+at 6d every 1m call a b
+end 200d
+END
+
 # No order may make the rest of the run slower, however often it's given and whatever the limit.
 while read -r action; do
   for limit in 0 1000000; do
