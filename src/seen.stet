@@ -63,6 +63,8 @@ fn Track.add(edit self, added: Number, record_limit: Size) {
     @prunable.add(@mark + @prunable.size + 1)
   }
 
+  // An emptied set keeps its space, which every summary would then copy.
+  if @waiting.is_empty() { @waiting.shrink_to_fit() }
   if @record_count() > record_limit { @prune() }
 }
 
