@@ -90,6 +90,8 @@ These hold after every step of every simulated run, whatever the faults:
 - No host forgets a post, and a host that handles a message has then posted it, now or earlier.
 - An ID stands for one text. Every post has the text that was written under its ID, and every host on its
   path has posted it.
+- A crash takes its host down, and touches no other. The host restarts with just what it had saved, and
+  on no call. That it forgets its redials, which the simulator keeps for it, is only tested.
 - No packet, however late, says that a host has a message that it hasn't.
 
 ### Proved of delivery

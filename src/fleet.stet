@@ -111,6 +111,12 @@ pub spec fn Fleet.follows(self, earlier: Fleet) -> Bool {
     }
 }
 
+pub spec fn Fleet.differs_only_at(self, id: HostId, earlier: Fleet) -> Bool {
+  @machines.size == earlier.machines.size and every index, machine in @machines {
+    index == Int(id) or identical(machine, earlier.machines[index])
+  }
+}
+
 pub fn Fleet.new(sites: [Site], record_limit: Size) -> Fleet {
   claim every host: HostId { result.has(host) == (0 <= Int(host) < sites.size) }
   claim every host: HostId, neighbor: HostId {
@@ -176,6 +182,8 @@ pub fn Fleet.give(edit self, id: HostId, input: Input) -> Output {
 // A host that's already down stays down until the later of its two times.
 pub fn Fleet.crash(edit self, id: HostId, back_at: Seconds) {
   claim @follows(old self)
+  claim @machines[Int(id)] is :down(disk, _) and identical(disk, (old @machines)[Int(id)].store())
+  claim @differs_only_at(id, old self)
 
   edit machine = @machines[Int(id)]
   machine = machine.stopped(back_at)
@@ -183,6 +191,12 @@ pub fn Fleet.crash(edit self, id: HostId, back_at: Seconds) {
 
 pub fn Fleet.restart(edit self, id: HostId) {
   claim @follows(old self)
+  claim @differs_only_at(id, old self)
+
+  // A host comes back with just what it saved.
+  claim if (old @machines)[Int(id)] is :down(disk, _) {
+    @machines[Int(id)] is :up(host) and identical(host.store, disk) and host.is_idle()
+  }
 
   edit machine = @machines[Int(id)]
   machine = machine.started()

@@ -36,6 +36,8 @@ pub spec fn Host.is_on_line(self, peer: HostId) -> Bool {
 // It's on a call with this peer, and hasn't yet answered a hello.
 pub spec fn Host.awaits_hello(self, peer: HostId) -> Bool { @call == Call { peer } }
 
+pub spec fn Host.is_idle(self) -> Bool { @call is none }
+
 // Starts a host from what's on its disk, for the first time or after a crash.
 pub fn Host.start(take store: Store) -> Host {
   claim identical(result.store, old store) and result.call is none
