@@ -68,6 +68,9 @@ type Network {
 
   claim every appointment in @agenda.items() { is_truthful(@fleet, appointment.task) }
 
+  // No step takes the hosts back to an earlier state, where they'd post or number a message again.
+  claim every method except [node] { @fleet.follows(old @fleet) }
+
 spec fn is_truthful(fleet: Fleet, task: Task) -> Bool {
   if task is :arrive(envelope) { fleet.is_truthful(envelope.from, envelope.packet) } else { true }
 }
