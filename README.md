@@ -88,8 +88,9 @@ These hold for any series of writes, packets, prunes and restarts:
 These hold after every step of every simulated run, whatever the faults:
 - Whatever a host has posted, each of its neighbors has posted too, or it's still queued for that neighbor.
 - No host forgets a post, and a host that handles a message has then posted it, now or earlier.
-- An ID stands for one text. Every post has the text that was written under its ID, and every host on its
-  path has posted it.
+- An ID stands for one text. Every post has the text that was written under its ID.
+- A post's path starts at its origin, has no host twice, and ends with the host that sent it and then the
+  host that posts it. Every host on it has posted it.
 - A crash takes its host down, and touches no other. The host restarts with just what it had saved, and
   on no call. That it forgets its redials, which the simulator keeps for it, is only tested.
 - No packet, however late, says that a host has a message that it hasn't.
@@ -113,7 +114,7 @@ that it makes the calls that a scenario orders, and so that a whole run ends wit
 - Delivery in whole runs, on generated networks and faults, and with 100 hosts and with 100,000 messages.
 - That the network is as harsh as it says: every fault can strike every kind of packet, at the chance
   that's given, late packets arrive when they're due, and a crash before a save loses that work.
-- That a path is the route that the message really took, and has no host twice.
+- That packets travel only along links, and so that each step of a path is a link.
 - That the same scenario and seed give the same run. The compiler does check that the simulator uses no
   clock, file or outside source of chance.
 - The timing of calls and redials, the scenario reader, the trace and the report.

@@ -60,7 +60,7 @@ pub type Fleet {
   // A path decides who isn't sent a message, so a queued one must name only hosts that have it.
   claim every host: HostId, neighbor: HostId {
     if @is_linked(host, neighbor) {
-      every message in @outbox(host, neighbor) { @is_genuine(message) }
+      every message in @outbox(host, neighbor) { @is_genuine(message, host) }
     }
   }
 
@@ -82,9 +82,13 @@ pub spec fn Fleet.awaits_hello(self, host: HostId, peer: HostId) -> Bool {
   @has(host) and @machines[Int(host)] is :up(running) and running.awaits_hello(peer)
 }
 
-// A user wrote this text under this ID, and every host on its path has posted it.
-pub spec fn Fleet.is_genuine(self, message: Message) -> Bool {
+// A user wrote this text under this ID. Its path runs from its origin to the host that holds this
+// copy, with no host twice, and every host on it has posted it.
+pub spec fn Fleet.is_genuine(self, message: Message, holder: HostId) -> Bool {
   @written.has((message.id, message.text))
+    and message.path.first() == message.id.origin
+    and message.path.last() == holder
+    and (every host in message.path { message.path.count_of(host) == 1 })
     and every host in message.path { @has_posted(host, message.id) }
 }
 
@@ -96,7 +100,7 @@ pub spec fn Fleet.is_truthful(self, from: HostId, packet: Packet) -> Bool {
         if summary.has(id) { @has_posted(from, id) }
       }
     }
-    :message(message) => @is_genuine(message)
+    :message(message) => @is_genuine(message, from)
     :done => true
   }
 }
@@ -144,8 +148,8 @@ pub fn Fleet.give(edit self, id: HostId, input: Input) -> Output {
   claim @follows(old self)
   claim every packet in result.packets { @is_truthful(id, packet) }
 
-  // A post has the text that was written under its ID, and every host on its path has posted it.
-  claim if result.posted is some(post) { @is_genuine(post) }
+  // A post has the text that was written under its ID, and a true path.
+  claim if result.posted is some(post) { @is_genuine(post, id) }
   claim if input is :write(text) {
     result.posted is some(post) and @written == old @written + [(post.id, text)]
   } else {
