@@ -83,6 +83,8 @@ These hold for any series of writes, packets, prunes and restarts:
   hello lacks, in order, and then `done`. It answers the peer's `done` with a receipt, and says nothing
   else.
 - Its hellos and receipts cover exactly the messages that it has posted.
+- It never panics, so long as its packets come from its neighbors and it has numbers left, of which
+  there are 9 billion billion.
 
 ### Proved of all the hosts together
 These hold after every step of every simulated run, whatever the faults:
@@ -107,7 +109,8 @@ that it makes the calls that a scenario orders, and so that a whole run ends wit
 
 ### Where the proofs stop
 - They take a save to be all or nothing, as it is in the simulator.
-- They say nothing of a step that panics or never ends. That none does is only tested.
+- They say nothing of a step that never ends, or of a panic in the simulator around the hosts. That
+  neither happens is only tested.
 - They're about what the hosts post. The events that tell of it, and the report, are only tested.
 
 ### Only tested

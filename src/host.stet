@@ -7,7 +7,7 @@
 //
 // Any packet may be lost or repeated, or turn up during some later call. Nothing is resent within a
 // call, and nothing times out: whatever is missed, the next call's hello asks for again.
-import ./message { HostId, Message, MessageId }
+import ./message { HostId, Message, MessageId, largest_number }
 import ./seen { Seen }
 import ./store { Store, is_queued }
 
@@ -53,6 +53,11 @@ pub fn Host.into_store(take self) -> Store {
 }
 
 pub fn Host.handle(edit self, input: Input) -> Output {
+  require if input is :receive(from, _) { @store.outboxes.has(from) }
+  require if input is :write(_) { @store.last_number < largest_number }
+
+  // No input can stop a host, so the claims below aren't met by giving up.
+  claim never panics
   claim @store.owner == old @store.owner and @store.record_limit == old @store.record_limit
 
   // A message is posted only if it never has been, and the store's history misses no post.

@@ -1,7 +1,7 @@
 // The IDs that a host has seen. A new ID gets a record of its own. Pruning replaces an unbroken run
 // of records with one number for their origin, which says "everything up to here". It never steps
 // over a gap, so it saves space without changing the answer for any ID.
-import ./message { HostId, MessageId, Number }
+import ./message { HostId, MessageId, Number, largest_number }
 
 // What has been seen from one origin: every number up to `mark`, and those that have a record.
 type Track {
@@ -11,11 +11,11 @@ type Track {
   // The records that wait behind a missing message.
   waiting: Set<Int> = Set(),
 }
-  claim @mark >= 0
+  claim 0 <= @mark <= largest_number - @prunable.size
   claim every number: Int {
     @prunable.has(number) == (@mark < number <= @mark + @prunable.size)
   }
-  claim every number in @waiting { number > @mark + @prunable.size + 1 }
+  claim every number in @waiting { @mark + @prunable.size + 1 < number <= largest_number }
 
 fn Track.has_record(self, number: Number) -> Bool { @prunable.has(number) or @waiting.has(number) }
 
@@ -54,7 +54,8 @@ fn Track.add(edit self, added: Number, record_limit: Size) {
       @prunable.has(number) == (@mark < number <= @mark + @prunable.size)
     }
 
-    invariant every number in @waiting { number > @mark + @prunable.size }
+    invariant @mark + @prunable.size <= largest_number
+    invariant every number in @waiting { @mark + @prunable.size < number <= largest_number }
     invariant every number: Number {
       (number <= @mark or @prunable.has(number) or @waiting.has(number))
         == (number == added or (old self).has(number))
