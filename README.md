@@ -111,7 +111,8 @@ that it makes the calls that a scenario orders, and so that a whole run ends wit
 - They take a save to be all or nothing, as it is in the simulator.
 - They say nothing of a step that never ends, or of a panic in the simulator around the hosts. That
   neither happens is only tested.
-- They're about what the hosts post. The events that tell of it, and the report, are only tested.
+- An event never tells of a post that its host doesn't have. That each post has just one event is only
+  tested, and so are the other events and the report.
 
 ### Only tested
 - Delivery in whole runs, on generated networks and faults, and with 100 hosts and with 100,000 messages.

@@ -69,7 +69,13 @@ type Network {
   claim every appointment in @agenda.items() { is_truthful(@fleet, appointment.task) }
 
   // No step takes the hosts back to an earlier state, where they'd post or number a message again.
+  // Nor is a post shown and then undone within one step.
   claim every method except [node] { @fleet.follows(old @fleet) }
+  claim every event in @events {
+    if event is :written(host, message) | :posted(host, message) {
+      @fleet.is_genuine(message, host)
+    }
+  }
 
 spec fn is_truthful(fleet: Fleet, task: Task) -> Bool {
   if task is :arrive(envelope) { fleet.is_truthful(envelope.from, envelope.packet) } else { true }
