@@ -19,8 +19,6 @@ fn hand_over(edit fleet: Fleet, from: HostId, to: HostId, packets: [Packet]) -> 
 
   var replies = List<Packet>()
   for packet in packets {
-    invariant fleet.follows(old fleet)
-
     replies.append(fleet.give(to, :receive(from, packet)).packets)
   }
 

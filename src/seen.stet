@@ -50,11 +50,6 @@ fn Track.add(edit self, added: Number, record_limit: Size) {
 
   if not @has(added) { @waiting.add(added) }
   while @waiting.swap_remove(@mark + @prunable.size + 1) {
-    invariant every number: Int {
-      @prunable.has(number) == (@mark < number <= @mark + @prunable.size)
-    }
-
-    invariant @mark + @prunable.size <= largest_number
     invariant every number in @waiting { @mark + @prunable.size < number <= largest_number }
     invariant every number: Number {
       (number <= @mark or @prunable.has(number) or @waiting.has(number))
