@@ -28,6 +28,10 @@ spec fn Track.is_pruned(self) -> Bool {
   not @prunable.has(@mark + 1) and not @waiting.has(@mark + 1)
 }
 
+spec fn Track.is_within(self, record_limit: Size) -> Bool {
+  @prunable.size + @waiting.size <= record_limit or @is_pruned()
+}
+
 fn Track.prune(edit self) {
   claim every number: Number { @has(number) == (old self).has(number) }
   claim @is_pruned()
@@ -46,7 +50,7 @@ fn Track.pruned(self) -> Track {
 
 fn Track.add(edit self, added: Number, record_limit: Size) {
   claim every number: Number { @has(number) == (number == added or (old self).has(number)) }
-  claim @record_count() <= record_limit or @is_pruned()
+  claim @is_within(record_limit)
 
   if not @has(added) { @waiting.add(added) }
   while @waiting.swap_remove(@mark + @prunable.size + 1) {
@@ -79,7 +83,7 @@ pub fn Seen.has_record(self, id: MessageId) -> Bool {
 
 // Each origin has at most `record_limit` records, unless they all wait behind a missing message.
 pub spec fn Seen.is_within(self, record_limit: Size) -> Bool {
-  every _, track in @tracks { track.record_count() <= record_limit or track.is_pruned() }
+  every _, track in @tracks { track.is_within(record_limit) }
 }
 
 // Records an ID, and prunes its origin's records if there are more than `record_limit`.
