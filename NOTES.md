@@ -8,6 +8,16 @@
 - **Can hosts or links join during a run?** Taken as no. A host lets go of a message once its
   neighbors have it, so a newcomer would need some other way to get the old ones.
 - **Do hosts lie?** Taken as no. Packets are lost, delayed and repeated, but never forged or garbled.
+- **Has a call that drops "got through"?** Taken as no. One end sends its whole backlog before the other
+  sends any, so if every call drops before that's done, messages cross in one direction only. The
+  alternative is for the two ends to take turns, which would change the timing of most runs.
+- **May records pile up behind a missing message?** Taken as yes: if attic:1 never arrives, each later
+  message from attic keeps a record, whatever the limit, and a hello lists them all in its one second.
+  The alternative is to prune those into ranges, one for each gap.
+- **Should the report list a `lose`, `delay` or `repeat` that caught nothing?** It doesn't, so one that
+  names the wrong ID gives a run without that fault, and no warning.
+- **How large a backlog has to be quick?** The spec gives no sizes. README.md says where runs get slow.
+  Curing that would take hosts that send, and let go of, a backlog a piece at a time.
 
 ## Rules that must always hold
 1. No host posts a message twice, even when a copy turns up after its record was pruned.
@@ -24,6 +34,7 @@
   further orders for that call are skipped meanwhile. A call that gets no answer isn't redialed, and a
   caller that crashes forgets its redials.
 - A redial comes after all else in its second, so it can have a modem that came free in that second.
+  It needs both modems at once, so if other calls never leave both free, it never gets through.
 - A call carries one packet at a time. Each takes a second, and one more for every 240 bytes of text.
 - A host that's down skips its calls and prunes, and a late packet that reaches it is lost.
 - A user whose host is down, or crashes before saving, writes the message when it restarts. If the run

@@ -12,7 +12,12 @@ Build it with `stet build`, which writes tmp/main. Then:
     tmp/main examples/storm.txt --runs 100      # a line for each of 100 seeds
 
 With no file, it reads standard input. It exits with 0 if every message reached every host, 1 if some
-hadn't by the end, 2 for a bad scenario or option, and 3 if a host broke a rule.
+hadn't by the end, 2 for a bad scenario or option, 3 if a host broke a rule, and 101 if the output
+couldn't be written.
+
+Each call goes through all that's queued for its peer, and all records that wait behind a missing
+message. So a huge backlog that takes many calls to clear is slow: with `randomly drop 3%`, 25,000 queued
+messages take about half a second, and 100,000 take about twelve.
 
 ## How the hosts work
 - **IDs.** A host numbers its own messages attic:1, attic:2 and so on. The count is saved with the
@@ -121,6 +126,7 @@ that it makes the calls that a scenario orders, and so that a whole run ends wit
 - That packets travel only along links, and so that each step of a path is a link.
 - That the same scenario and seed give the same run. The compiler does check that the simulator uses no
   clock, file or outside source of chance.
+- That traps, records, hosts and links don't slow a run down as they pile up.
 - The timing of calls and redials, the scenario reader, the trace and the report.
 
 ### Checked as it runs
