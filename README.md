@@ -96,9 +96,9 @@ These hold after every step of every simulated run, whatever the faults:
 - Whatever a host has posted, each of its neighbors has posted too, or it's still queued for that neighbor.
 - No host forgets a post, and a host that handles a message has then posted it, now or earlier.
 - An ID stands for one text. Every post has the text that was written under its ID.
-- A post's path starts at its origin, has no host twice, and ends with the host that sent it and then the
-  host that posts it. Every host on it has posted it.
-- A crash takes its host down, and touches no other. The host restarts with just what it had saved, and
+- A post's path runs from its origin to the host that posts it, with no host twice, and every host on it
+  has posted it. The path of a message that's being sent ends with its sender.
+- A crash takes its host down, and changes no disk. The host restarts with just what it had saved, and
   on no call. That it forgets its redials, which the simulator keeps for it, is only tested.
 - No packet, however late, says that a host has a message that it hasn't.
 
