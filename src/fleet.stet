@@ -180,6 +180,16 @@ pub fn Fleet.give(edit self, id: HostId, input: Input) -> Output {
     @written = proof_only(@written + [(post.id, text)])
   }
 
+  // So each queued message is genuine: it's either this post, or was queued already.
+  prove @follows(old self)
+  prove if output.posted is some(post) { @is_genuine(post, id) }
+  prove every holder: HostId, neighbor: HostId {
+    every message in @outbox(holder, neighbor) {
+      (old self).outbox(holder, neighbor).has(message)
+        or (holder == id and output.posted == message)
+    }
+  }
+
   output
 }
 
