@@ -8,9 +8,6 @@
 - **Can hosts or links join during a run?** Taken as no. A host lets go of a message once its
   neighbors have it, so a newcomer would need some other way to get the old ones.
 - **Do hosts lie?** Taken as no. Packets are lost, delayed and repeated, but never forged or garbled.
-- **Has a call that drops "got through"?** Taken as no. One end sends its whole backlog before the other
-  sends any, so if every call drops before that's done, messages cross in one direction only. The
-  alternative is for the two ends to take turns, which would change the timing of most runs.
 - **May records pile up behind a missing message?** Taken as yes: if attic:1 never arrives, each later
   message from attic keeps a record, whatever the limit, and a hello lists them all in its one second.
   The alternative is to prune those into ranges, one for each gap.
@@ -27,6 +24,7 @@
 5. Records don't pile up: a host keeps more than its limit for an origin only while it waits for a
    missing message from there.
 6. The same scenario with the same seed gives the same run.
+7. While both ends of a call have a packet waiting, neither sends two in a row, whatever the faults.
 
 ## Other rules
 - Calls happen only when the scenario orders them. A host with no route of calls to it gets nothing.
@@ -36,6 +34,13 @@
 - A redial comes after all else in its second, so it can have a modem that came free in that second.
   It needs both modems at once, so if other calls never leave both free, it never gets through.
 - A call carries one packet at a time. Each takes a second, and one more for every 240 bytes of text.
+- The ends take turns of one packet, of any kind or length, and the caller's hello goes first. When a
+  packet's time on the line is over, it's the other end's turn, whether it arrived, was lost or was delayed.
+- If the end whose turn it is has nothing waiting, the other sends again at once. If neither has anything,
+  the call ends. Each end's packets go in the order that it made them.
+- The arrival of a delayed packet or a repeated copy takes no turn, and never displaces the packet that's
+  on the line. If it comes in the second that a turn ends, any answer to it is waiting for the next turn.
+- A call that drops hasn't "got through" for rule 3, but its ends share it in the same way.
 - A host that's down skips its calls and prunes, and a late packet that reaches it is lost.
 - A user whose host is down, or crashes before saving, writes the message when it restarts. If the run
   ends first, the message is listed as never written, and counts as not having arrived.

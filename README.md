@@ -26,7 +26,8 @@ messages take about half a second, and 100,000 take about twelve.
   with one *mark* for their origin, which means "everything up to here". A mark never steps over a gap,
   so an old copy is under the mark and a late message is above it. No clock is involved.
 - **Calls.** Each end says `hello` with its marks and remaining records, sends the messages that the
-  other lacks, and says `done`. The other answers with a `receipt` for what it now has.
+  other lacks, and says `done`. The other answers with a `receipt` for what it now has. The two
+  ends take turns, a packet at a time, so a call that drops early still carries messages both ways.
 - **Relaying.** A host adds itself to a message's path, and queues it for each neighbor that isn't on
   the path. It stays queued until that neighbor's hello or receipt shows that it has it.
 

@@ -23,12 +23,12 @@ test "shows what arrived where, and exits with 1 if something didn't" with scena
   expected = """
     attic:1  Hello, world
       attic   0d 00:00:00  attic
-      barn    0d 01:00:04  attic > barn
-      cellar  0d 02:00:04  attic > barn > cellar
+      barn    0d 01:00:03  attic > barn
+      cellar  0d 02:00:03  attic > barn > cellar
 
     cellar:1  Anyone there?
       attic   not arrived
-      barn    0d 04:00:03  cellar > barn
+      barn    0d 04:00:04  cellar > barn
       cellar  0d 03:00:00  cellar
 
     host    posted  out of order  refused  after pruning  crashes  records  marks  queued
@@ -122,7 +122,7 @@ test "a broken rule is spelled out, and exits with 3" {
 
   expect exit_code(ledger.verdict()) == 3
   expect report.outcome(scenario, ledger)
-    .ends_with("A RULE WAS BROKEN:\n  0d 01:00:04  attic:1: barn posted it twice\n")
+    .ends_with("A RULE WAS BROKEN:\n  0d 01:00:03  attic:1: barn posted it twice\n")
 }
 
 fn expect_output(options: Str, input: Str, exit_code: u8, stdout: Str) {

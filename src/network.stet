@@ -6,6 +6,7 @@ import ./event { Call, CrashPoint, Envelope, Event }
 import ./faults { Faults }
 import ./fleet { Fleet }
 import ./host { Input, Packet }
+import ./line { Line }
 import ./message { HostId }
 import ./scenario { Action, Scenario }
 import ./store { Store }
@@ -14,8 +15,6 @@ const bytes_per_second = 240  // A 2400 baud modem.
 const shortest_redial = 30
 const longest_redial = 300
 
-// A call in progress. It carries one packet at a time, and ends when neither end has more to say.
-type Line { call: Call, waiting: Deque<Envelope> = Deque() }
 type LineId = distinct Int
 
 // What the simulator keeps for each host, apart from its machine.
@@ -63,7 +62,7 @@ type Network {
 }
   // Every packet tells the truth, whether it's waiting on a line or is going to arrive late.
   claim every _, line in @lines {
-    every envelope in line.waiting { @fleet.is_truthful(envelope.from, envelope.packet) }
+    every envelope in line.envelopes() { @fleet.is_truthful(envelope.from, envelope.packet) }
   }
 
   claim every appointment in @agenda.items() { is_truthful(@fleet, appointment.task) }
@@ -124,9 +123,7 @@ fn Network.give(edit self, id: HostId, input: Input) {
 
   for packet in take output.packets {
     line_id = @node(id).line else panic("a host only speaks during a call")
-    edit line = @lines[line_id]
-    peer = if id == line.call.caller { line.call.callee } else { line.call.caller }
-    line.waiting.push_back(Envelope { from: id, to: peer, packet })
+    @lines[line_id].queue(id, packet)
   }
 }
 
@@ -190,7 +187,7 @@ fn Network.dial(edit self, call: Call) {
 
   id = LineId(@next_line)
   @next_line += 1
-  @lines[id] = Line { call }
+  @lines[id] = Line(call)
   @node(call.caller).line = id
   @node(call.callee).line = id
   @events.push(:connected(call))
@@ -212,8 +209,9 @@ fn seconds_to_send(packet: Packet) -> Seconds {
 }
 
 fn Network.continue_call(edit self, id: LineId) {
-  line = @lines.get(id) else return  // The last packet made a host crash.
-  if line.waiting.first() is some(next) {
+  edit line = @lines.get(id) else return  // The last packet made a host crash.
+  line.start_packet()
+  if line.sending is some(next) {
     @schedule(seconds_to_send(next.packet), :transmit(id))
   } else {
     @events.push(:hung_up(@close(id)))
@@ -231,7 +229,7 @@ fn Network.close(edit self, id: LineId) -> Call {
   line.call
 }
 
-// Finishes sending the first packet that's waiting on a line.
+// Finishes sending the packet that's on a line.
 fn Network.transmit(edit self, id: LineId) {
   if not @lines.has(id) { return }  // The call dropped while the packet was on its way.
   if @faults.strikes(:drop, edit @rng) {
@@ -239,7 +237,7 @@ fn Network.transmit(edit self, id: LineId) {
     return
   }
 
-  envelope = @lines[id].waiting.pop_front() else panic("a line with nothing to send is closed")
+  envelope = @lines[id].finish_packet()
   @send(envelope)
   @continue_call(id)
 }

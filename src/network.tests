@@ -20,10 +20,10 @@ test "a message is relayed along a chain, and gains a path" {
   expect trace_of(chain + "at 0s write a Hi\nat 1h call a b\nat 2h call c b\nat 3h prune b") == [
     "0d 00:00:00  a writes a:1",
     "0d 01:00:00  call from a to b connects",
-    "0d 01:00:04  b posts a:1 (a > b)",
+    "0d 01:00:03  b posts a:1 (a > b)",
     "0d 01:00:07  call from a to b ends",
     "0d 02:00:00  call from c to b connects",
-    "0d 02:00:03  c posts a:1 (a > b > c)",
+    "0d 02:00:04  c posts a:1 (a > b > c)",
     "0d 02:00:07  call from c to b ends",
     "0d 03:00:00  b prunes 1 record",
   ]
@@ -64,7 +64,7 @@ test "orders that are due at once go in the order of the file" {
 
 test "a long message takes longer to send" {
   expect trace_of(chain + "at 0s write a {"x".repeat(2400)}\nat 0s call b a")
-    .has("0d 00:00:13  b posts a:1 (a > b)")
+    .has("0d 00:00:14  b posts a:1 (a > b)")
 }
 
 const hourly = chain + "at 0s write a Hi\nat 1h every 1h call a b\nat 90m every 1h call b c\n"
@@ -73,7 +73,7 @@ test "nothing gets through while every packet is lost or every call drops, and t
   fault = each("lose", "drop")
   expect trace_of(hourly + "at 0s randomly {fault} 100%\nat 5h1m calm")
       .filter(line => line.contains("posts"))
-    == ["0d 06:00:04  b posts a:1 (a > b)", "0d 06:30:04  c posts a:1 (a > b > c)"]
+    == ["0d 06:00:03  b posts a:1 (a > b)", "0d 06:30:03  c posts a:1 (a > b > c)"]
 }
 
 test "a repeated packet is refused, by its record or after pruning" {
@@ -102,7 +102,7 @@ test "a crash drops the call, and the host picks up from its disk" {
     at 0s write a One
     at 0s write a Two
     at 0s every 1h until 2h call b a
-    at 4s crash a for 90m
+    at 5s crash a for 90m
     at 1m write a Three
     """
 
@@ -110,15 +110,15 @@ test "a crash drops the call, and the host picks up from its disk" {
     "0d 00:00:00  a writes a:1",
     "0d 00:00:00  a writes a:2",
     "0d 00:00:00  call from b to a connects",
-    "0d 00:00:03  b posts a:1 (a > b)",
-    "0d 00:00:04  a crashes",
-    "0d 00:00:04  call from b to a drops",
+    "0d 00:00:04  b posts a:1 (a > b)",
+    "0d 00:00:05  a crashes",
+    "0d 00:00:05  call from b to a drops",
     "0d 01:00:00  call from b to a gets no answer",
-    "0d 01:30:04  a restarts",
-    "0d 01:30:04  a writes a:3",
+    "0d 01:30:05  a restarts",
+    "0d 01:30:05  a writes a:3",
     "0d 02:00:00  call from b to a connects",
-    "0d 02:00:03  b posts a:2 (a > b)",
-    "0d 02:00:04  b posts a:3 (a > b)",
+    "0d 02:00:04  b posts a:2 (a > b)",
+    "0d 02:00:05  b posts a:3 (a > b)",
     "0d 02:00:08  call from b to a ends",
   ]
 }
@@ -167,7 +167,7 @@ test "a copy that turns up after a prune and a crash is refused" {
   orders = "at 0s repeat a:1 to b after 9h\nat 2h prune b\nat 3h crash b for 1m"
   expect events_with("a:1", hourly + orders) == [
     "a writes a:1",
-    "a:1 from a to b will be repeated at 0d 10:00:04",
+    "a:1 from a to b will be repeated at 0d 10:00:03",
     "b posts a:1 (a > b)",
     "c posts a:1 (a > b > c)",
     "b refuses a copy of a:1 (its record was pruned)",
@@ -187,8 +187,8 @@ test "a message that turns up after a later one, a prune and a crash is posted" 
   expect events_with("posts", chain + orders) == ["b posts a:2 (a > b)", "b posts a:1 (a > b)"]
 }
 
-// In this call, each packet takes a second: a's hello at 1s, b's hello at 2s, b's done at 3s, a:1
-// at 4s, a's done at 5s, a's receipt at 6s and b's receipt at 7s.
+// In this call, each packet takes a second: a's hello at 1s, b's hello at 2s, a:1 at 3s, b's done
+// at 4s, a's done at 5s, b's receipt at 6s and a's receipt at 7s.
 const one_call = chain + "at 0s write a Hi\nat 0s call a b\n"
 
 // Turns a fault on for just the packet that's sent at this second.
@@ -218,28 +218,28 @@ test "a late packet of any kind turns up when the trace says, and is lost if its
 
 test "a late receipt or hello still empties the outbox" {
   // The receipt is lost, so the message stays queued until b's hello in a second call.
-  no_receipt = one_call + "at 7s randomly lose 100%\nat 8s calm\n"
+  no_receipt = one_call + "at 6s randomly lose 100%\nat 7s calm\n"
   expect disks_after(no_receipt)[0].queued_count() == 1
   expect disks_after(no_receipt + "at 1m call a b\n" + only_at(62, "delay", "20h"))[0]
       .queued_count()
     == 0
-  expect disks_after(one_call + only_at(7, "delay", "20h"))[0].queued_count() == 0
+  expect disks_after(one_call + only_at(6, "delay", "20h"))[0].queued_count() == 0
 }
 
 test "a hello or a done that's repeated during its call is heard twice" {
   // Only the first hello is answered, but each done gets a receipt, which takes a second.
   expect trace_of(one_call + only_at(2, "repeat", "1s")).last()
     == "0d 00:00:07  call from a to b ends"
-  expect trace_of(one_call + only_at(3, "repeat", "1s")).last()
+  expect trace_of(one_call + only_at(4, "repeat", "1s")).last()
     == "0d 00:00:08  call from a to b ends"
 }
 
 test "a late packet arrives even if its link is cut, or calm has come" {
   meanwhile = each("cut a b for 1d", "calm")
   expect trace_of(one_call + "at 0s delay a:1 to b by 1h\nat 1m {meanwhile}").last()
-    == "0d 01:00:04  b posts a:1 (a > b)"
+    == "0d 01:00:03  b posts a:1 (a > b)"
   expect trace_of(one_call + "at 0s repeat a:1 to b after 1h\nat 1m {meanwhile}").last()
-    == "0d 01:00:04  b refuses a copy of a:1 (it has a record)"
+    == "0d 01:00:03  b refuses a copy of a:1 (it has a record)"
 }
 
 // Runs `one_call` with a crash at the packet that's sent at this second, for each of many seeds.
@@ -257,8 +257,8 @@ fn crashes_at(second: Int) -> List<(CrashPoint, List<Store>)> {
 }
 
 test "a packet is on the disk after a crash only if the host had saved it" {
-  at_message = crashes_at(4)
-  at_receipt = crashes_at(7)
+  at_message = crashes_at(3)
+  at_receipt = crashes_at(6)
   for (point, disks) in at_message {
     expect disks[1].seen.record_count() == if point == :after_save { 1 } else { 0 }
   }
@@ -316,7 +316,7 @@ test "a host that's down skips its calls and prunes" {
 }
 
 test "a packet takes another second for each whole 240 bytes" {
-  (size, second) = each((239, 3), (240, 4), (479, 4), (480, 5))
+  (size, second) = each((239, 4), (240, 5), (479, 5), (480, 6))
   expect trace_of(chain + "at 0s write a {"x".repeat(size)}\nat 0s call b a")
     .has("0d 00:00:0{second}  b posts a:1 (a > b)")
 }
@@ -339,11 +339,11 @@ test "every fault can strike every packet of a call" {
   (second, packet, to) = each(
     (1, "hello from a to b", "b"),
     (2, "hello from b to a", "a"),
-    (3, "done from b to a", "a"),
-    (4, "a:1 from a to b", "b"),
+    (3, "a:1 from a to b", "b"),
+    (4, "done from b to a", "a"),
     (5, "done from a to b", "b"),
-    (6, "receipt from a to b", "b"),
-    (7, "receipt from b to a", "a"),
+    (6, "receipt from b to a", "a"),
+    (7, "receipt from a to b", "b"),
   )
 
   (fault, outcome) = each<(Text, Text)>(
@@ -359,7 +359,7 @@ test "every fault can strike every packet of a call" {
 }
 
 test "a packet that's both delayed and repeated turns up twice" {
-  faults = only_at(4, "delay", "1h") + only_at(4, "repeat", "1h")
+  faults = only_at(3, "delay", "1h") + only_at(3, "repeat", "1h")
   expect events_with("a:1", one_call + faults).last_items(2)
     == ["b posts a:1 (a > b)", "b refuses a copy of a:1 (it has a record)"]
 }

@@ -4,7 +4,7 @@ set -eu
 examples=$(dirname "$0")/../examples
 
 "$PROGRAM" "$examples/late-copy.txt" --trace > out
-grep -qxF '2d 01:00:04  barn refuses a copy of attic:1 (its record was pruned)' out
+grep -qxF '2d 01:00:03  barn refuses a copy of attic:1 (its record was pruned)' out
 grep -qxF '3d 01:00:05  barn posts attic:2 (attic > barn)' out
 
 # Separate processes repeat a run exactly, and another seed changes it.
