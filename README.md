@@ -113,6 +113,14 @@ That proof, in src/delivery.stet, uses the simulator's hosts but makes its own c
 the simulator's good calls do as much, with late packets and other calls going on, is only tested. So is
 that it makes the calls that a scenario orders, and so that a whole run ends with every message delivered.
 
+### Proved of a call's line
+- While both ends have a packet waiting, neither sends two in a row. The caller goes first.
+- Each end's packets go in the order that they were queued, and a new one never displaces the packet
+  that's on the line. The line is left idle only if neither end has anything.
+
+Those claims, in src/line.stet, are about how a line picks its next packet. That the simulator asks it at
+the right moments, and sends what it picks, is only tested.
+
 ### Where the proofs stop
 - They take a save to be all or nothing, as it is in the simulator.
 - They say nothing of a step that never ends, or of a panic in the simulator around the hosts. That
