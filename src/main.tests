@@ -283,3 +283,73 @@ test "a call that a crash cuts short has carried messages both ways" with scenar
 
   expect_output("--trace --brief", input, 1, expected)
 }
+
+test "the report names each fault that caught no packet, except with --runs" with scenarios {
+  input = """
+    # Line 6 has the wrong ID, and line 9 comes too late.
+    hosts attic barn
+    link attic barn
+
+    at 0s write attic Hello
+    at 0s delay attic:2 to barn by 1d
+    at 0s repeat attic:1 to barn after 1h
+    at 1h call attic barn
+    at 90m lose attic:1 to barn
+    at 0s lose attic:1 to barn
+    end 1d
+    """
+
+  expected = """
+    attic:1  Hello
+      attic  0d 00:00:00  attic
+      barn   0d 01:00:03  attic > barn
+
+    host   posted  out of order  refused  after pruning  crashes  records  marks  queued
+    attic       1             0        0              0        0        1      1       0
+    barn        1             0        1              0        0        1      1       0
+
+    Calls: 1 connected, 0 dropped, 0 busy, 0 unanswered.
+    Packets: 0 lost, 0 delayed, 1 repeated.
+    Line 6 caught no packet: delay attic:2 to barn
+    Line 9 caught no packet: lose attic:1 to barn
+    Line 10 caught no packet: lose attic:1 to barn
+    Seed 1: 1 of 1 message reached every host. No rule was broken.
+
+    """
+
+  outcomes = """
+    Seed 1: 1 of 1 message reached every host. No rule was broken.
+    Seed 2: 1 of 1 message reached every host. No rule was broken.
+
+    """
+
+  expect_output("", input, 0, expected)
+  expect_output("--runs 2", input, 0, outcomes)
+}
+
+test "a fault with `every` is named once, and only if none of its repeats caught a packet"
+    with scenarios {
+  input = """
+    hosts attic barn
+    link attic barn
+    at 0s write attic Hello
+    at 0s every 1m lose attic:1 to barn
+    at 0s every 1m lose barn:1 to attic
+    at 1h every 1h call attic barn
+    end 5h30m
+    """
+
+  expected = """
+    host   posted  out of order  refused  after pruning  crashes  records  marks  queued
+    attic       1             0        0              0        0        1      1       1
+    barn        0             0        0              0        0        0      0       0
+
+    Calls: 5 connected, 0 dropped, 0 busy, 0 unanswered.
+    Packets: 5 lost, 0 delayed, 0 repeated.
+    Line 5 caught no packet: lose barn:1 to attic
+    Seed 1: 0 of 1 message reached every host. No rule was broken.
+
+    """
+
+  expect_output("--brief", input, 1, expected)
+}
