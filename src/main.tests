@@ -1,5 +1,6 @@
 // These tests run the real main on a simulated machine.
 import server/scenarios { CommandResult, run_command }
+import ./event { Envelope }
 
 const unfinished = """
   hosts attic barn cellar
@@ -352,4 +353,116 @@ test "a fault with `every` is named once, and only if none of its repeats caught
     """
 
   expect_output("--brief", input, 1, expected)
+}
+
+table Snag | ending: Str {
+  lose     | ""
+  delay    | " by 90s"
+  repeat   | " after 90s"
+}
+
+// With so few targets, several lines often share one. Nobody ever writes a:3.
+table Target | text: Str {
+  first      | "a:1 to b"
+  second     | "a:2 to b"
+  elsewhere  | "a:1 to c"
+  relayed    | "b:1 to c"
+  unwritten  | "a:3 to b"
+}
+
+type Minute = Int where 0 <= it <= 8
+
+data TrapLine { snag: Snag, target: Target, start: Minute, repeats: Bool }
+data Trapping { seed: Int, is_stormy: Bool, blank_lines: u8, lines: List<TrapLine> }
+
+// All of the scenario that comes before its traps.
+fn Trapping.preamble(self) -> Text {
+  var text = """
+    # A comment counts as a line.
+    seed {@seed}
+    hosts a b c
+    link a b
+    link a c
+    end 8m
+    at 0s every 3m until 3m write a Hi
+    at 0s write b Hi
+    at 1m every 2m call a b
+    at 2m every 2m call c a
+
+    """
+
+  if @is_stormy {
+    for fault in ["lose 20%", "drop 5%", "delay 20% up to 2m", "crash 5% up to 1m"] {
+      text.add("at 0s randomly {fault}\n")
+    }
+  }
+
+  text + "\n".repeat(5 * Int(@blank_lines))
+}
+
+fn TrapLine.text(self) -> Text {
+  "at {@start}m {if @repeats { "every 1m " } else { "" }}{@snag.name} {@target.text}{@snag.ending}\n"
+}
+
+// Works out from a run's events which lines caught a packet, by their positions. What befalls a
+// message on the line is the work of the oldest trap that's waiting for it, if there is one.
+fn catchers(lines: [TrapLine], scenario: Scenario) -> Set<Int> {
+  var waiting = List<(Int, Int)>(), caught = Set<Int>(), down = Set<Int>()
+  for minute in 0..=8 {
+    for index, line in lines {
+      if minute == line.start or (line.repeats and minute > line.start) {
+        waiting.push((60 * minute, index))
+      }
+    }
+  }
+
+  _ = network.run(scenario, (now, event) => {
+    if event is :crashed(host, _) { down.add(Int(host)) }
+    if event is :restarted(host) { down.swap_remove(Int(host)) }
+    (snag, envelope): (Snag, Envelope) = match event {
+      :lost(sent) if not down.has(Int(sent.to)) => (:lose, sent)
+      :delayed(sent, _) => (:delay, sent)
+      :repeated(sent, _) => (:repeat, sent)
+      else => return
+    }
+
+    :message(message) = envelope.packet else return
+    target = "{trace.id_text(scenario, message.id)} to {scenario.name(envelope.to)}"
+    oldest = waiting.find_where(((at, index)) => at <= now and lines[index].target.text == target)
+    if oldest is some(position) {
+      (_, index) = waiting.remove(position)
+      expect lines[index].snag == snag
+      caught.add(index)
+    }
+  })
+
+  caught
+}
+
+test "a lose, delay or repeat is listed exactly when it caught no packet" (trapping: Trapping) {
+  set_time_limit(120s)
+  preamble = trapping.preamble()
+  scenario = parser.parse(preamble + trapping.lines.map(line => line.text()).join(""))
+  caught = catchers(trapping.lines, scenario)
+  var expected = List<Text>(), printed = List<u8>()
+  for index, line in trapping.lines {
+    if not caught.has(index) {
+      number = preamble.count("\n") + index + 1
+      expected.push("Line {number} caught no packet: {line.snag.name} {line.target.text}")
+    }
+  }
+
+  options = Options {
+    file: none,
+    seed: none,
+    trace: each(false, true),
+    brief: each(false, true),
+    runs: none,
+  }
+
+  _ = show_run(scenario, options, bytes => printed.extend(bytes))
+  output = printed.utf8_lossy().lines().map(line => copy line)
+  packets = output.find_where(line => line.starts_with("Packets:")) else panic("it has totals")
+  expect output[packets + 1..output.size - 1] == expected
+  expect not output[..packets].any(line => line.contains("caught"))
 }
