@@ -11,8 +11,6 @@
 - **May records pile up behind a missing message?** Taken as yes: if attic:1 never arrives, each later
   message from attic keeps a record, whatever the limit, and a hello lists them all in its one second.
   The alternative is to prune those into ranges, one for each gap.
-- **Should the report list a `lose`, `delay` or `repeat` that caught nothing?** It doesn't, so one that
-  names the wrong ID gives a run without that fault, and no warning.
 - **How large a backlog has to be quick?** The spec gives no sizes. README.md says where runs get slow.
   Curing that would take hosts that send, and let go of, a backlog a piece at a time.
 
@@ -25,6 +23,7 @@
    missing message from there.
 6. The same scenario with the same seed gives the same run.
 7. While both ends of a call have a packet waiting, neither sends two in a row, whatever the faults.
+8. A `lose`, `delay` or `repeat` line is listed exactly when it caught no packet.
 
 ## Other rules
 - Calls happen only when the scenario orders them. A host with no route of calls to it gets nothing.
@@ -47,7 +46,8 @@
 - A delayed or repeated packet arrives even if its call has ended, its link is cut or `calm` has come.
 - Crashes of one host that overlap, or cuts of one link, last until the latest of their ends.
 - A packet that `lose`, `delay` or `repeat` catches isn't also lost, delayed or repeated at random. If
-  several are aimed at one message and host, they catch one packet each, in order.
+  several are aimed at one message and host, they catch one packet each, in order. A packet at which
+  the call drops is never sent, so nothing catches it. Nor does anything catch a late packet as it arrives.
 - Orders that are due at once run in the order of the file, after any restart that's due then. Restarts
   go in the order that the hosts were declared.
 - `until` and `end` include their own second, and an order that starts after `end` is refused.

@@ -76,6 +76,15 @@ host, the messages that it `posted`, how many of those came `out of order`, the 
 `refused`, how many of those came `after pruning`, and its `crashes`. The last three columns are what it
 still keeps: `records`, `marks`, and messages `queued` for its neighbors.
 
+After the totals, even with `--brief`, it names each `lose`, `delay` or `repeat` line that caught no
+packet, in the order of the file:
+
+    Line 6 caught no packet: delay attic:2 to barn
+
+A line with `every` is listed once, and only if none of its repeats caught a packet. Lines that aim at the
+same message and host each answer for themselves. None of this changes the exit code, and `--runs` leaves
+it out.
+
 ## What's proved, and what's tested
 ### Proved of one host
 These hold for any series of writes, packets, prunes and restarts:

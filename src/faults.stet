@@ -22,12 +22,17 @@ pub data Risk { probability: Probability, longest: Period? = none }
 pub data Fate { is_lost: Bool = false, delay: Seconds? = none, repeat: Seconds? = none }
 
 // A fate that the operator has chosen for the next packet that carries a message to a host.
-pub data Trap { id: MessageId, to: HostId, fate: Fate }
+// `line_number` is its line in the scenario, which all the repeats of an `every` share.
+pub data Trap { id: MessageId, to: HostId, fate: Fate, line_number: Int }
+
+data WaitingTrap { fate: Fate, line_number: Int }
 
 pub type Faults {
   risks: Map<Fault, Risk>,
-  // The fates that are waiting for each message on its way to each host, in order.
-  traps: Map<(MessageId, HostId), Deque<Fate>> = Map(),
+  // The traps that are waiting for each message on its way to each host, in order.
+  traps: Map<(MessageId, HostId), Deque<WaitingTrap>> = Map(),
+  // The scenario's lines whose traps have caught a packet.
+  sprung_lines: Set<Int> = Set(),
   // When each link that has been cut works again, under both orders of its ends.
   cuts: Map<(HostId, HostId), Seconds> = Map(),
 }
@@ -39,13 +44,18 @@ pub fn Faults.set(edit self, fault: Fault, risk: Risk) { @risks[fault] = risk }
 pub fn Faults.calm(edit self) { @risks.clear() }
 
 pub fn Faults.add_trap(edit self, trap: Trap) {
-  @traps.get_or_insert((trap.id, trap.to), Deque()).push_back(trap.fate)
+  waiting = WaitingTrap { fate: trap.fate, line_number: trap.line_number }
+  @traps.get_or_insert((trap.id, trap.to), Deque()).push_back(waiting)
 }
+
+pub fn Faults.has_sprung(self, trap: Trap) -> Bool { @sprung_lines.has(trap.line_number) }
 
 fn Faults.spring_trap(edit self, envelope: Envelope) -> Fate? {
   :message(message) = envelope.packet else return none
-  edit fates = @traps.get((message.id, envelope.to)) else return none
-  fates.pop_front()
+  edit waiting = @traps.get((message.id, envelope.to)) else return none
+  trap = try waiting.pop_front()
+  @sprung_lines.add(trap.line_number)
+  trap.fate
 }
 
 // A link that's already cut stays cut until the later of its two times.

@@ -17,7 +17,10 @@ fn carrying(id: MessageId, to: HostId) -> Envelope {
 
 fn with_traps(fates: [Fate]) -> Faults {
   var faults = Faults()
-  for fate in fates { faults.add_trap(Trap { id: first, to: b, fate }) }
+  for index, fate in fates {
+    faults.add_trap(Trap { id: first, to: b, fate, line_number: index + 1 })
+  }
+
   faults
 }
 

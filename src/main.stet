@@ -45,7 +45,7 @@ fn read_scenario(file: cli.File?) -> Scenario {
 
 fn show_run(scenario: Scenario, options: Options, print: fn([u8]) fails io.Error) -> Verdict {
   var ledger = Ledger(scenario.sites.size)
-  stores = network.run(scenario, (at, event) => {
+  ending = network.run(scenario, (at, event) => {
     ledger.add(at, event)
     if options.trace { print("{trace.line(scenario, at, event)}\n") }
   })
@@ -56,8 +56,9 @@ fn show_run(scenario: Scenario, options: Options, print: fn([u8]) fails io.Error
     for (host, text) in ledger.unwritten { print("{report.unwritten(scenario, host, text)}\n") }
   }
 
-  print("{report.hosts(scenario, ledger, stores)}\n")
+  print("{report.hosts(scenario, ledger, ending.stores)}\n")
   print(report.traffic(ledger.traffic))
+  for trap in ending.unsprung { print(report.unsprung(scenario, trap)) }
   print(report.outcome(scenario, ledger))
   ledger.verdict()
 }

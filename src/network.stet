@@ -3,7 +3,7 @@
 import random
 import ./clock { Seconds }
 import ./event { Call, CrashPoint, Envelope, Event }
-import ./faults { Faults }
+import ./faults { Faults, Trap }
 import ./fleet { Fleet }
 import ./host { Input, Packet }
 import ./line { Line }
@@ -322,8 +322,11 @@ fn Network.perform(edit self, take task: Task) {
   }
 }
 
-// Tells `observe` of each event as it happens, and returns what's on each host's disk at the end.
-pub fn run<E>(scenario: Scenario, observe: fn(Seconds, Event) fails E) -> List<Store> uses nothing {
+// What's on each host's disk at the end of a run, and the traps that never caught a packet.
+pub data Ending { stores: List<Store>, unsprung: List<Trap> }
+
+// Tells `observe` of each event as it happens.
+pub fn run<E>(scenario: Scenario, observe: fn(Seconds, Event) fails E) -> Ending uses nothing {
   var network = Network(scenario)
   while network.agenda.pop(is_sooner) is some(next) and next.at <= scenario.end {
     network.now = next.at
@@ -336,5 +339,8 @@ pub fn run<E>(scenario: Scenario, observe: fn(Seconds, Event) fails E) -> List<S
     for text in network.node(id).drafts { observe(scenario.end, :never_written(id, text)) }
   }
 
-  scenario.hosts().map(id => copy network.fleet.store(id))
+  Ending {
+    stores: scenario.hosts().map(id => copy network.fleet.store(id)),
+    unsprung: scenario.traps().filter(trap => not network.faults.has_sprung(trap)),
+  }
 }

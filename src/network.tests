@@ -197,7 +197,7 @@ fn only_at(second: Int, fault: Str, longest: Str) -> Text {
 }
 
 fn disks_after(text: Str) -> List<Store> {
-  run(parser.parse(text), (_, _) => {})
+  run(parser.parse(text), (_, _) => {}).stores
 }
 
 test "a late packet of any kind turns up when the trace says, and is lost if its host is down" {
@@ -247,12 +247,12 @@ fn crashes_at(second: Int) -> List<(CrashPoint, List<Store>)> {
   List.filled_by(20, seed => {
     var points = List<CrashPoint>()
     text = one_call + only_at(second, "crash", "1m") + "seed {seed}"
-    disks = run(parser.parse(text), (_, event) => {
+    ending = run(parser.parse(text), (_, event) => {
       if event is :crashed(_, point) { points.push(point) }
     })
 
     expect points.size == 1
-    (points[0], disks)
+    (points[0], ending.stores)
   })
 }
 

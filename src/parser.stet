@@ -143,13 +143,15 @@ fn Parser.action(self, edit line: Line) -> Action {
     :cut(a, b, line.period_after("for"))
   } else if line.accept("lose") {
     (id, to) = @target(edit line)
-    :trap(Trap { id, to, fate: Fate { is_lost: true } })
+    :trap(Trap { id, to, fate: Fate { is_lost: true }, line_number: line.number })
   } else if line.accept("delay") {
     (id, to) = @target(edit line)
-    :trap(Trap { id, to, fate: Fate { delay: line.period_after("by") } })
+    fate = Fate { delay: line.period_after("by") }
+    :trap(Trap { id, to, fate, line_number: line.number })
   } else if line.accept("repeat") {
     (id, to) = @target(edit line)
-    :trap(Trap { id, to, fate: Fate { repeat: line.period_after("after") } })
+    fate = Fate { repeat: line.period_after("after") }
+    :trap(Trap { id, to, fate, line_number: line.number })
   } else if line.accept("randomly") {
     line.random_fault()
   } else if line.accept("calm") {

@@ -90,8 +90,12 @@ test "reads each fault with its chance and its time" {
     == :randomly(:crash, Risk { probability: 0.5, longest: 432_000 })
   expect order_of("at 0s crash b for 3d").action == :crash(b, 259_200)
   expect order_of("at 0s cut b a for 3d").action == :cut(b, a, 259_200)
-  expect order_of("at 0s delay a:12 to b by 3d").action
-    == :trap(Trap { id: MessageId { origin: a, number: 12 }, to: b, fate: Fate { delay: 259_200 } })
+  expect order_of("at 0s delay a:12 to b by 3d").action == :trap(Trap {
+    id: MessageId { origin: a, number: 12 },
+    to: b,
+    fate: Fate { delay: 259_200 },
+    line_number: 4,
+  })
 }
 
 test "`until` may be the start itself" {

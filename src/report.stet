@@ -2,6 +2,7 @@
 import printf
 import unicode
 import ./clock
+import ./faults { Trap }
 import ./ledger { Entry, Ledger, Traffic }
 import ./message { HostId, MessageId }
 import ./scenario { Scenario }
@@ -54,6 +55,13 @@ pub fn hosts(scenario: Scenario, ledger: Ledger, stores: [Store]) -> Text {
 pub fn traffic(counts: Traffic) -> Text {
   "Calls: {counts.connected} connected, {counts.dropped} dropped, {counts.busy} busy, {counts.unanswered} unanswered.\n"
     + "Packets: {counts.lost} lost, {counts.delayed} delayed, {counts.repeated} repeated.\n"
+}
+
+pub fn unsprung(scenario: Scenario, trap: Trap) -> Text {
+  fate = trap.fate
+  action = if fate.is_lost { "lose" } else if fate.delay is not none { "delay" } else { "repeat" }
+  target = "{id_text(scenario, trap.id)} to {scenario.name(trap.to)}"
+  "Line {trap.line_number} caught no packet: {action} {target}\n"
 }
 
 // One line on how the run went, and another for each time that a rule was broken.

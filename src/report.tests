@@ -1,5 +1,5 @@
 // Checks the report's numbers against the trace of the same run, and not against the ledger.
-import ./network
+import ./network { Ending }
 import ./parser
 import ./trace
 
@@ -36,7 +36,7 @@ fn count_out_of_order(lines: [Text], host: Str) -> Int {
 test "the totals are those of the trace" {
   scenario = parser.parse(storm + "\nseed {each(1..=3)}")
   var ledger = Ledger(3), lines = List<Text>()
-  stores = network.run(scenario, (at, event) => {
+  Ending { stores, .. } = network.run(scenario, (at, event) => {
     ledger.add(at, event)
     lines.push(trace.line(scenario, at, event)[13..])
   })

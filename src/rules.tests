@@ -169,7 +169,7 @@ fn check_rules(world: World) -> Ledger {
   var boards = List.filled(world.host_count(), List<Text>())
   var texts = Map<MessageId, Text>(), ledger = Ledger(world.host_count())
   var watcher = Watcher { posted: List.filled(world.host_count(), Set<MessageId>()) }
-  stores = network.run(scenario, (at, event) => {
+  ending = network.run(scenario, (at, event) => {
     ledger.add(at, event)
     watcher.add(at, event)
     if event is :written(_, message) {
@@ -202,7 +202,7 @@ fn check_rules(world: World) -> Ledger {
   expect watcher.late.is_empty() and watcher.down.is_empty()
 
   // And all that a host still keeps is a mark for each origin.
-  for store in stores {
+  for store in ending.stores {
     expect store.seen.record_count() == 0 and store.queued_count() == 0
   }
 
@@ -244,13 +244,13 @@ fn check_records(world: World, stop: Minute) {
   var scenario = parser.parse(world.text())
   scenario.end = stop * 60
   var posted = List.filled(world.host_count(), Set<MessageId>())
-  stores = network.run(scenario, (_, event) => {
+  ending = network.run(scenario, (_, event) => {
     if event is :written(host, message) | :posted(host, message) {
       posted[Int(host)].add(message.id)
     }
   })
 
-  for index, store in stores {
+  for index, store in ending.stores {
     var record_count = 0
     origins = posted[index].keys().group_by(id => id.origin)
     for origin, ids in origins {

@@ -31,3 +31,8 @@ pub data Scenario {
 pub fn Scenario.name(self, host: HostId) -> Str { @sites[Int(host)].name }
 
 pub fn Scenario.hosts(self) -> List<HostId> { List.filled_by(@sites.size, index => HostId(index)) }
+
+// One for each `lose`, `delay` or `repeat` line, in the order of the file.
+pub fn Scenario.traps(self) -> List<Trap> {
+  @orders.filter_map(order => if order.action is :trap(trap) { trap } else { none })
+}
