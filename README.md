@@ -130,6 +130,10 @@ that it makes the calls that a scenario orders, and so that a whole run ends wit
 Those claims, in src/line.stet, are about how a line picks its next packet. That the simulator asks it at
 the right moments, and sends what it picks, is only tested.
 
+### Proved of `lose`, `delay` and `repeat`
+A line is marked as having caught a packet just when its own fault decides what happens to one, and the
+mark stays. That the report lists exactly the lines with no mark, under their own numbers, is only tested.
+
 ### Where the proofs stop
 - They take a save to be all or nothing, as it is in the simulator.
 - They say nothing of a step that never ends, or of a panic in the simulator around the hosts. That

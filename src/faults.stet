@@ -36,8 +36,20 @@ pub type Faults {
   // When each link that has been cut works again, under both orders of its ends.
   cuts: Map<(HostId, HostId), Seconds> = Map(),
 }
+  // Only a packet can spring a trap, and nothing undoes that.
+  claim every method except [fate, spring_trap] { @sprung_lines == old @sprung_lines }
 
-pub fn Faults.new() -> Faults { Faults { risks: Map() } }
+// The trap that has waited longest for this packet's message on its way to this host.
+spec fn Faults.next_trap(self, envelope: Envelope) -> WaitingTrap? {
+  :message(message) = envelope.packet else return none
+  (try @traps.get((message.id, envelope.to))).first()
+}
+
+pub fn Faults.new() -> Faults {
+  claim result.sprung_lines.is_empty()
+
+  Faults { risks: Map() }
+}
 
 pub fn Faults.set(edit self, fault: Fault, risk: Risk) { @risks[fault] = risk }
 
@@ -81,6 +93,13 @@ pub fn Faults.strikes_for(self, fault: Fault, edit rng: random.Rng) -> Seconds? 
 }
 
 pub fn Faults.fate(edit self, envelope: Envelope, edit rng: random.Rng) -> Fate {
+  // A line counts as sprung just when its own trap decides what happens to a packet.
+  spec trap = (old self).next_trap(envelope)
+  claim if trap is some(caught_by) { result == caught_by.fate }
+  claim every number: Int {
+    @sprung_lines.has(number) == ((old @sprung_lines).has(number) or trap?.line_number == number)
+  }
+
   if @spring_trap(envelope) is some(fate) { return fate }
   if @strikes(:lose, edit rng) { return Fate { is_lost: true } }
   Fate { delay: @strikes_for(:delay, edit rng), repeat: @strikes_for(:repeat, edit rng) }
