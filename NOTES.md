@@ -1,18 +1,7 @@
 # Notes
 
 ## Open questions
-- **Is posting a message part of a save?** The spec doesn't say. Here a host posts a message, records
-  its ID and queues it for its neighbors in one save, which a crash leaves whole or undone. If the
-  board were a separate file, a crash between the two writes would have to repeat or lose a post.
-- **Can a host lose its disk, or go back to a backup?** Taken as no: what was saved stays saved.
-- **Can hosts or links join during a run?** Taken as no. A host lets go of a message once its
-  neighbors have it, so a newcomer would need some other way to get the old ones.
-- **Do hosts lie?** Taken as no. Packets are lost, delayed and repeated, but never forged or garbled.
-- **May records pile up behind a missing message?** Taken as yes: if attic:1 never arrives, each later
-  message from attic keeps a record, whatever the limit, and a hello lists them all in its one second.
-  The alternative is to prune those into ranges, one for each gap.
-- **How large a backlog has to be quick?** The spec gives no sizes. README.md says where runs get slow.
-  Curing that would take hosts that send, and let go of, a backlog a piece at a time.
+None.
 
 ## Rules that must always hold
 1. No host posts a message twice, even when a copy turns up after its record was pruned.
@@ -26,6 +15,14 @@
 8. A `lose`, `delay` or `repeat` line is listed exactly when it caught no packet.
 
 ## Other rules
+- Posting, recording and queuing a message are one save, which a crash leaves whole or undone.
+- What's saved stays saved: a host doesn't lose its disk or go back to a backup.
+- Hosts and links are the same for a whole run.
+- Hosts don't lie, and packets are never forged or garbled.
+- Records may wait behind a missing message, as rule 5 says, however many there are. A hello lists them
+  all in its one second.
+- A huge backlog that takes many dropped calls to clear may be as slow as README.md says. Its figures have
+  to stay true.
 - Calls happen only when the scenario orders them. A host with no route of calls to it gets nothing.
 - A host has one modem. If either end is busy, the caller redials after 30 seconds to 5 minutes, and
   further orders for that call are skipped meanwhile. A call that gets no answer isn't redialed, and a

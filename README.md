@@ -17,7 +17,7 @@ couldn't be written.
 
 Each call goes through all that's queued for its peer, and all records that wait behind a missing
 message. So a huge backlog that takes many calls to clear is slow: with `randomly drop 3%`, 25,000 queued
-messages take about half a second, and 100,000 take about twelve.
+messages take under a second, and 100,000 take about 13 to 15, whether one end has them all or each has half.
 
 ## How the hosts work
 - **IDs.** A host numbers its own messages attic:1, attic:2 and so on. The count is saved with the
@@ -27,7 +27,7 @@ messages take about half a second, and 100,000 take about twelve.
   so an old copy is under the mark and a late message is above it. No clock is involved.
 - **Calls.** Each end says `hello` with its marks and remaining records, sends the messages that the
   other lacks, and says `done`. The other answers with a `receipt` for what it now has. The two
-  ends take turns, a packet at a time, so a call that drops early still carries messages both ways.
+  ends take turns, a packet at a time, so neither's messages wait for the other's whole backlog.
 - **Relaying.** A host adds itself to a message's path, and queues it for each neighbor that isn't on
   the path. It stays queued until that neighbor's hello or receipt shows that it has it.
 
@@ -149,6 +149,8 @@ mark stays. That the report lists exactly the lines with no mark, under their ow
 - That the same scenario and seed give the same run. The compiler does check that the simulator uses no
   clock, file or outside source of chance.
 - That traps, records, hosts and links don't slow a run down as they pile up.
+- That calls take turns in whole runs, and that the report lists just the faults that caught nothing. Both
+  are checked on generated scenarios, against what the run's events show.
 - The timing of calls and redials, the scenario reader, the trace and the report.
 
 ### Checked as it runs
