@@ -17,7 +17,8 @@ couldn't be written.
 
 Each call goes through all that's queued for its peer, and all records that wait behind a missing
 message. So a huge backlog that takes many calls to clear is slow: with `randomly drop 3%`, 25,000 queued
-messages take under a second, and 100,000 take about 13 to 15, whether one end has them all or each has half.
+messages take under a second, and 100,000 take 13 to 15 seconds, whether one end has them all or each
+has half.
 
 ## How the hosts work
 - **IDs.** A host numbers its own messages attic:1, attic:2 and so on. The count is saved with the

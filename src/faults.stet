@@ -56,6 +56,11 @@ pub fn Faults.set(edit self, fault: Fault, risk: Risk) { @risks[fault] = risk }
 pub fn Faults.calm(edit self) { @risks.clear() }
 
 pub fn Faults.add_trap(edit self, trap: Trap) {
+  // It waits behind the others for its message and host, with its own fate and line.
+  spec earlier = (old @traps).get((trap.id, trap.to)) else Deque()
+  claim @traps[(trap.id, trap.to)].into_list()
+    == earlier.into_list() + [WaitingTrap { fate: trap.fate, line_number: trap.line_number }]
+
   waiting = WaitingTrap { fate: trap.fate, line_number: trap.line_number }
   @traps.get_or_insert((trap.id, trap.to), Deque()).push_back(waiting)
 }
