@@ -6,18 +6,21 @@ None.
 ## Rules that must always hold
 1. No host posts a message twice, even when a copy turns up after its record was pruned.
 2. A message that's merely late or out of order is still accepted.
-3. Every message reaches every host once calls get through.
+3. Once calls get through, a plain message reaches every host. An area's message reaches each host that's
+   connected to its origin through hosts that carry the area, however late any of them joined, and
+   whatever was pruned.
 4. A host never uses an ID twice, however often it crashes and restarts.
-5. Records don't pile up: a host keeps more than its limit for an origin only while it waits for a
-   missing message from there.
+5. Records don't pile up: a host keeps more than its limit for an origin and area only while it waits
+   for a missing message from there.
 6. The same scenario with the same seed gives the same run.
 7. While both ends of a call have a packet waiting, neither sends two in a row, whatever the faults.
 8. A `lose`, `delay` or `repeat` line is listed exactly when it caught no packet.
+9. No host is ever sent, or posts, a message from an area that it doesn't carry.
 
 ## Other rules
 - Posting, recording and queuing a message are one save, which a crash leaves whole or undone.
 - What's saved stays saved: a host doesn't lose its disk or go back to a backup.
-- Hosts and links are the same for a whole run.
+- Hosts, links and areas are the same for a whole run, and a host never leaves an area.
 - Hosts don't lie, and packets are never forged or garbled.
 - Records may wait behind a missing message, as rule 5 says, however many there are. A hello lists them
   all in its one second.
@@ -51,3 +54,16 @@ None.
 - Names are made of ASCII letters, digits, dots, dashes and underscores, and case matters.
 - A message is one line. Control characters in it are shown as U+FFFD.
 - The trace shows a prune that the scenario orders, but not one that a host makes at its limit.
+- An area may have the same name as a host.
+- A host keeps every message that it has posted in an area, for neighbors that join later. Those aren't
+  records, and are never pruned. However many there are, only a hello with news of a join goes through them.
+- A host learns of a neighbor's join even if it doesn't carry that area itself. It learns nothing from a
+  message or a receipt.
+- Learning of a join and queuing the area's messages are one save. If the hello isn't the one that the host
+  answers, those messages wait for the next hello that it does answer.
+- A join is saved at once, and `randomly crash` never strikes it. If its host is down until the end, the join
+  is never made and the trace doesn't show it, but the host still counts as one of the area's.
+- A host's first `join` is the earliest in time, wherever it is in the file.
+- A `lose`, `delay` or `repeat` may name an origin or a host that never carries the area. It catches nothing.
+- Whether an area is split goes by all of its hosts and the `link` lines, whatever calls, cuts or crashes
+  there were. Hosts are listed in the order of the `hosts` lines, and not of the `area` line.
