@@ -54,7 +54,7 @@ pub fn Host.into_store(take self) -> Store {
 
 pub fn Host.handle(edit self, input: Input) -> Output {
   require if input is :receive(from, _) { @store.outboxes.has(from) }
-  require if input is :write(_) { @store.last_number < largest_number }
+  require if input is :write(_) { @store.last_number(none) < largest_number }
 
   // No input can stop a host, so the claims below aren't met by giving up.
   claim never panics

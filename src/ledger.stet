@@ -2,7 +2,7 @@
 // never prunes, so it would notice if their records misled them.
 import ./clock { Seconds }
 import ./event { Event }
-import ./message { HostId, Message, MessageId }
+import ./message { HostId, Message, MessageId, Series }
 
 pub data Arrival { at: Seconds, path: List<HostId> }
 
@@ -20,7 +20,7 @@ pub data Violation { at: Seconds, host: HostId, id: MessageId, breach: Breach }
 
 pub data Tally {
   posted: Int = 0,
-  // Posts that came after a later message from the same origin.
+  // Posts that came after a later message of the same series.
   out_of_order: Int = 0,
   refused: Int = 0,
   refused_after_pruning: Int = 0,
@@ -47,8 +47,8 @@ pub type Ledger {
   pub readonly tallies: List<Tally>,
   pub readonly traffic: Traffic = Traffic {},
   pub readonly violations: List<Violation> = [],
-  // The highest number that each host has posted from each origin.
-  highest: Map<(HostId, HostId), Int> = Map(),
+  // The highest number that each host has posted of each series.
+  highest: Map<(HostId, Series), Int> = Map(),
 }
 
 pub fn Ledger.new(host_count: Size) -> Ledger {
@@ -70,7 +70,7 @@ fn Ledger.add_post(edit self, at: Seconds, host: HostId, message: Message) {
   }
 
   edit tally = @tallies[Int(host)]
-  edit highest = @highest.get_or_insert((host, id.origin), 0)
+  edit highest = @highest.get_or_insert((host, id.series()), 0)
   tally.posted += 1
   if id.number < highest { tally.out_of_order += 1 } else { highest = id.number }
 }

@@ -1,3 +1,5 @@
+import ./message { AreaId }
+
 const a = HostId(0)
 const b = HostId(1)
 
@@ -31,6 +33,17 @@ test "counts posts that are out of order, and refusals" {
     Tally { posted: 2 },
     Tally { posted: 2, out_of_order: 1, refused: 2, refused_after_pruning: 1 },
   ]
+}
+
+fn chess_move(number: Int) -> Message {
+  Message { id: MessageId { origin: a, area: AreaId(0), number }, text: "Move", path: [a] }
+}
+
+test "a post is out of order only within its own area" {
+  messages = [message(1), message(2), chess_move(1), chess_move(2)]
+  written = messages.map(each => Event.written(a, each))
+  ledger = ledger_of(written + [0, 1, 3, 2].map(index => Event.posted(b, messages[index])))
+  expect ledger.tallies == [Tally { posted: 4 }, Tally { posted: 4, out_of_order: 1 }]
 }
 
 // Returns what's wrong with an event that follows one message's arrival at both hosts.

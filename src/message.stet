@@ -1,14 +1,21 @@
-// Messages, and the names that hosts and messages go by.
+// Messages, and the names that hosts, areas and messages go by.
 
 pub type HostId = distinct Int
+pub type AreaId = distinct Int
 
 // One short of the largest Int, so that a host can always look for the next number.
 pub const largest_number = Int.max_value() - 1
 
-// Each host numbers the messages that begin there 1, 2, 3 and so on, with no gaps.
+// The messages of each series are numbered 1, 2, 3 and so on, with no gaps.
 pub type Number = Int where 1 <= it <= largest_number
 
-pub data MessageId { origin: HostId, number: Number }
+// A plain message, which goes to every host, has no area.
+pub data MessageId { origin: HostId, area: AreaId? = none, number: Number }
+
+// The messages that begin at one host in one area, or else its plain ones.
+pub data Series { origin: HostId, area: AreaId? }
+
+pub fn MessageId.series(self) -> Series { Series { origin: @origin, area: @area } }
 
 // `path` lists the hosts that this copy has visited, starting with its origin.
 pub data Message { id: MessageId, text: Text, path: List<HostId> }

@@ -1,9 +1,9 @@
 // The IDs that a host has seen. A new ID gets a record of its own. Pruning replaces an unbroken run
-// of records with one number for their origin, which says "everything up to here". It never steps
+// of records with one number for their series, which says "everything up to here". It never steps
 // over a gap, so it saves space without changing the answer for any ID.
-import ./message { HostId, MessageId, Number, largest_number }
+import ./message { MessageId, Number, Series, largest_number }
 
-// What has been seen from one origin: every number up to `mark`, and those that have a record.
+// What has been seen of one series: every number up to `mark`, and those that have a record.
 type Track {
   mark: Int = 0,
   // The records that run on from the mark with no gap.
@@ -68,30 +68,30 @@ fn Track.add(edit self, added: Number, record_limit: Size) {
   if @record_count() > record_limit { @prune() }
 }
 
-pub type Seen { tracks: Map<HostId, Track> }
+pub type Seen { tracks: Map<Series, Track> }
 
 pub fn Seen.new() -> Seen { Seen { tracks: Map() } }
 
 pub fn Seen.has(self, id: MessageId) -> Bool {
-  @tracks.get(id.origin) is some(track) and track.has(id.number)
+  @tracks.get(id.series()) is some(track) and track.has(id.number)
 }
 
 // Returns false for an ID whose record has been pruned, as well as for one that was never seen.
 pub fn Seen.has_record(self, id: MessageId) -> Bool {
-  @tracks.get(id.origin) is some(track) and track.has_record(id.number)
+  @tracks.get(id.series()) is some(track) and track.has_record(id.number)
 }
 
-// Each origin has at most `record_limit` records, unless they all wait behind a missing message.
+// Each series has at most `record_limit` records, unless they all wait behind a missing message.
 pub spec fn Seen.is_within(self, record_limit: Size) -> Bool {
   every _, track in @tracks { track.is_within(record_limit) }
 }
 
-// Records an ID, and prunes its origin's records if there are more than `record_limit`.
+// Records an ID, and prunes the records of its series if there are more than `record_limit`.
 pub fn Seen.add(edit self, added: MessageId, record_limit: Size) {
   claim every id: MessageId { @has(id) == (id == added or (old self).has(id)) }
   claim if (old self).is_within(record_limit) { @is_within(record_limit) }
 
-  @tracks.get_or_insert(added.origin, Track {}).add(added.number, record_limit)
+  @tracks.get_or_insert(added.series(), Track {}).add(added.number, record_limit)
 }
 
 // Prunes every record that can be pruned.
@@ -107,10 +107,10 @@ pub fn Seen.pruned(self) -> Seen {
   claim every id: MessageId { result.has(id) == @has(id) }
   claim result.is_within(0)
 
-  Seen { tracks: Map.of_pairs(@tracks.map((origin, track) => (origin, track.pruned()))) }
+  Seen { tracks: Map.of_pairs(@tracks.map((series, track) => (series, track.pruned()))) }
 }
 
 pub fn Seen.record_count(self) -> Int { @tracks.map((_, track) => track.record_count()).sum() }
 
-// There's one mark for each origin that has been heard from.
+// There's one mark for each series that has been heard from.
 pub fn Seen.mark_count(self) -> Int { @tracks.size }

@@ -1,3 +1,5 @@
+import ./message { AreaId, HostId }
+
 fn id(origin: Size, number: Number) -> MessageId { MessageId { origin: HostId(origin), number } }
 
 test "an ID is still known after its record is pruned" {
@@ -28,6 +30,18 @@ test "records are pruned as soon as an origin has more than the limit" {
 
   seen.add(id(0, 4), 3)
   expect seen.record_count() == 1
+}
+
+test "each of an origin's areas has its own mark, gaps and limit" {
+  chess = AreaId(0)
+  var seen = Seen()
+  for number in [2, 3] { seen.add(MessageId { ..id(0, number), area: chess }, 1) }
+  seen.add(id(0, 1), 1)
+  expect seen.record_count() == 3 and seen.mark_count() == 2
+  expect not seen.has(id(0, 2)) and not seen.has(MessageId { ..id(0, 1), area: chess })
+
+  seen.add(id(0, 2), 1)
+  expect seen.record_count() == 2
 }
 
 // With so few IDs, generated steps often repeat one or fill a gap.

@@ -1,14 +1,14 @@
 // Everything that a host keeps on its disk. Each call that edits a Store is one save, which a crash
 // leaves whole or undone. So a message can't be posted without being recorded and queued, and a
 // number can't be used without being counted.
-import ./message { HostId, Message, MessageId }
+import ./message { AreaId, HostId, Message, MessageId, Number }
 import ./seen { Seen }
 
 pub type Store {
   pub readonly owner: HostId,
   pub readonly record_limit: Size,
-  // The number of the last message that began here.
-  pub readonly last_number: Int = 0,
+  // The number of the last message that began here, in each area that has had one.
+  last_numbers: Map<AreaId?, Number> = Map(),
   pub readonly seen: Seen = Seen.new(),
   // For each neighbor, the messages that it isn't yet known to have, oldest first.
   pub readonly outboxes: Map<HostId, List<Message>>,
@@ -22,12 +22,12 @@ pub type Store {
   claim every id: MessageId { @seen.has(id) == @posted.has(id) }
 
   // The numbers after the last one are all unused.
-  claim @last_number >= 0
-  claim every id in @posted { id.origin != @owner or id.number <= @last_number }
+  claim every area: AreaId? { @last_number(area) >= 0 }
+  claim every id in @posted { id.origin != @owner or id.number <= @last_number(id.area) }
 
   // No number is skipped, since other hosts would wait for it forever, and never prune past it.
   claim every id: MessageId {
-    if id.origin == @owner and id.number <= @last_number { @posted.has(id) }
+    if id.origin == @owner and id.number <= @last_number(id.area) { @posted.has(id) }
   }
 
   // Records don't pile up.
@@ -44,6 +44,8 @@ pub fn Store.new(owner: HostId, neighbors: [HostId], record_limit: Size) -> Stor
     outboxes: Map.of(neighbors, neighbor => (neighbor, List<Message>())),
   }
 }
+
+pub fn Store.last_number(self, area: AreaId?) -> Int { @last_numbers.get(area) else 0 }
 
 // The message joins the outbox of each neighbor that it hasn't visited, and nothing else changes.
 pub spec fn is_queued(
@@ -65,14 +67,14 @@ fn queue(edit outboxes: Map<HostId, List<Message>>, message: Message) {
 }
 
 // Posts a message that begins here, under a new ID.
-pub fn Store.write(edit self, text: Str) -> Message {
-  claim result.id.origin == @owner and not (old @posted).has(result.id)
+pub fn Store.write(edit self, text: Str, area: AreaId? = none) -> Message {
+  claim result.id.origin == @owner and result.id.area == area and not (old @posted).has(result.id)
   claim result.text == text and result.path == [@owner]
   claim @posted == old @posted + [result.id]
   claim is_queued(result, old @outboxes, @outboxes)
 
-  @last_number += 1
-  id = MessageId { origin: @owner, number: @last_number }
+  id = MessageId { origin: @owner, area, number: @last_number(area) + 1 }
+  @last_numbers[area] = id.number
   message = Message { id, text, path: [@owner] }
   @seen.add(id, @record_limit)
   queue(edit @outboxes, message)

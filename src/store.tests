@@ -1,6 +1,8 @@
 const attic = HostId(0)
 const barn = HostId(1)
 const cellar = HostId(2)
+const chess = AreaId(0)
+const modems = AreaId(1)
 
 // The barn is between the other two, and prunes each record as soon as it can.
 fn new_attic() -> Store { Store(attic, [barn], 0) }
@@ -11,6 +13,14 @@ test "messages are numbered in order, even after their records are pruned" {
   expect store.write("one").id == MessageId { origin: attic, number: 1 }
   expect store.seen.record_count() == 0
   expect store.write("two").id == MessageId { origin: attic, number: 2 }
+}
+
+test "each area's messages are numbered separately, and so are the plain ones" {
+  var store = new_attic()
+  expect store.write("e4", chess).id == MessageId { origin: attic, area: chess, number: 1 }
+  expect store.write("Hi").id == MessageId { origin: attic, number: 1 }
+  expect store.write("For sale", modems).id == MessageId { origin: attic, area: modems, number: 1 }
+  expect store.write("Your move", chess).id == MessageId { origin: attic, area: chess, number: 2 }
 }
 
 test "a copy is refused after its record is pruned" {
