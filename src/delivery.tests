@@ -1,4 +1,5 @@
 // The proofs say nothing of a call that panics, so these show that the proved calls do return.
+import ./message { Draft }
 import ./scenario { Site }
 
 const attic = HostId(0)
@@ -16,7 +17,8 @@ fn chain() -> Fleet {
 }
 
 fn write(edit fleet: Fleet, host: HostId) -> MessageId {
-  fleet.give(host, :write("Hi")).posted?.id else panic("a written message is always posted")
+  fleet.give(host, :write(Draft { text: "Hi" })).posted?.id
+    else panic("a written message is always posted")
 }
 
 test "calls there and back take every message to every host, and leave nothing queued" {

@@ -1,7 +1,7 @@
 // What an observer of a simulated run sees.
 import ./clock { Seconds }
 import ./host { Packet }
-import ./message { HostId, Message, MessageId }
+import ./message { Draft, HostId, Message, MessageId }
 
 pub data Call { caller: HostId, callee: HostId }
 pub data Envelope { from: HostId, to: HostId, packet: Packet }
@@ -29,4 +29,4 @@ pub type Event =
   | crashed(HostId, CrashPoint)
   | restarted(HostId)
   // The run ended while a user was waiting to write this at a host that was down.
-  | never_written(HostId, Text)
+  | never_written(HostId, Draft)

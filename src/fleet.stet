@@ -130,7 +130,11 @@ pub fn Fleet.new(sites: [Site], record_limit: Size) -> Fleet {
 
   Fleet {
     machines: List.filled_by(sites.size, index => {
-      Machine.up(Host.start(Store(HostId(index), sites[index].neighbors, record_limit)))
+      site = sites[index]
+      carriers = site.neighbors.flat_map(host => sites[Int(host)].areas.map(area => (host, area)))
+      Machine.up(
+        Host.start(Store(HostId(index), site.neighbors, record_limit, site.areas, carriers))
+      )
     }),
   }
 }
@@ -150,8 +154,8 @@ pub fn Fleet.give(edit self, id: HostId, input: Input) -> Output {
 
   // A post has the text that was written under its ID, and a true path.
   claim if result.posted is some(post) { @is_genuine(post, id) }
-  claim if input is :write(text) {
-    result.posted is some(post) and @written == old @written + [(post.id, text)]
+  claim if input is :write(draft) {
+    result.posted is some(post) and @written == old @written + [(post.id, draft.text)]
   } else {
     @written == old @written
   }
@@ -176,8 +180,8 @@ pub fn Fleet.give(edit self, id: HostId, input: Input) -> Output {
 
   :up(host) = edit @machines[Int(id)] else panic("a host that's down is given nothing")
   output = host.handle(input)
-  if input is :write(text) and output.posted is some(post) {
-    @written = proof_only(@written + [(post.id, text)])
+  if input is :write(draft) and output.posted is some(post) {
+    @written = proof_only(@written + [(post.id, draft.text)])
   }
 
   // So each queued message is genuine: it's either this post, or was queued already.

@@ -7,14 +7,14 @@
 //
 // Any packet may be lost or repeated, or turn up during some later call. Nothing is resent within a
 // call, and nothing times out: whatever is missed, the next call's hello asks for again.
-import ./message { HostId, Message, MessageId, largest_number }
+import ./message { Draft, HostId, Message, MessageId, largest_number }
 import ./seen { Seen }
 import ./store { Store, is_queued }
 
 pub type Packet = hello(Seen) | message(Message) | done | receipt(Seen)
 
 pub type Input =
-  | write(Text)      // A user writes a message here.
+  | write(Draft)     // A user writes a message here.
   | connect(HostId)  // A call with this neighbor begins.
   | receive(from: HostId, Packet)
   | hang_up
@@ -54,7 +54,9 @@ pub fn Host.into_store(take self) -> Store {
 
 pub fn Host.handle(edit self, input: Input) -> Output {
   require if input is :receive(from, _) { @store.outboxes.has(from) }
-  require if input is :write(_) { @store.last_number(none) < largest_number }
+  require if input is :write(draft) {
+    @store.carries(draft.area) and @store.last_number(draft.area) < largest_number
+  }
 
   // No input can stop a host, so the claims below aren't met by giving up.
   claim never panics
@@ -74,8 +76,11 @@ pub fn Host.handle(edit self, input: Input) -> Output {
     }
   }
 
-  claim if input is :write(text) {
-    result.posted is some(post) and post.id.origin == @store.owner and post.text == text
+  claim if input is :write(draft) {
+    result.posted is some(post)
+      and post.id.origin == @store.owner
+      and post.id.area == draft.area
+      and post.text == draft.text
   }
 
   // Nothing else is ever posted.
@@ -96,8 +101,10 @@ pub fn Host.handle(edit self, input: Input) -> Output {
     }
   }
 
-  // Whatever is posted is queued for the neighbors that it hasn't visited.
-  claim if result.posted is some(post) { is_queued(post, old @store.outboxes, @store.outboxes) }
+  // Whatever is posted is queued for the known carriers of its area that it hasn't visited.
+  claim if result.posted is some(post) {
+    is_queued(post, @store.carriers, old @store.outboxes, @store.outboxes)
+  }
 
   // A message leaves a neighbor's outbox only when that neighbor says that it has it.
   claim every neighbor, outbox in old @store.outboxes {
@@ -166,7 +173,7 @@ pub fn Host.handle(edit self, input: Input) -> Output {
   claim if input is :prune { @store.seen.is_within(0) }
 
   match input {
-    :write(text) => Output { posted: @store.write(text) }
+    :write(draft) => Output { posted: @store.write(draft.text, draft.area) }
     :connect(peer) => {
       @call = Call { peer }
       Output { packets: [:hello(@store.summary())] }

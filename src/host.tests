@@ -5,7 +5,7 @@ const cellar = HostId(2)
 fn new_host(owner: HostId, neighbors: [HostId]) -> Host { Host.start(Store(owner, neighbors, 0)) }
 
 fn Host.write(edit self, text: Str) -> Message {
-  @handle(:write(text)).posted else panic("a written message is always posted")
+  @handle(:write(Draft { text })).posted else panic("a written message is always posted")
 }
 
 // Hands over the packets, and returns the replies.

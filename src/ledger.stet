@@ -2,7 +2,7 @@
 // never prunes, so it would notice if their records misled them.
 import ./clock { Seconds }
 import ./event { Event }
-import ./message { HostId, Message, MessageId, Series }
+import ./message { Draft, HostId, Message, MessageId, Series }
 
 pub data Arrival { at: Seconds, path: List<HostId> }
 
@@ -42,7 +42,7 @@ pub type Ledger {
   // In the order that they were written.
   pub readonly entries: Map<MessageId, Entry> = Map(),
   // Messages that never got an ID, because their host was down until the end.
-  pub readonly unwritten: List<(HostId, Text)> = [],
+  pub readonly unwritten: List<(HostId, Draft)> = [],
   // One for each host.
   pub readonly tallies: List<Tally>,
   pub readonly traffic: Traffic = Traffic {},
@@ -101,7 +101,7 @@ pub fn Ledger.add(edit self, at: Seconds, event: Event) {
     :repeated(_, _) => @traffic.repeated += 1
     :unanswered(_) => @traffic.unanswered += 1
     :crashed(host, _) => @tallies[Int(host)].crashes += 1
-    :never_written(host, text) => @unwritten.push((host, text))
+    :never_written(host, draft) => @unwritten.push((host, draft))
     :pruned(_, _) | :hung_up(_) | :restarted(_) => {}
   }
 }

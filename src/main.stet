@@ -53,7 +53,9 @@ fn show_run(scenario: Scenario, options: Options, print: fn([u8]) fails io.Error
   if options.trace { print("\n") }
   if not options.brief {
     for id, entry in ledger.entries { print("{report.arrivals(scenario, id, entry)}\n") }
-    for (host, text) in ledger.unwritten { print("{report.unwritten(scenario, host, text)}\n") }
+    for (host, draft) in ledger.unwritten {
+      print("{report.unwritten(scenario, host, draft.text)}\n")
+    }
   }
 
   print("{report.hosts(scenario, ledger, ending.stores)}\n")

@@ -17,5 +17,8 @@ pub data Series { origin: HostId, area: AreaId? }
 
 pub fn MessageId.series(self) -> Series { Series { origin: @origin, area: @area } }
 
+// What a user wants to write, before it has an ID.
+pub data Draft { text: Text, area: AreaId? = none }
+
 // `path` lists the hosts that this copy has visited, starting with its origin.
 pub data Message { id: MessageId, text: Text, path: List<HostId> }

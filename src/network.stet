@@ -7,7 +7,7 @@ import ./faults { Faults, Trap }
 import ./fleet { Fleet }
 import ./host { Input, Packet }
 import ./line { Line }
-import ./message { HostId }
+import ./message { Draft, HostId }
 import ./scenario { Action, Scenario }
 import ./store { Store }
 
@@ -24,7 +24,7 @@ type Node {
   // When it's going to redial each neighbor. That's only in its memory, so a crash loses it.
   redials: Map<HostId, Seconds> = Map(),
   // What its users are waiting to write. They try again when it restarts.
-  drafts: Deque<Text> = Deque(),
+  drafts: Deque<Draft> = Deque(),
 }
 
 type Task = order(Int) | redial(Call) | transmit(LineId) | arrive(Envelope) | restart(HostId)
@@ -163,8 +163,8 @@ fn Network.restart_if_due(edit self, id: HostId) {
 }
 
 fn Network.write_drafts(edit self, id: HostId) {
-  while @fleet.is_up(id) and @node(id).drafts.pop_front() is some(text) {
-    if not @give_at_risk(id, :write(text)) { @node(id).drafts.push_front(text) }
+  while @fleet.is_up(id) and @node(id).drafts.pop_front() is some(draft) {
+    if not @give_at_risk(id, :write(draft)) { @node(id).drafts.push_front(draft) }
   }
 }
 
@@ -285,8 +285,8 @@ fn Network.prune(edit self, id: HostId) {
 
 fn Network.act(edit self, action: Action) {
   match action {
-    :write(id, text) => {
-      @node(id).drafts.push_back(text)
+    :write(id, draft) => {
+      @node(id).drafts.push_back(draft)
       @write_drafts(id)
     }
     :call(caller, callee) => {
@@ -336,7 +336,7 @@ pub fn run<E>(scenario: Scenario, observe: fn(Seconds, Event) fails E) -> Ending
   }
 
   for id in scenario.hosts() {
-    for text in network.node(id).drafts { observe(scenario.end, :never_written(id, text)) }
+    for draft in network.node(id).drafts { observe(scenario.end, :never_written(id, draft)) }
   }
 
   Ending {

@@ -1,7 +1,7 @@
 // Reads a scenario file. README.md describes the format.
 import ./clock { Period, Seconds }
 import ./faults { Fate, Fault, Probability, Risk, Trap }
-import ./message { HostId, MessageId, Number }
+import ./message { Draft, HostId, MessageId, Number }
 import ./scenario { Action, Order, Scenario, Site }
 
 // `line_number` is none for a mistake in the file as a whole.
@@ -129,7 +129,7 @@ fn Parser.target(self, edit line: Line) -> (MessageId, HostId) {
 fn Parser.action(self, edit line: Line) -> Action {
   if line.accept("write") {
     author = @host(edit line)
-    :write(author, line.text())
+    :write(author, Draft { text: line.text() })
   } else if line.accept("call") {
     (caller, callee) = @linked_hosts(edit line)
     :call(caller, callee)

@@ -25,7 +25,7 @@ test "reads hosts, links, settings and orders" {
     record_limit: 3,
     seed: 42,
     orders: [
-      Order { start: 60, action: :write(a, "Hello,  world # 1") },
+      Order { start: 60, action: :write(a, Draft { text: "Hello,  world # 1" }) },
       Order { start: 0, period: 3600, until: 86_400, action: :call(b, a) },
       Order { start: 2, period: 2, action: :prune(b) },
     ],

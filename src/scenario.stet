@@ -1,12 +1,13 @@
 // What an operator asks the simulator to do.
 import ./clock { Period, Seconds }
 import ./faults { Fault, Risk, Trap }
-import ./message { HostId }
+import ./message { AreaId, Draft, HostId }
 
-pub data Site { name: Text, neighbors: List<HostId> = [] }
+// `areas` are those that it carries from the start.
+pub data Site { name: Text, neighbors: List<HostId> = [], areas: List<AreaId> = [] }
 
 pub type Action =
-  | write(HostId, Text)
+  | write(HostId, Draft)
   | call(caller: HostId, callee: HostId)
   | prune(HostId)
   | crash(HostId, downtime: Period)

@@ -4,9 +4,15 @@
 import ./message { AreaId, HostId, Message, MessageId, Number }
 import ./seen { Seen }
 
+// Pairs of a neighbor and an area that it's known to carry.
+pub type Carriers = Set<(HostId, AreaId)>
+
 pub type Store {
   pub readonly owner: HostId,
   pub readonly record_limit: Size,
+  // The areas that this host carries.
+  pub readonly areas: Set<AreaId>,
+  pub readonly carriers: Carriers,
   // The number of the last message that began here, in each area that has had one.
   last_numbers: Map<AreaId?, Number> = Map(),
   pub readonly seen: Seen = Seen.new(),
@@ -33,7 +39,13 @@ pub type Store {
   // Records don't pile up.
   claim @seen.is_within(@record_limit)
 
-pub fn Store.new(owner: HostId, neighbors: [HostId], record_limit: Size) -> Store {
+pub fn Store.new(
+  owner: HostId,
+  neighbors: [HostId],
+  record_limit: Size,
+  areas: [AreaId] = [],
+  carriers: [(HostId, AreaId)] = [],
+) -> Store {
   claim result.owner == owner and result.record_limit == record_limit and result.posted.is_empty()
   claim every host: HostId { result.outboxes.has(host) == neighbors.has(host) }
   claim every _, outbox in result.outboxes { outbox.is_empty() }
@@ -41,43 +53,63 @@ pub fn Store.new(owner: HostId, neighbors: [HostId], record_limit: Size) -> Stor
   Store {
     owner,
     record_limit,
+    areas: Set.of(areas),
+    carriers: Set.of(carriers),
     outboxes: Map.of(neighbors, neighbor => (neighbor, List<Message>())),
   }
 }
 
 pub fn Store.last_number(self, area: AreaId?) -> Int { @last_numbers.get(area) else 0 }
 
-// The message joins the outbox of each neighbor that it hasn't visited, and nothing else changes.
+// Every host carries the plain messages.
+pub fn Store.carries(self, area: AreaId?) -> Bool {
+  if area is some(named) { @areas.has(named) } else { true }
+}
+
+pub spec fn is_carrier(carriers: Carriers, neighbor: HostId, area: AreaId?) -> Bool {
+  if area is some(named) { carriers.has((neighbor, named)) } else { true }
+}
+
+// The message joins the outbox of each neighbor that's known to carry its area and that it hasn't
+// visited, and nothing else changes.
 pub spec fn is_queued(
   message: Message,
+  carriers: Carriers,
   before: Map<HostId, List<Message>>,
   after: Map<HostId, List<Message>>,
 ) -> Bool {
   (every neighbor, _ in after { before.has(neighbor) }) and every neighbor, outbox in before {
-    after.get(neighbor) == if message.path.has(neighbor) { outbox } else { outbox + [message] }
+    after.get(neighbor)
+      == if is_carrier(carriers, neighbor, message.id.area) and not message.path.has(neighbor) {
+        outbox + [message]
+      } else {
+        outbox
+      }
   }
 }
 
-fn queue(edit outboxes: Map<HostId, List<Message>>, message: Message) {
-  claim is_queued(message, old outboxes, outboxes)
+fn queue(edit outboxes: Map<HostId, List<Message>>, message: Message, carriers: Carriers) {
+  claim is_queued(message, carriers, old outboxes, outboxes)
 
   for neighbor, edit outbox in outboxes {
+    if message.id.area is some(area) and not carriers.has((neighbor, area)) { continue }
     if not message.path.has(neighbor) { outbox.push(message) }
   }
 }
 
 // Posts a message that begins here, under a new ID.
 pub fn Store.write(edit self, text: Str, area: AreaId? = none) -> Message {
+  require @carries(area)
   claim result.id.origin == @owner and result.id.area == area and not (old @posted).has(result.id)
   claim result.text == text and result.path == [@owner]
   claim @posted == old @posted + [result.id]
-  claim is_queued(result, old @outboxes, @outboxes)
+  claim is_queued(result, @carriers, old @outboxes, @outboxes)
 
   id = MessageId { origin: @owner, area, number: @last_number(area) + 1 }
   @last_numbers[area] = id.number
   message = Message { id, text, path: [@owner] }
   @seen.add(id, @record_limit)
-  queue(edit @outboxes, message)
+  queue(edit @outboxes, message, @carriers)
   @posted = proof_only(@posted + [id])
   message
 }
@@ -92,7 +124,7 @@ pub fn Store.accept(edit self, message: Message) -> Message? {
       and post.text == message.text
       and post.path == message.path + [@owner]
       and @posted == old @posted + [message.id]
-      and is_queued(post, old @outboxes, @outboxes)
+      and is_queued(post, @carriers, old @outboxes, @outboxes)
   } else {
     identical(self, old self)
   }
@@ -102,7 +134,7 @@ pub fn Store.accept(edit self, message: Message) -> Message? {
   var post = copy message
   post.path.push(@owner)
   @seen.add(post.id, @record_limit)
-  queue(edit @outboxes, post)
+  queue(edit @outboxes, post, @carriers)
   @posted = proof_only(@posted + [post.id])
   post
 }

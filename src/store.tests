@@ -4,9 +4,16 @@ const cellar = HostId(2)
 const chess = AreaId(0)
 const modems = AreaId(1)
 
-// The barn is between the other two, and prunes each record as soon as it can.
-fn new_attic() -> Store { Store(attic, [barn], 0) }
-fn new_barn() -> Store { Store(barn, [attic, cellar], 0) }
+// The barn is between the other two, and prunes each record as soon as it can. The cellar carries
+// no chess.
+fn new_attic() -> Store {
+  Store(attic, [barn], 0, [chess, modems], [(barn, chess), (barn, modems)])
+}
+
+fn new_barn() -> Store {
+  carriers = [(attic, chess), (attic, modems), (cellar, modems)]
+  Store(barn, [attic, cellar], 0, [chess, modems], carriers)
+}
 
 test "messages are numbered in order, even after their records are pruned" {
   var store = new_attic()
@@ -45,6 +52,14 @@ test "a message is queued only for neighbors that it hasn't visited" {
   var origin = new_attic(), store = new_barn()
   post = store.accept(origin.write("hello")) else panic("it's new")
   expect store.outboxes[attic] == [] and store.outboxes[cellar] == [post]
+}
+
+test "an area's message is queued only for neighbors that are known to carry it" {
+  var origin = new_attic(), store = new_barn()
+  _ = store.accept(origin.write("e4", chess))
+  reply = store.write("e5", chess)
+  offer = store.accept(origin.write("For sale", modems)) else panic("it's new")
+  expect store.outboxes[attic] == [reply] and store.outboxes[cellar] == [offer]
 }
 
 test "a message stays queued until that neighbor's summary has it" {
