@@ -403,3 +403,17 @@ test "every message that's still waiting at the end is listed" {
     "a is still down, with a user waiting to write",
   ]
 }
+
+test "an area's message goes only to hosts that carry it, and no other host relays it" {
+  orders = "at 0s write a/chess e4\nat 1h every 1h call a b\nat 90m every 1h call b c"
+  expect events_with("chess", chain + "area chess a b\n" + orders)
+    == ["a writes a/chess:1", "b posts a/chess:1 (a > b)"]
+  expect events_with("chess", chain + "area chess a c\n" + orders) == ["a writes a/chess:1"]
+}
+
+test "a trap tells an area's message from a plain one with the same number" {
+  orders = "area chess a b\nat 0s write a/chess e4\n"
+  id = each("a:1", "a/chess:1")
+  expect events_with("lost", hourly + orders + "at 0s lose {id} to b")
+    == ["{id} from a to b is lost"]
+}

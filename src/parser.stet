@@ -1,8 +1,8 @@
 // Reads a scenario file. README.md describes the format.
 import ./clock { Period, Seconds }
 import ./faults { Fate, Fault, Probability, Risk, Trap }
-import ./message { Draft, HostId, MessageId, Number }
-import ./scenario { Action, Order, Scenario, Site }
+import ./message { AreaId, Draft, HostId, MessageId, Number, Series }
+import ./scenario { Action, Area, Order, Scenario, Site }
 
 // `line_number` is none for a mistake in the file as a whole.
 pub data Invalid { line_number: Int?, problem: Text }
@@ -76,19 +76,49 @@ fn as_name(word: Str) -> Text? {
   if word.is_empty() or not word.bytes.all(c => name_characters.has(c)) { none } else { word }
 }
 
+fn Line.name(edit self) -> Text {
+  @value("a name made of letters, digits, dots, dashes and underscores", as_name)
+}
+
+// A time and a line number, since the order of the file decides within a second.
+type Start = (Seconds, Int)
+
 type Parser {
   scenario: Scenario = Scenario {},
   hosts_by_name: Map<Text, HostId> = Map(),
+  areas_by_name: Map<Text, AreaId> = Map(),
+  // When each host first carries each of its areas.
+  carried_from: Map<(HostId, AreaId), Start> = Map(),
   // Each link, under both orders of its ends.
   links: Set<(HostId, HostId)> = Set(),
   // The settings that have been given, since each may be given only once.
   settings: Set<Text> = Set(),
-  // The start and line number of each order, to check once the end is known.
-  starts: List<(Seconds, Int)> = [],
+  // The start of each order, to check once the whole file has been read.
+  starts: List<Start> = [],
 }
 
+const known_host = "a host from an earlier `hosts` line"
+
 fn Parser.host(self, edit line: Line) -> HostId {
-  line.value("a host from an earlier `hosts` line", word => copy @hosts_by_name.get(word))
+  line.value(known_host, word => copy @hosts_by_name.get(word))
+}
+
+fn Parser.area_named(self, line: Line, name: Str) -> AreaId {
+  copy @areas_by_name.get(name)
+    else fail line.invalid("no earlier line declares an area \"{name}\"")
+}
+
+// Takes a word such as "attic" or "attic/chess". Returns none if there's no such host.
+fn Parser.as_series(self, line: Line, word: Str) -> Series? {
+  (host, area) = word.cut('/')
+  origin = try copy @hosts_by_name.get(host)
+  Series { origin, area: area.map(name => @area_named(line, name)) }
+}
+
+fn Parser.series(self, edit line: Line) -> Series {
+  series = @as_series(line, line.peek()) else fail line.unexpected(known_host)
+  line.skip_word()
+  series
 }
 
 fn Parser.is_linked(self, a: HostId, b: HostId) -> Bool { @links.has((a, b)) }
@@ -106,17 +136,16 @@ fn Parser.linked_hosts(self, edit line: Line) -> (HostId, HostId) {
   (a, b)
 }
 
-fn Parser.as_message_id(self, word: Str) -> MessageId? {
+fn Parser.as_message_id(self, line: Line, word: Str) -> MessageId? {
   (name, number) = word.cut(':')
-  MessageId {
-    origin: try @hosts_by_name.get(name),
-    number: try Number.of(try (try number).parse_digits(10)),
-  }
+  Series { origin, area } = try @as_series(line, name)
+  MessageId { origin, area, number: try Number.of(try (try number).parse_digits(10)) }
 }
 
 // Reads words such as "attic:3 to barn".
 fn Parser.target(self, edit line: Line) -> (MessageId, HostId) {
-  id = line.value("a message ID, as in HOST:1", word => @as_message_id(word))
+  id = @as_message_id(line, line.peek()) else fail line.unexpected("a message ID, as in HOST:1")
+  line.skip_word()
   line.keyword("to")
   to = @host(edit line)
   if to == id.origin {
@@ -128,8 +157,8 @@ fn Parser.target(self, edit line: Line) -> (MessageId, HostId) {
 
 fn Parser.action(self, edit line: Line) -> Action {
   if line.accept("write") {
-    author = @host(edit line)
-    :write(author, Draft { text: line.text() })
+    Series { origin, area } = @series(edit line)
+    :write(origin, Draft { text: line.text(), area })
   } else if line.accept("call") {
     (caller, callee) = @linked_hosts(edit line)
     :call(caller, callee)
@@ -163,7 +192,7 @@ fn Parser.action(self, edit line: Line) -> Action {
 
 fn Parser.add_hosts(edit self, edit line: Line) {
   loop {
-    name = line.value("a name made of letters, digits, dots, dashes and underscores", as_name)
+    name = line.name()
     if @hosts_by_name.has(name) { fail line.invalid("there's already a host named {name}") }
     @hosts_by_name[name] = HostId(@scenario.sites.size)
     @scenario.sites.push(Site { name })
@@ -179,6 +208,24 @@ fn Parser.add_link(edit self, edit line: Line) {
   for (host, neighbor) in [(a, b), (b, a)] {
     @links.add((host, neighbor))
     @scenario.sites[Int(host)].neighbors.push(neighbor)
+  }
+}
+
+fn Parser.add_area(edit self, edit line: Line) {
+  name = line.name()
+  if @areas_by_name.has(name) { fail line.invalid("there's already an area named {name}") }
+  area = AreaId(@scenario.areas.size)
+  @areas_by_name[name] = area
+  @scenario.areas.push(Area { name })
+  loop {
+    host = @host(edit line)
+    if @carried_from.has((host, area)) {
+      fail line.invalid("{@scenario.name(host)} is named twice")
+    }
+
+    @carried_from[(host, area)] = (0, line.number)
+    @scenario.sites[Int(host)].areas.push(area)
+    if line.rest.is_empty() { return }
   }
 }
 
@@ -203,6 +250,8 @@ fn Parser.add_line(edit self, edit line: Line) {
     @add_hosts(edit line)
   } else if line.accept("link") {
     @add_link(edit line)
+  } else if line.accept("area") {
+    @add_area(edit line)
   } else if line.accept("at") {
     @add_order(edit line)
   } else if @accept_setting(edit line, "records") {
@@ -212,10 +261,17 @@ fn Parser.add_line(edit self, edit line: Line) {
   } else if @accept_setting(edit line, "end") {
     @scenario.end = line.time()
   } else {
-    fail line.unexpected("hosts, link, records, seed, at or end")
+    fail line.unexpected("hosts, link, area, records, seed, at or end")
   }
 
   if not line.rest.is_empty() { fail line.unexpected("the end of the line") }
+}
+
+fn Parser.check_carried(self, host: HostId, area: AreaId, start: Start) {
+  if not @carried_from.has((host, area)) {
+    problem = "{@scenario.name(host)} never carries {@scenario.area(area).name}"
+    fail Invalid { line_number: start.1, problem }
+  }
 }
 
 fn Parser.check_complete(self) {
@@ -227,10 +283,20 @@ fn Parser.check_complete(self) {
     fail Invalid { line_number: none, problem: "there's no `end` line to say when the run stops" }
   }
 
-  for (start, line_number) in @starts {
+  for index, (start, line_number) in @starts {
     if start > @scenario.end {
       fail Invalid { line_number, problem: "the run ends before this" }
     }
+
+    if @scenario.orders[index].action is :write(host, Draft { area: some(area), .. }) {
+      @check_carried(host, area, (start, line_number))
+    }
+  }
+}
+
+fn Parser.list_area_hosts(edit self) {
+  for (host, area) in @carried_from.keys().sorted_by(((host, _)) => Int(host)) {
+    @scenario.areas[Int(area)].hosts.push(host)
   }
 }
 
@@ -242,5 +308,6 @@ pub fn parse(text: Str) -> Scenario {
   }
 
   parser.check_complete()
+  parser.list_area_hosts()
   parser.scenario
 }

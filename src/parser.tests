@@ -44,7 +44,8 @@ fn problem(line: Str) -> Text {
 }
 
 test "says what's wrong with a line" {
-  expect problem("host d") == `expected hosts, link, records, seed, at or end, but found "host"`
+  expect problem("host d")
+    == `expected hosts, link, area, records, seed, at or end, but found "host"`
   expect problem("hosts a") == "there's already a host named a"
   expect problem("hosts d:1").starts_with("expected a name")
   expect problem("link a a") == "a host can't be linked to itself"
@@ -106,4 +107,49 @@ test "a name may have digits, dots, dashes and underscores, and its case matters
   expect problem("hosts A Node-1.east_2") == "nothing"
   expect problem("at 1h prune A").starts_with("expected a host")
   expect problem("hosts é").starts_with("expected a name")
+}
+
+const chess = AreaId(0)
+const modems = AreaId(1)
+const two_areas = "hosts a b c\narea chess b a\narea modems b\nend 1d\n"
+
+test "reads areas, and the writes and IDs that name them" {
+  scenario = parse(two_areas + "at 0s write a/chess e4/e5\nat 0s lose b/modems:2 to c")
+  expect scenario.areas
+    == [Area { name: "chess", hosts: [a, b] }, Area { name: "modems", hosts: [b] }]
+  expect scenario.sites.map(site => copy site.areas) == [[chess], [chess, modems], []]
+  expect scenario.orders[0].action == :write(a, Draft { text: "e4/e5", area: chess })
+  expect scenario.traps()[0].id == MessageId { origin: b, area: modems, number: 2 }
+}
+
+// Returns what's wrong with the first of these lines, when they follow `two_areas`.
+fn area_problem(lines: Str) -> Text {
+  _ = parse(two_areas + lines) catch e {
+    expect e.line_number == 5
+    return e.problem
+  }
+
+  "nothing"
+}
+
+test "says what's wrong with an area" {
+  expect area_problem("area chess c") == "there's already an area named chess"
+  expect area_problem("area news")
+    == "expected a host from an earlier `hosts` line, but the line ends"
+  expect area_problem("area news a d").starts_with("expected a host")
+  expect area_problem("area news a b a") == "a is named twice"
+  expect area_problem(each("area", "area a/b a", "area é a")).starts_with("expected a name")
+  expect area_problem(each("area a a", "area Chess a")) == "nothing"
+}
+
+test "an area has to be declared before it's named" {
+  action = each("write a/news Hi", "lose a/news:1 to b", "delay a/news:1 to b by 1h")
+  expect area_problem("at 0s {action}\narea news a") == "no earlier line declares an area \"news\""
+  expect area_problem("at 0s write {each("a/", "a/chess/", "a/chess:1")} Hi")
+    .starts_with("no earlier line")
+  expect area_problem("at 0s write {each("d/chess", "/chess")} Hi").starts_with("expected a host")
+}
+
+test "a host can't write in an area that it never carries" {
+  expect area_problem("at 0s write a/modems Hi") == "a never carries modems"
 }

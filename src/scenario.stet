@@ -6,6 +6,9 @@ import ./message { AreaId, Draft, HostId }
 // `areas` are those that it carries from the start.
 pub data Site { name: Text, neighbors: List<HostId> = [], areas: List<AreaId> = [] }
 
+// `hosts` has all that ever carry it, in the order that they were declared.
+pub data Area { name: Text, hosts: List<HostId> = [] }
+
 pub type Action =
   | write(HostId, Draft)
   | call(caller: HostId, callee: HostId)
@@ -23,6 +26,8 @@ pub data Order { start: Seconds, period: Period? = none, until: Seconds? = none,
 pub data Scenario {
   // A HostId is a position in this list.
   sites: List<Site> = [],
+  // An AreaId is a position in this list.
+  areas: List<Area> = [],
   record_limit: Size = 16,
   seed: Int = 1,
   orders: List<Order> = [],
@@ -30,6 +35,8 @@ pub data Scenario {
 }
 
 pub fn Scenario.name(self, host: HostId) -> Str { @sites[Int(host)].name }
+
+pub fn Scenario.area(self, id: AreaId) -> read Area { @areas[Int(id)] }
 
 pub fn Scenario.hosts(self) -> List<HostId> { List.filled_by(@sites.size, index => HostId(index)) }
 

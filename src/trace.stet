@@ -5,7 +5,11 @@ import ./message { HostId, MessageId }
 import ./scenario { Scenario }
 
 pub fn id_text(scenario: Scenario, id: MessageId) -> Text {
-  "{scenario.name(id.origin)}:{id.number}"
+  origin = scenario.name(id.origin)
+  match id.area {
+    some(area) => "{origin}/{scenario.area(area).name}:{id.number}"
+    none => "{origin}:{id.number}"
+  }
 }
 
 pub fn path_text(scenario: Scenario, path: [HostId]) -> Text {
