@@ -2,7 +2,8 @@
 // never prunes, so it would notice if their records misled them.
 import ./clock { Seconds }
 import ./event { Event }
-import ./message { Draft, HostId, Message, MessageId, Series }
+import ./message { AreaId, Draft, HostId, Message, MessageId, Series }
+import ./scenario { Scenario }
 
 pub data Arrival { at: Seconds, path: List<HostId> }
 
@@ -14,6 +15,7 @@ pub table Breach | description: Str {
   reused_id      | "used its ID again"
   refused_new    | "refused it without ever having posted it"
   invented       | "posted it with a text that nobody wrote"
+  not_carried    | "posted it without carrying its area"
 }
 
 pub data Violation { at: Seconds, host: HostId, id: MessageId, breach: Breach }
@@ -49,10 +51,23 @@ pub type Ledger {
   pub readonly violations: List<Violation> = [],
   // The highest number that each host has posted of each series.
   highest: Map<(HostId, Series), Int> = Map(),
+  // How many hosts each area's messages have to reach.
+  area_sizes: List<Int>,
+  // The areas that each host carries so far.
+  carried: Set<(HostId, AreaId)>,
 }
 
-pub fn Ledger.new(host_count: Size) -> Ledger {
-  Ledger { tallies: List.filled(host_count, Tally {}) }
+pub fn Ledger.new(scenario: Scenario) -> Ledger {
+  var carried = Set<(HostId, AreaId)>()
+  for index, site in scenario.sites {
+    for area in site.areas { carried.add((HostId(index), area)) }
+  }
+
+  Ledger {
+    tallies: List.filled(scenario.sites.size, Tally {}),
+    area_sizes: scenario.areas.map(area => area.hosts.size),
+    carried,
+  }
 }
 
 fn Ledger.has_posted(self, host: HostId, id: MessageId) -> Bool {
@@ -63,6 +78,8 @@ fn Ledger.add_post(edit self, at: Seconds, host: HostId, message: Message) {
   id = message.id
   if @has_posted(host, id) {
     @violations.push(Violation { at, host, id, breach: :posted_twice })
+  } else if id.area is some(area) and not @carried.has((host, area)) {
+    @violations.push(Violation { at, host, id, breach: :not_carried })
   } else if edit @entries.get(id) is some(entry) and entry.text == message.text {
     entry.arrivals[host] = Arrival { at, path: message.path }
   } else {
@@ -108,9 +125,31 @@ pub fn Ledger.add(edit self, at: Seconds, event: Event) {
 
 pub fn Ledger.message_count(self) -> Int { @entries.size + @unwritten.size }
 
-// How many messages have reached every host.
+fn Ledger.is_delivered(self, id: MessageId, entry: Entry) -> Bool {
+  entry.arrivals.size == if id.area is some(area) { @area_sizes[Int(area)] } else { @tallies.size }
+}
+
+// How many messages have reached every host that they're for.
 pub fn Ledger.delivered_count(self) -> Int {
-  @entries.count((_, entry) => entry.arrivals.size == @tallies.size)
+  @entries.count((id, entry) => @is_delivered(id, entry))
+}
+
+pub data Progress { delivered_count: Int = 0, message_count: Int = 0 }
+
+// One for each area.
+pub fn Ledger.area_progress(self) -> List<Progress> {
+  var areas = List.filled(@area_sizes.size, Progress {})
+  for id, entry in @entries {
+    area = id.area else continue
+    areas[Int(area)].message_count += 1
+    if @is_delivered(id, entry) { areas[Int(area)].delivered_count += 1 }
+  }
+
+  for (_, draft) in @unwritten {
+    if draft.area is some(area) { areas[Int(area)].message_count += 1 }
+  }
+
+  areas
 }
 
 pub type Verdict = delivered | undelivered | rule_broken

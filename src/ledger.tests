@@ -1,4 +1,4 @@
-import ./message { AreaId }
+import ./parser
 
 const a = HostId(0)
 const b = HostId(1)
@@ -8,7 +8,7 @@ fn message(number: Int, text: Str = "Hi") -> Message {
 }
 
 fn ledger_of(events: [Event]) -> Ledger {
-  var ledger = Ledger(2)
+  var ledger = Ledger(parser.parse("hosts a b\narea chess a b\narea local a\nend 1d"))
   for at, event in events { ledger.add(at, event) }
   ledger
 }
@@ -60,4 +60,11 @@ test "catches a host that breaks a rule" {
   expect breaches(:refused(b, message(2).id, true)) == [:refused_new]
   expect breaches(:posted(b, message(2, "Garbled"))) == [:invented]
   expect breaches(:posted(b, message(3))) == [:invented]
+}
+
+test "catches a post from an area that its host doesn't carry" {
+  local = Message { id: MessageId { origin: a, area: AreaId(1), number: 1 }, text: "Hi", path: [a] }
+  expect ledger_of([:written(a, local)]).verdict() == :delivered
+  expect ledger_of([:written(a, local), :posted(b, local)]).violations.map(each => each.breach)
+    == [:not_carried]
 }

@@ -44,7 +44,7 @@ fn read_scenario(file: cli.File?) -> Scenario {
 }
 
 fn show_run(scenario: Scenario, options: Options, print: fn([u8]) fails io.Error) -> Verdict {
-  var ledger = Ledger(scenario.sites.size)
+  var ledger = Ledger(scenario)
   ending = network.run(scenario, (at, event) => {
     ledger.add(at, event)
     if options.trace { print("{trace.line(scenario, at, event)}\n") }
@@ -60,6 +60,7 @@ fn show_run(scenario: Scenario, options: Options, print: fn([u8]) fails io.Error
 
   print("{report.hosts(scenario, ledger, ending.stores)}\n")
   print(report.traffic(ledger.traffic))
+  print(report.areas(scenario, ledger))
   for trap in ending.unsprung { print(report.unsprung(scenario, trap)) }
   print(report.outcome(scenario, ledger))
   ledger.verdict()
@@ -71,7 +72,7 @@ fn show_runs(take scenario: Scenario, last_seed: Int, print: fn([u8]) fails io.E
   first_seed = scenario.seed
   for seed in first_seed..=last_seed {
     scenario.seed = seed
-    var ledger = Ledger(scenario.sites.size)
+    var ledger = Ledger(scenario)
     _ = network.run(scenario, (at, event) => ledger.add(at, event))
     print(report.outcome(scenario, ledger))
     worst = max(worst, exit_code(ledger.verdict()))

@@ -9,10 +9,11 @@ import ./scenario { Scenario }
 import ./store { Store }
 import ./trace { id_text, path_text }
 
-// When a message reached each host, and by what path.
+// When a message reached each host that it's for, and by what path.
 pub fn arrivals(scenario: Scenario, id: MessageId, entry: Entry) -> Text {
   var rows = List<List<Text>>()
-  for host in scenario.hosts() {
+  audience = if id.area is some(area) { copy scenario.area(area).hosts } else { scenario.hosts() }
+  for host in audience {
     name = "  {scenario.name(host)}"
     rows.push(match entry.arrivals.get(host) {
       some(arrival) => [name, clock.format(arrival.at), path_text(scenario, arrival.path)]
@@ -55,6 +56,25 @@ pub fn hosts(scenario: Scenario, ledger: Ledger, stores: [Store]) -> Text {
 pub fn traffic(counts: Traffic) -> Text {
   "Calls: {counts.connected} connected, {counts.dropped} dropped, {counts.busy} busy, {counts.unanswered} unanswered.\n"
     + "Packets: {counts.lost} lost, {counts.delayed} delayed, {counts.repeated} repeated.\n"
+}
+
+// A line for each area, and another if it's split.
+pub fn areas(scenario: Scenario, ledger: Ledger) -> Text {
+  var text = ""
+  for index, progress in ledger.area_progress() {
+    area = scenario.areas[index]
+    delivered = progress.delivered_count.with_commas()
+    total = progress.message_count.with_noun("message", "messages")
+    audience = area.hosts.size.with_noun("host", "hosts")
+    text.add("Area {area.name}: {delivered} of {total} reached its {audience}.\n")
+
+    groups = scenario.groups(area).map(group => group.map(host => scenario.name(host)).join(" "))
+    if groups.size > 1 {
+      text.add("Area {area.name} is split: {groups.join(" | ")}\n")
+    }
+  }
+
+  text
 }
 
 pub fn unsprung(scenario: Scenario, trap: Trap) -> Text {

@@ -35,7 +35,7 @@ fn count_out_of_order(lines: [Text], host: Str) -> Int {
 
 test "the totals are those of the trace" {
   scenario = parser.parse(storm + "\nseed {each(1..=3)}")
-  var ledger = Ledger(3), lines = List<Text>()
+  var ledger = Ledger(scenario), lines = List<Text>()
   Ending { stores, .. } = network.run(scenario, (at, event) => {
     ledger.add(at, event)
     lines.push(trace.line(scenario, at, event)[13..])
@@ -71,4 +71,23 @@ test "the totals are those of the trace" {
 test "a message that was never written can't send escape codes to the terminal" {
   expect unwritten(parser.parse(storm), HostId(0), "\u{1b}[2J")
     == "Never written, because a was down: \u{fffd}[2J\n"
+}
+
+fn area_lines(text: Str) -> List<Text> {
+  scenario = parser.parse(text)
+  var ledger = Ledger(scenario)
+  _ = network.run(scenario, (at, event) => ledger.add(at, event))
+  areas(scenario, ledger).lines().map(line => copy line)
+}
+
+test "an area's counts have commas, and include the messages that were never written" {
+  orders = "at 1s every 1s until 1200s write a/local Hi\nat 1101s crash a for 1d\nat 0s write a Hi"
+  expect area_lines("hosts a\narea local a\nend 1h\n" + orders)
+    == ["Area local: 1,101 of 1,200 messages reached its 1 host."]
+}
+
+test "a split area's hosts and groups go in the order that the hosts were declared" {
+  links = "link b e\nlink e d\nlink a f\nlink a c\nlink c b\n"
+  expect area_lines("hosts a b c d e f g\nend 1h\narea chess g f e d b a\n" + links)
+    == ["Area chess: 0 of 0 messages reached its 6 hosts.", "Area chess is split: a f | b d e | g"]
 }

@@ -167,7 +167,7 @@ fn Watcher.add(edit self, at: Seconds, event: Event) {
 fn check_rules(world: World) -> Ledger {
   scenario = parser.parse(world.text())
   var boards = List.filled(world.host_count(), List<Text>())
-  var texts = Map<MessageId, Text>(), ledger = Ledger(world.host_count())
+  var texts = Map<MessageId, Text>(), ledger = Ledger(scenario)
   var watcher = Watcher { posted: List.filled(world.host_count(), Set<MessageId>()) }
   ending = network.run(scenario, (at, event) => {
     ledger.add(at, event)

@@ -1,4 +1,5 @@
 // What an operator asks the simulator to do.
+import graph
 import ./clock { Period, Seconds }
 import ./faults { Fault, Risk, Trap }
 import ./message { AreaId, Draft, HostId }
@@ -39,6 +40,23 @@ pub fn Scenario.name(self, host: HostId) -> Str { @sites[Int(host)].name }
 pub fn Scenario.area(self, id: AreaId) -> read Area { @areas[Int(id)] }
 
 pub fn Scenario.hosts(self) -> List<HostId> { List.filled_by(@sites.size, index => HostId(index)) }
+
+// The sets of an area's hosts that the links among them connect. Hosts are in the order that they
+// were declared, and groups in the order of their first hosts.
+pub fn Scenario.groups(self, area: Area) -> List<List<HostId>> {
+  var groups = List<List<HostId>>(), ungrouped = Set.of(area.hosts)
+  for first in area.hosts {
+    if not ungrouped.has(first) { continue }
+    group = graph.reachable(
+      [first],
+      host => @sites[Int(host)].neighbors.filter(neighbor => ungrouped.has(neighbor)),
+    )
+    for host in group { ungrouped.swap_remove(host) }
+    groups.push(group.keys().sorted_by(host => Int(host)))
+  }
+
+  groups
+}
 
 // One for each `lose`, `delay` or `repeat` line, in the order of the file.
 pub fn Scenario.traps(self) -> List<Trap> {
