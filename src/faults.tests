@@ -66,7 +66,7 @@ test "calm ends every random fault, and leaves traps and cuts as they are" {
 fn is_about(count: Int, expected: Int) -> Bool { (count - expected).abs() < 200 }
 
 test "each kind of packet is lost, delayed and repeated as often as the scenario says" {
-  packet = each(Packet.hello(Seen()), carrying(first, b).packet, :done, :receipt(Seen()))
+  packet = each(Packet.hello(Seen(), []), carrying(first, b).packet, :done, :receipt(Seen()))
   var faults = Faults()
   faults.set(:lose, Risk { probability: 0.2 })
   faults.set(:delay, Risk { probability: 0.5, longest: 3 })

@@ -95,7 +95,7 @@ pub spec fn Fleet.is_genuine(self, message: Message, holder: HostId) -> Bool {
 // A host only says what's true, and that stays true however long the packet takes to arrive.
 pub spec fn Fleet.is_truthful(self, from: HostId, packet: Packet) -> Bool {
   match packet {
-    :hello(summary) | :receipt(summary) => {
+    :hello(summary, _) | :receipt(summary) => {
       every id: MessageId {
         if summary.has(id) { @has_posted(from, id) }
       }
@@ -164,13 +164,13 @@ pub fn Fleet.give(edit self, id: HostId, input: Input) -> Output {
   claim if input is :receive(_, :message(message)) { @has_posted(id, message.id) }
 
   // A call opens with a hello, and what one host does leaves the others' calls alone.
-  claim if input is :connect(peer) { @awaits_hello(id, peer) and result.packets is [:hello(_)] }
+  claim if input is :connect(peer) { @awaits_hello(id, peer) and result.packets is [:hello(_, _)] }
   claim every other: HostId, peer: HostId {
     other == id or @awaits_hello(other, peer) == (old self).awaits_hello(other, peer)
   }
 
   // The reply to a call's first hello has every message that the peer lacks, however old the hello.
-  claim if input is :receive(peer, :hello(_)) and (old self).awaits_hello(id, peer) {
+  claim if input is :receive(peer, :hello(_, _)) and (old self).awaits_hello(id, peer) {
     every posted: MessageId {
       if @has_posted(id, posted) and not @has_posted(peer, posted) {
         result.packets.any(packet => packet is :message(message) and message.id == posted)

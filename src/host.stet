@@ -1,23 +1,24 @@
 // The rules that a host follows. A call is the same from both ends:
 //
-//   hello    "This is what I have."
+//   hello    "This is what I have, and these are the areas that I carry."
 //   message  one for each message that the other end lacks, oldest first
 //   done     "That's all from me."
 //   receipt  "This is what I have now."
 //
 // Any packet may be lost or repeated, or turn up during some later call. Nothing is resent within a
 // call, and nothing times out: whatever is missed, the next call's hello asks for again.
-import ./message { Draft, HostId, Message, MessageId, largest_number }
+import ./message { AreaId, Draft, HostId, Message, MessageId, largest_number }
 import ./seen { Seen }
 import ./store { Store, is_queued }
 
-pub type Packet = hello(Seen) | message(Message) | done | receipt(Seen)
+pub type Packet = hello(Seen, List<AreaId>) | message(Message) | done | receipt(Seen)
 
 pub type Input =
   | write(Draft)     // A user writes a message here.
   | connect(HostId)  // A call with this neighbor begins.
   | receive(from: HostId, Packet)
   | hang_up
+  | join(AreaId)
   | prune
 
 // What a host does about one input. It has saved before it returns this, so nothing that it shows
@@ -129,7 +130,7 @@ pub fn Host.handle(edit self, input: Input) -> Output {
   claim match input {
     :connect(peer) => @awaits_hello(peer)
     :hang_up => @call is none
-    :receive(from, :hello(_)) if (old self).awaits_hello(from) => {
+    :receive(from, :hello(_, _)) if (old self).awaits_hello(from) => {
       @is_on_line(from) and not @awaits_hello(from)
     }
     else => @call == old @call
@@ -138,8 +139,8 @@ pub fn Host.handle(edit self, input: Input) -> Output {
   // This is all that a host ever says. A call opens with a hello. The peer's first hello gets
   // what's still queued for it, oldest first, and then `done`. The peer's `done` gets a receipt.
   claim match input {
-    :connect(_) => result.packets is [:hello(_)]
-    :receive(from, :hello(_)) if (old self).awaits_hello(from) => {
+    :connect(_) => result.packets is [:hello(_, _)]
+    :receive(from, :hello(_, _)) if (old self).awaits_hello(from) => {
       result.packets == @store.outboxes[from].map(message => Packet.message(message)) + [:done]
     }
     :receive(from, :done) if (old self).is_on_line(from) => result.packets is [:receipt(_)]
@@ -149,14 +150,14 @@ pub fn Host.handle(edit self, input: Input) -> Output {
   // A message is sent only to a neighbor that it was queued for, and whose hello lacks it.
   claim every packet in result.packets {
     if packet is :message(message) {
-      input is :receive(from, :hello(summary))
+      input is :receive(from, :hello(summary, _))
         and (old @store.outboxes)[from].has(message)
         and not summary.has(message.id)
     }
   }
 
   // The first hello of a call is answered with every queued message that the peer lacks.
-  claim if input is :receive(from, :hello(summary)) and (old self).awaits_hello(from) {
+  claim if input is :receive(from, :hello(summary, _)) and (old self).awaits_hello(from) {
     every message in (old @store.outboxes)[from] {
       summary.has(message.id) or result.packets.has(:message(message))
     }
@@ -164,7 +165,7 @@ pub fn Host.handle(edit self, input: Input) -> Output {
 
   // A host says that it has just what it has posted.
   claim every packet in result.packets {
-    if packet is :hello(summary) | :receipt(summary) {
+    if packet is :hello(summary, _) | :receipt(summary) {
       every id: MessageId { summary.has(id) == @store.posted.has(id) }
     }
   }
@@ -176,11 +177,12 @@ pub fn Host.handle(edit self, input: Input) -> Output {
     :write(draft) => Output { posted: @store.write(draft.text, draft.area) }
     :connect(peer) => {
       @call = Call { peer }
-      Output { packets: [:hello(@store.summary())] }
+      Output { packets: [:hello(@store.summary(), @store.areas.keys())] }
     }
     :receive(_, :message(message)) => Output { posted: @store.accept(message) }
-    :receive(from, :hello(summary)) => {
+    :receive(from, :hello(summary, areas)) => {
       @store.confirm(from, summary)
+      @store.learn(from, areas, summary)
       Output { packets: @answer_hello(from) }
     }
     :receive(from, :done) => {
@@ -195,6 +197,10 @@ pub fn Host.handle(edit self, input: Input) -> Output {
       @call = none
       Output {}
     }
+    :join(area) => {
+      @store.join(area)
+      Output {}
+    }
     :prune => {
       @store.prune()
       Output {}
@@ -203,13 +209,14 @@ pub fn Host.handle(edit self, input: Input) -> Output {
 }
 
 pub spec fn is_confirmation(input: Input, neighbor: HostId, id: MessageId) -> Bool {
-  input is :receive(from, :hello(summary) | :receipt(summary))
+  input is :receive(from, :hello(summary, _) | :receipt(summary))
     and from == neighbor
     and summary.has(id)
 }
 
 // Sends the peer's outbox, once in each call. A hello left over from an earlier call will do as
-// well as this call's, since at worst it asks for some duplicates.
+// well as this call's, since at worst it asks for some duplicates, or leaves a newly joined area
+// for the next call.
 fn Host.answer_hello(edit self, from: HostId) -> List<Packet> {
   edit call = @call else return []
   if call.peer != from or call.has_sent_messages { return [] }

@@ -53,9 +53,9 @@ test "a hello is answered once, with just what the peer lacks" {
 test "a stray packet gets no reply on someone else's call, or between calls" {
   var b = new_host(barn, [attic, cellar])
   _ = b.write("hello")
-  expect b.hear(attic, [:hello(Seen()), :done]) == []
+  expect b.hear(attic, [:hello(Seen(), []), :done]) == []
   _ = b.handle(:connect(cellar))
-  expect b.hear(attic, [:hello(Seen()), :done]) == []
+  expect b.hear(attic, [:hello(Seen(), []), :done]) == []
 }
 
 test "a restarted host forgets its call, and keeps its IDs and its outbox" {
@@ -64,10 +64,42 @@ test "a restarted host forgets its call, and keeps its IDs and its outbox" {
   _ = a.handle(:connect(barn))
 
   var restarted = Host.start(a.store)
-  expect restarted.hear(barn, [:hello(Seen())]) == []
+  expect restarted.hear(barn, [:hello(Seen(), [])]) == []
   second = restarted.write("after")
   expect second.id.number == 2
 
   call(edit restarted, edit b)
   expect b.store.seen.has(first.id) and b.store.seen.has(second.id)
+}
+
+const chess = AreaId(0)
+
+// The attic has written a chess move, and the barn has said one hello before joining and one after.
+fn after_a_join() -> (Host, Message, List<Packet>, List<Packet>) {
+  var a = Host.start(Store(attic, [barn], 0, [chess])), b = new_host(barn, [attic])
+  move = a.handle(:write(Draft { text: "e4", area: chess })).posted else panic("it's posted")
+  before = b.handle(:connect(attic)).packets
+  _ = b.handle(:join(chess))
+  (a, move, before, b.handle(:connect(attic)).packets)
+}
+
+test "the answer to a hello with news of a join has that area's old messages" {
+  (start, move, _, after) = after_a_join()
+  var a = start
+  _ = a.handle(:connect(barn))
+  expect a.hear(barn, after) == [:message(move), :done]
+}
+
+test "a host learns of a join from a hello that it doesn't answer, and a restart doesn't undo that" {
+  (start, move, before, after) = after_a_join()
+  var a = start
+  if each(false, true) {
+    _ = a.handle(:connect(barn))
+    expect a.hear(barn, before) == [:done]
+  }
+
+  expect a.hear(barn, after) == []
+  var restarted = Host.start(a.store)
+  _ = restarted.handle(:connect(barn))
+  expect restarted.hear(barn, before) == [:message(move), :done]
 }

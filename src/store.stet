@@ -18,6 +18,8 @@ pub type Store {
   pub readonly seen: Seen = Seen.new(),
   // For each neighbor, the messages that it isn't yet known to have, oldest first.
   pub readonly outboxes: Map<HostId, List<Message>>,
+  // All that this host has posted in each area, oldest first, for neighbors that join later.
+  archives: Map<AreaId, List<Message>> = Map(),
   // Every ID that this host has ever posted. It exists only in proofs, so it takes no space.
   pub readonly posted: ProofOnly<List<MessageId>> = proof_only([]),
 }
@@ -97,6 +99,14 @@ fn queue(edit outboxes: Map<HostId, List<Message>>, message: Message, carriers: 
   }
 }
 
+pub fn Store.archived(self, area: AreaId) -> [Message] {
+  if @archives.get(area) is some(posts) { posts } else { [] }
+}
+
+fn archive(edit archives: Map<AreaId, List<Message>>, post: Message) {
+  if post.id.area is some(area) { archives.get_or_insert(area, []).push(post) }
+}
+
 // Posts a message that begins here, under a new ID.
 pub fn Store.write(edit self, text: Str, area: AreaId? = none) -> Message {
   require @carries(area)
@@ -110,6 +120,7 @@ pub fn Store.write(edit self, text: Str, area: AreaId? = none) -> Message {
   message = Message { id, text, path: [@owner] }
   @seen.add(id, @record_limit)
   queue(edit @outboxes, message, @carriers)
+  archive(edit @archives, message)
   @posted = proof_only(@posted + [id])
   message
 }
@@ -135,6 +146,7 @@ pub fn Store.accept(edit self, message: Message) -> Message? {
   post.path.push(@owner)
   @seen.add(post.id, @record_limit)
   queue(edit @outboxes, post, @carriers)
+  archive(edit @archives, post)
   @posted = proof_only(@posted + [post.id])
   post
 }
@@ -163,6 +175,21 @@ pub fn Store.confirm(edit self, neighbor: HostId, summary: Seen) {
 
   edit outbox = @outboxes.get(neighbor) else panic("calls are only made between neighbors")
   outbox.retain(message => not summary.has(message.id))
+}
+
+pub fn Store.join(edit self, area: AreaId) { @areas.add(area) }
+
+// Takes note of the areas that a neighbor's hello names. For each one that's news, it queues the
+// old posts that the neighbor may lack. Any other hello leaves the archives unread.
+pub fn Store.learn(edit self, neighbor: HostId, areas: [AreaId], summary: Seen) {
+  joined = areas.filter(area => not @carriers.has((neighbor, area))).sorted_by(area => Int(area))
+  backlog = joined.flat_map(area => {
+    @archived(area).filter(post => not summary.has(post.id) and not post.path.has(neighbor))
+  })
+
+  edit outbox = @outboxes.get(neighbor) else panic("calls are only made between neighbors")
+  outbox.append(backlog)
+  for area in joined { @carriers.add((neighbor, area)) }
 }
 
 pub fn Store.prune(edit self) {

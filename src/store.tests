@@ -74,3 +74,35 @@ test "a message stays queued until that neighbor's summary has it" {
   expect store.outboxes[attic] == [first] and store.outboxes[cellar] == [first, second]
   expect store.queued_count() == 3
 }
+
+test "on learning of a join, a host queues the old posts that the neighbor may lack" {
+  var store = Store(barn, [attic, cellar], 0, [modems, chess])
+  var neighbor = Store(cellar, [barn], 0, [modems, chess]), origin = new_attic()
+  offer = store.write("For sale", modems)
+  first = origin.write("e4", chess)
+  second = store.accept(origin.write("d4", chess)) else panic("it's new")
+  reply = store.write("e5", chess)
+  late = store.accept(first) else panic("it's new")
+  _ = neighbor.accept(store.write("It has this one already", chess))
+  summary = neighbor.summary()
+  _ = store.accept(neighbor.write("It wrote this one since", chess))
+  news = store.write("News")
+  store.prune()
+  expect store.outboxes[cellar] == [news]
+
+  // A second hello changes nothing, and nor does an old one that names no area.
+  hellos: List<List<AreaId>> = [[modems, chess], [modems, chess], [], [chess]]
+  for areas in hellos {
+    store.learn(cellar, areas, summary)
+    expect store.outboxes[cellar] == [news, second, reply, late, offer]
+    expect store.outboxes[attic] == [news]
+  }
+}
+
+test "a host remembers a neighbor's join of an area that it only joins later" {
+  var store = Store(barn, [attic, cellar], 0)
+  store.learn(cellar, [chess], Seen())
+  store.join(chess)
+  move = store.write("e4", chess)
+  expect store.outboxes[cellar] == [move] and store.outboxes[attic] == []
+}

@@ -22,7 +22,7 @@ fn call_text(scenario: Scenario, call: Call) -> Text {
 
 fn packet_text(scenario: Scenario, envelope: Envelope) -> Text {
   contents: Text = match envelope.packet {
-    :hello(_) => "hello"
+    :hello(_, _) => "hello"
     :message(message) => id_text(scenario, message.id)
     :done => "done"
     :receipt(_) => "receipt"

@@ -67,14 +67,14 @@ type End {
 
 fn End.hear(edit self, packet: Packet) {
   if packet is :done { @waiting.push_back(:receipt) }
-  if packet is :hello(_) and not replace(edit @has_heard_hello, true) {
+  if packet is :hello(_, _) and not replace(edit @has_heard_hello, true) {
     @waiting.push_back(:backlog)
   }
 }
 
 fn End.say(edit self, packet: Packet) {
   match packet {
-    :hello(_) => expect @waiting.pop_front() == :hello
+    :hello(_, _) => expect @waiting.pop_front() == :hello
     :message(message) => {
       expect @waiting.first() == :backlog and message.id.number > @last_number
       @last_number = message.id.number
