@@ -1,7 +1,7 @@
 // What an observer of a simulated run sees.
 import ./clock { Seconds }
 import ./host { Packet }
-import ./message { Draft, HostId, Message, MessageId }
+import ./message { AreaId, Draft, HostId, Message, MessageId }
 
 pub data Call { caller: HostId, callee: HostId }
 pub data Envelope { from: HostId, to: HostId, packet: Packet }
@@ -18,6 +18,7 @@ pub type Event =
   | posted(HostId, Message)
   | refused(HostId, MessageId, was_pruned: Bool)
   | pruned(HostId, record_count: Int)
+  | joined(HostId, AreaId)
   | connected(Call)
   | busy(Call)
   | hung_up(Call)

@@ -110,6 +110,7 @@ pub fn Ledger.add(edit self, at: Seconds, event: Event) {
       @tallies[Int(host)].refused += 1
       if was_pruned { @tallies[Int(host)].refused_after_pruning += 1 }
     }
+    :joined(host, area) => @carried.add((host, area))
     :connected(_) => @traffic.connected += 1
     :dropped(_) => @traffic.dropped += 1
     :busy(_) => @traffic.busy += 1

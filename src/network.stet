@@ -7,7 +7,7 @@ import ./faults { Faults, Trap }
 import ./fleet { Fleet }
 import ./host { Input, Packet }
 import ./line { Line }
-import ./message { Draft, HostId }
+import ./message { AreaId, Draft, HostId }
 import ./scenario { Action, Scenario }
 import ./store { Store }
 
@@ -25,6 +25,8 @@ type Node {
   redials: Map<HostId, Seconds> = Map(),
   // What its users are waiting to write. They try again when it restarts.
   drafts: Deque<Draft> = Deque(),
+  // The areas that it was told to join while it was down, in order.
+  joins: Set<AreaId> = Set(),
 }
 
 type Task = order(Int) | redial(Call) | transmit(LineId) | arrive(Envelope) | restart(HostId)
@@ -158,7 +160,17 @@ fn Network.restart_if_due(edit self, id: HostId) {
   if @fleet.is_due_to_restart(id, @now) {
     @fleet.restart(id)
     @events.push(:restarted(id))
+    for area in replace(edit @node(id).joins, Set()) { @join(id, area) }
     @write_drafts(id)
+  }
+}
+
+fn Network.join(edit self, id: HostId, area: AreaId) {
+  if not @fleet.is_up(id) {
+    @node(id).joins.add(area)
+  } else if not @fleet.store(id).carries(area) {
+    @give(id, :join(area))
+    @events.push(:joined(id, area))
   }
 }
 
@@ -289,6 +301,7 @@ fn Network.act(edit self, action: Action) {
       @node(id).drafts.push_back(draft)
       @write_drafts(id)
     }
+    :join(id, area) => @join(id, area)
     :call(caller, callee) => {
       if not @node(caller).redials.has(callee) { @dial(Call { caller, callee }) }
     }

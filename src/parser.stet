@@ -159,6 +159,10 @@ fn Parser.action(self, edit line: Line) -> Action {
   if line.accept("write") {
     Series { origin, area } = @series(edit line)
     :write(origin, Draft { text: line.text(), area })
+  } else if line.accept("join") {
+    joiner = @host(edit line)
+    name = line.name()
+    :join(joiner, @area_named(line, name))
   } else if line.accept("call") {
     (caller, callee) = @linked_hosts(edit line)
     :call(caller, callee)
@@ -186,7 +190,9 @@ fn Parser.action(self, edit line: Line) -> Action {
   } else if line.accept("calm") {
     :calm
   } else {
-    fail line.unexpected("write, call, prune, crash, cut, lose, delay, repeat, randomly or calm")
+    fail line.unexpected(
+      "write, join, call, prune, crash, cut, lose, delay, repeat, randomly or calm"
+    )
   }
 }
 
@@ -235,7 +241,13 @@ fn Parser.add_order(edit self, edit line: Line) {
   until: Seconds? = if period is not none and line.accept("until") { line.time() } else { none }
   if until is some(last) and last < start { fail line.invalid("`until` is before the start") }
 
-  @scenario.orders.push(Order { start, period, until, action: @action(edit line) })
+  action = @action(edit line)
+  if action is :join(host, area) {
+    edit first = @carried_from.get_or_insert((host, area), (start, line.number))
+    if start < first.0 { first = (start, line.number) }
+  }
+
+  @scenario.orders.push(Order { start, period, until, action })
   @starts.push((start, line.number))
 }
 
@@ -268,9 +280,15 @@ fn Parser.add_line(edit self, edit line: Line) {
 }
 
 fn Parser.check_carried(self, host: HostId, area: AreaId, start: Start) {
-  if not @carried_from.has((host, area)) {
-    problem = "{@scenario.name(host)} never carries {@scenario.area(area).name}"
-    fail Invalid { line_number: start.1, problem }
+  problem = match @carried_from.get((host, area)) {
+    some(first) if first < start => return
+    some(_) => "hasn't yet joined"
+    none => "never carries"
+  }
+
+  fail Invalid {
+    line_number: start.1,
+    problem: "{@scenario.name(host)} {problem} {@scenario.area(area).name}",
   }
 }
 

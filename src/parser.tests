@@ -153,3 +153,22 @@ test "an area has to be declared before it's named" {
 test "a host can't write in an area that it never carries" {
   expect area_problem("at 0s write a/modems Hi") == "a never carries modems"
 }
+
+test "a join makes its host one of the area's, but not from the start" {
+  scenario = parse(two_areas + "at 1h join a modems\nat 2h join a modems\nat 0s join b modems")
+  expect scenario.orders[0].action == :join(a, modems)
+  expect scenario.area(modems).hosts == [a, b] and scenario.sites[0].areas == [chess]
+  expect area_problem("at 0s join a news\narea news a")
+    == "no earlier line declares an area \"news\""
+  expect area_problem("at 0s join a").starts_with("expected a name")
+  expect area_problem("at 0s join d chess").starts_with("expected a host")
+}
+
+test "a write can't start before its host's first join, by time and then by line" {
+  write = "at 1h {each("", "every 1h ")}write c/chess Hi\n"
+  expect area_problem(write + "at {each("1h", "1h1s")} join c chess") == "c hasn't yet joined chess"
+  expect area_problem(write + "at 0s join c modems") == "c never carries chess"
+  expect area_problem(write + "at 2h join c chess\nat 59m59s join c chess") == "nothing"
+  expect area_problem("at 1h join c chess\n" + write + "at 1h join c chess") == "nothing"
+  expect area_problem("at 0s write a/chess Hi\nat {each("0s", "1h")} join a chess") == "nothing"
+}

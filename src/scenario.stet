@@ -12,6 +12,7 @@ pub data Area { name: Text, hosts: List<HostId> = [] }
 
 pub type Action =
   | write(HostId, Draft)
+  | join(HostId, AreaId)
   | call(caller: HostId, callee: HostId)
   | prune(HostId)
   | crash(HostId, downtime: Period)

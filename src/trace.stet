@@ -43,6 +43,7 @@ fn describe(scenario: Scenario, at: Seconds, event: Event) -> Text {
       "{scenario.name(host)} refuses a copy of {id_text(scenario, id)} ({evidence})"
     }
     :pruned(host, count) => "{scenario.name(host)} prunes {count.with_noun("record", "records")}"
+    :joined(host, area) => "{scenario.name(host)} joins {scenario.area(area).name}"
     :connected(call) => "{call_text(scenario, call)} connects"
     :busy(call) => "{call_text(scenario, call)} finds a modem busy"
     :hung_up(call) => "{call_text(scenario, call)} ends"
