@@ -34,6 +34,11 @@ pub fn Line.new(call: Call) -> Line {
   Line { call }
 }
 
+// Makes room for a backlog at once, so that it isn't moved again and again as it's queued.
+pub fn Line.reserve(edit self, from: HostId, count: Size) {
+  if from == @call.caller { @from_caller.reserve(count) } else { @from_callee.reserve(count) }
+}
+
 pub fn Line.queue(edit self, from: HostId, take packet: Packet) {
   require from == @call.caller or from == @call.callee
 

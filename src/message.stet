@@ -1,7 +1,9 @@
 // Messages, and the names that hosts, areas and messages go by.
 
 pub type HostId = distinct Int
-pub type AreaId = distinct Int
+
+// It's narrow so that a Series fits in 16 bytes, and hashes as fast as a key can.
+pub type AreaId = distinct u32
 
 // One short of the largest Int, so that a host can always look for the next number.
 pub const largest_number = Int.max_value() - 1

@@ -123,10 +123,11 @@ fn Network.give(edit self, id: HostId, input: Input) {
     @events.push(:refused(id, message.id, was_pruned))
   }
 
-  for packet in take output.packets {
-    line_id = @node(id).line else panic("a host only speaks during a call")
-    @lines[line_id].queue(id, packet)
-  }
+  if output.packets.is_empty() { return }
+  line_id = @node(id).line else panic("a host only speaks during a call")
+  edit line = @lines[line_id]
+  line.reserve(id, output.packets.size)
+  for packet in take output.packets { line.queue(id, packet) }
 }
 
 // Like `give`, but the host may crash while it's at work. Returns false if it did so before saving.

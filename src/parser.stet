@@ -220,7 +220,7 @@ fn Parser.add_link(edit self, edit line: Line) {
 fn Parser.add_area(edit self, edit line: Line) {
   name = line.name()
   if @areas_by_name.has(name) { fail line.invalid("there's already an area named {name}") }
-  area = AreaId(@scenario.areas.size)
+  area = AreaId(u32(@scenario.areas.size))
   @areas_by_name[name] = area
   @scenario.areas.push(Area { name })
   loop {

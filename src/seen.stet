@@ -107,7 +107,10 @@ pub fn Seen.pruned(self) -> Seen {
   claim every id: MessageId { result.has(id) == @has(id) }
   claim result.is_within(0)
 
-  Seen { tracks: Map.of_pairs(@tracks.map((series, track) => (series, track.pruned()))) }
+  var tracks = Map<Series, Track>()
+  tracks.reserve(@tracks.size)
+  for series, track in @tracks { tracks[series] = track.pruned() }
+  Seen { tracks }
 }
 
 pub fn Seen.record_count(self) -> Int { @tracks.map((_, track) => track.record_count()).sum() }
