@@ -7,7 +7,7 @@ import ./message { HostId, MessageId }
 import ./network
 import ./parser
 
-type Pick = Int where 0 <= it < 6
+pub type Pick = Int where 0 <= it < 6
 type Minute = Int where 0 <= it < 240
 type SmallLimit = Int where 0 <= it <= 3
 
@@ -34,7 +34,7 @@ type Trouble =
   | repeat(Chance, Span)
   | crash_at_work(Chance, Span)
 
-data World {
+pub data World {
   seed: Int,
   record_limit: SmallLimit,
   // Each host after the first is linked to an earlier one, so the network is connected.
@@ -46,9 +46,9 @@ data World {
 
 const messages_per_author = 4
 
-fn World.host_count(self) -> Int { 2 + @parents.first_items(4).size }
+pub fn World.host_count(self) -> Int { 2 + @parents.first_items(4).size }
 
-fn World.host(self, pick: Pick) -> Text { "h{pick % @host_count()}" }
+pub fn World.host(self, pick: Pick) -> Text { "h{pick % @host_count()}" }
 
 fn World.links(self) -> List<Text> {
   var links = Set.of([(0, 1)])
@@ -75,7 +75,7 @@ fn World.action(self, trouble: Trouble) -> Text {
 
 // The troubles stop at 5h, and the last of their effects by 13h. That leaves time for a message to
 // cross every link in turn.
-fn World.text(self) -> Text {
+pub fn World.text(self) -> Text {
   var text = "seed {@seed}\nrecords {@record_limit}\nend 18h\nat 5h calm\n"
   for index in 0..@host_count() { text.add("hosts h{index}\nat 18h prune h{index}\n") }
   for link in @links() { text.add("link {link}\nat 0s every 20m call {link}\n") }
@@ -214,7 +214,7 @@ test "the rules hold in any network, whatever goes wrong" (world: World) {
   _ = check_rules(world)
 }
 
-fn storm(seed: Int) -> World {
+pub fn storm(seed: Int) -> World {
   World {
     seed,
     record_limit: 1,

@@ -30,6 +30,29 @@ at 6d every 1m call a b
 end 200d
 END
 
+# Host b gathers a long history from a, and calls c every minute. Host c carries the area from the
+# start, joins it early or late, or never does. The crashes pause while a late joiner catches up, since
+# any huge backlog that takes many calls is slow, as README.md says.
+while read -r membership; do
+  expect_quick "an area's history, with $membership" <<END
+hosts a b c
+link a b
+link b c
+$(printf '%b' "$membership")
+at 1m every 1m until 100000m write a/chess Move
+at 1m10s every 1m call a b
+at 1m30s every 1m call c b
+at 50s every 1m until 69d crash b for 1s
+at 72d50s every 1m crash b for 1s
+end 200000m
+END
+done <<'END'
+area chess a b
+area chess a b c
+area chess a b\nat 1h every 1m join c chess
+area chess a b\nat 70d join c chess
+END
+
 # No order may make the rest of the run slower, however often it's given and whatever the limit.
 while read -r action; do
   for limit in 0 1000000; do

@@ -46,3 +46,30 @@ END
 } > wide
 "$PROGRAM" wide --brief > out
 grep -qF '1,000 of 1,000 messages reached every host' out
+
+# A host joins an area that has 100,000 messages, and is sent them all in one call.
+cat > history <<END
+hosts hub attic depot
+link hub attic
+link hub depot
+area chess hub attic
+at 1m every 1m until 100000m write attic/chess Move
+at 1m10s every 1m until 100000m10s call attic hub
+at 1m30s every 1m until 100000m30s call depot hub
+at 70d join depot chess
+at 70d call depot hub
+end 72d
+END
+cat > expected <<END
+host   posted  out of order  refused  after pruning  crashes  records  marks  queued
+hub    100000             0        0              0        0        6      1       0
+attic  100000             0        0              0        0        6      1       0
+depot  100000             0        0              0        0        6      1       0
+
+Calls: 200001 connected, 0 dropped, 0 busy, 0 unanswered.
+Packets: 0 lost, 0 delayed, 0 repeated.
+Area chess: 100,000 of 100,000 messages reached its 3 hosts.
+Seed 1: 100,000 of 100,000 messages reached every host. No rule was broken.
+END
+"$PROGRAM" history --brief > out
+cmp expected out
