@@ -1,5 +1,5 @@
 // The proofs say nothing of a call that panics, so these show that the proved calls do return.
-import ./message { Draft }
+import ./message { AreaId, Draft }
 import ./scenario { Site }
 
 const attic = HostId(0)
@@ -43,4 +43,18 @@ test "a good call makes up for one whose messages were all lost, and for a crash
   fleet.restart(victim)
   call(edit fleet, barn, attic)
   expect fleet.store(barn).seen.has(id)
+}
+
+test "an area's message waits at a gap in the route, and crosses once that host joins" {
+  chess = AreaId(0)
+  var fleet = chain()
+  for host in [attic, cellar] { _ = fleet.give(host, :join(chess)) }
+  move =
+    fleet.give(attic, :write(Draft { text: "e4", area: chess })).posted else panic("it's posted")
+  relay(edit fleet, [attic, barn, cellar])
+  expect not [barn, cellar].any(host => fleet.store(host).seen.has(move.id))
+
+  _ = fleet.give(barn, :join(chess))
+  relay(edit fleet, [attic, barn, cellar])
+  expect [barn, cellar].all(host => fleet.store(host).seen.has(move.id))
 }

@@ -2,9 +2,10 @@
 // restart it.
 import ./clock { Seconds }
 import ./host { Host, Input, Output, Packet }
-import ./message { HostId, Message, MessageId }
+import ./message { AreaId, HostId, Message, MessageId }
 import ./scenario { Site }
-import ./store { Store }
+import ./seen { Seen }
+import ./store { Store, is_carrier }
 
 // All that's left of a host that has crashed is its disk.
 type Machine = up(Host) | down(disk: Store, until: Seconds)
@@ -49,11 +50,16 @@ pub type Fleet {
     if @has_posted(host, id) { @has_posted(id.origin, id) }
   }
 
-  // No message is dropped on the way. What a host has posted, each of its neighbors has posted too,
-  // or else it's still queued for that neighbor.
+  // What a host knows of its neighbors' areas is true.
+  claim every host: HostId, neighbor: HostId, area: AreaId {
+    if @knows_carrier(host, neighbor, area) { @carries(neighbor, area) }
+  }
+
+  // No message is dropped on the way. What a host has posted, each neighbor that's known to carry
+  // its area has posted too, or else it's still queued for that neighbor.
   claim every host: HostId, neighbor: HostId, id: MessageId {
-    if @is_linked(host, neighbor) and @has_posted(host, id) {
-      @has_posted(neighbor, id) or @outbox(host, neighbor).any(message => message.id == id)
+    if @knows_carrier(host, neighbor, id.area) and @has_posted(host, id) {
+      @is_provided(host, neighbor, id)
     }
   }
 
@@ -62,6 +68,11 @@ pub type Fleet {
     if @is_linked(host, neighbor) {
       every message in @outbox(host, neighbor) { @is_genuine(message, host) }
     }
+  }
+
+  // So must one that may be queued later.
+  claim every host: HostId, area: AreaId {
+    every message in @archived(host, area) { @is_genuine(message, host) }
   }
 
 pub spec fn Fleet.has(self, host: HostId) -> Bool { 0 <= Int(host) < @machines.size }
@@ -74,8 +85,30 @@ pub spec fn Fleet.outbox(self, host: HostId, neighbor: HostId) -> [Message] {
   if @is_linked(host, neighbor) { @machines[Int(host)].store().outboxes[neighbor] } else { [] }
 }
 
+pub spec fn Fleet.archived(self, host: HostId, area: AreaId) -> [Message] {
+  if @has(host) { @machines[Int(host)].store().archived(area) } else { [] }
+}
+
+// Every host carries the plain messages, and its neighbors know that.
+pub spec fn Fleet.carries(self, host: HostId, area: AreaId?) -> Bool {
+  if area is some(named) {
+    @has(host) and @machines[Int(host)].store().areas.has(named)
+  } else {
+    true
+  }
+}
+
+pub spec fn Fleet.knows_carrier(self, host: HostId, neighbor: HostId, area: AreaId?) -> Bool {
+  @is_linked(host, neighbor) and is_carrier(@machines[Int(host)].store().carriers, neighbor, area)
+}
+
 pub spec fn Fleet.has_posted(self, host: HostId, id: MessageId) -> Bool {
   @has(host) and @machines[Int(host)].store().posted.has(id)
+}
+
+// The neighbor has posted this message, or the host has it queued for that neighbor.
+spec fn Fleet.is_provided(self, host: HostId, neighbor: HostId, id: MessageId) -> Bool {
+  @has_posted(neighbor, id) or @outbox(host, neighbor).any(message => message.id == id)
 }
 
 pub spec fn Fleet.awaits_hello(self, host: HostId, peer: HostId) -> Bool {
@@ -92,24 +125,41 @@ pub spec fn Fleet.is_genuine(self, message: Message, holder: HostId) -> Bool {
     and every host in message.path { @has_posted(host, message.id) }
 }
 
+pub spec fn Fleet.has_posted_all(self, host: HostId, summary: Seen) -> Bool {
+  every id: MessageId {
+    if summary.has(id) { @has_posted(host, id) }
+  }
+}
+
 // A host only says what's true, and that stays true however long the packet takes to arrive.
 pub spec fn Fleet.is_truthful(self, from: HostId, packet: Packet) -> Bool {
   match packet {
-    :hello(summary, _) | :receipt(summary) => {
-      every id: MessageId {
-        if summary.has(id) { @has_posted(from, id) }
-      }
+    :hello(summary, areas) => {
+      @has_posted_all(from, summary) and every area in areas { @carries(from, area) }
     }
+    :receipt(summary) => @has_posted_all(from, summary)
     :message(message) => @is_genuine(message, from)
     :done => true
   }
 }
 
-// The hosts and links are the same, and nothing that was written or posted has been forgotten.
+// A packet may go to this host unless it has a message from an area that the host doesn't carry.
+pub spec fn Fleet.is_welcome(self, to: HostId, packet: Packet) -> Bool {
+  if packet is :message(message) { @carries(to, message.id.area) } else { true }
+}
+
+// The hosts and links are the same, and nothing that was written, posted, joined or learned has
+// been forgotten.
 pub spec fn Fleet.follows(self, earlier: Fleet) -> Bool {
   (every message in earlier.written { @written.has(message) })
     and (every host: HostId { @has(host) == earlier.has(host) })
     and (every a: HostId, b: HostId { @is_linked(a, b) == earlier.is_linked(a, b) })
+    and (every host: HostId, area: AreaId {
+      if earlier.carries(host, area) { @carries(host, area) }
+    })
+    and (every a: HostId, b: HostId, area: AreaId {
+      if earlier.knows_carrier(a, b, area) { @knows_carrier(a, b, area) }
+    })
     and every host: HostId, id: MessageId {
       if earlier.has_posted(host, id) { @has_posted(host, id) }
     }
@@ -126,6 +176,16 @@ pub fn Fleet.new(sites: [Site], record_limit: Size) -> Fleet {
   claim every host: HostId, neighbor: HostId {
     result.is_linked(host, neighbor)
       == (result.has(host) and sites[Int(host)].neighbors.has(neighbor))
+  }
+
+  // From the start, each host carries its areas, and its neighbors know it.
+  claim every host: HostId, area: AreaId {
+    result.carries(host, area) == (result.has(host) and sites[Int(host)].areas.has(area))
+  }
+
+  claim every host: HostId, neighbor: HostId, area: AreaId {
+    result.knows_carrier(host, neighbor, area)
+      == (result.is_linked(host, neighbor) and result.carries(neighbor, area))
   }
 
   Fleet {
@@ -148,9 +208,17 @@ pub fn Fleet.is_due_to_restart(self, id: HostId, now: Seconds) -> Bool {
 }
 
 pub fn Fleet.give(edit self, id: HostId, input: Input) -> Output {
-  proved require if input is :receive(from, packet) { @is_truthful(from, packet) }
+  proved require if input is :receive(from, packet) {
+    @is_truthful(from, packet) and @is_welcome(id, packet)
+  }
+
   claim @follows(old self)
   claim every packet in result.packets { @is_truthful(id, packet) }
+
+  // A message is sent only in reply to a host that carries its area.
+  claim every packet in result.packets {
+    if packet is :message(_) { input is :receive(peer, _) and @is_welcome(peer, packet) }
+  }
 
   // A post has the text that was written under its ID, and a true path.
   claim if result.posted is some(post) { @is_genuine(post, id) }
@@ -169,10 +237,23 @@ pub fn Fleet.give(edit self, id: HostId, input: Input) -> Output {
     other == id or @awaits_hello(other, peer) == (old self).awaits_hello(other, peer)
   }
 
-  // The reply to a call's first hello has every message that the peer lacks, however old the hello.
+  // A hello names every area that its sender carries, and whoever hears it knows of them from then
+  // on.
+  claim if result.packets is [:hello(_, areas)] {
+    every area: AreaId { areas.has(area) == @carries(id, area) }
+  }
+
+  claim if input is :receive(peer, :hello(_, areas)) {
+    every area in areas { @knows_carrier(id, peer, area) }
+  }
+
+  // The reply to a call's first hello has every message that the peer lacks in the areas that it's
+  // known to carry, however old the hello.
   claim if input is :receive(peer, :hello(_, _)) and (old self).awaits_hello(id, peer) {
     every posted: MessageId {
-      if @has_posted(id, posted) and not @has_posted(peer, posted) {
+      if @knows_carrier(id, peer, posted.area)
+          and @has_posted(id, posted)
+          and not @has_posted(peer, posted) {
         result.packets.any(packet => packet is :message(message) and message.id == posted)
       }
     }
@@ -184,14 +265,63 @@ pub fn Fleet.give(edit self, id: HostId, input: Input) -> Output {
     @written = proof_only(@written + [(post.id, draft.text)])
   }
 
-  // So each queued message is genuine: it's either this post, or was queued already.
+  // So each queued message is genuine: it's either this post, or was queued or archived already.
   prove @follows(old self)
   prove if output.posted is some(post) { @is_genuine(post, id) }
   prove every holder: HostId, neighbor: HostId {
     every message in @outbox(holder, neighbor) {
       (old self).outbox(holder, neighbor).has(message)
+        or (message.id.area is some(area) and (old self).archived(holder, area).has(message))
         or (holder == id and output.posted == message)
     }
+  }
+
+  // A neighbor whose join is news has each old post, or else it's now queued.
+  prove if input is :receive(peer, :hello(_, areas)) {
+    every area in areas {
+      (old self).knows_carrier(id, peer, area)
+        or every post in (old self).archived(id, area) { @is_provided(id, peer, post.id) }
+    }
+  }
+
+  prove every posted: MessageId {
+    if (old self).has_posted(id, posted) and posted.area is some(area) {
+      (old self).archived(id, area).any(post => post.id == posted)
+    }
+  }
+
+  prove if input is :receive(peer, :hello(_, areas)) {
+    every posted: MessageId {
+      if posted.area is some(area)
+          and areas.has(area)
+          and not (old self).knows_carrier(id, peer, area)
+          and (old self).has_posted(id, posted) {
+        @is_provided(id, peer, posted)
+      }
+    }
+  }
+
+  // Any other neighbor is still provided for, with the new post too.
+  prove every neighbor: HostId, posted: MessageId {
+    if (old self).is_provided(id, neighbor, posted) { @is_provided(id, neighbor, posted) }
+  }
+
+  prove if output.posted is some(post) {
+    every neighbor: HostId {
+      if @knows_carrier(id, neighbor, post.id.area) { @is_provided(id, neighbor, post.id) }
+    }
+  }
+
+  prove every neighbor: HostId, posted: MessageId {
+    if @knows_carrier(id, neighbor, posted.area) and @has_posted(id, posted) {
+      @is_provided(id, neighbor, posted)
+    }
+  } by {
+    cases (old self).knows_carrier(id, neighbor, posted.area)
+  }
+
+  prove every neighbor: HostId, area: AreaId {
+    if @knows_carrier(id, neighbor, area) { @carries(neighbor, area) }
   }
 
   output

@@ -9,7 +9,7 @@
 // call, and nothing times out: whatever is missed, the next call's hello asks for again.
 import ./message { AreaId, Draft, HostId, Message, MessageId, largest_number }
 import ./seen { Seen }
-import ./store { Store, is_queued }
+import ./store { Store, is_carrier, is_queued }
 
 pub type Packet = hello(Seen, List<AreaId>) | message(Message) | done | receipt(Seen)
 
@@ -59,6 +59,8 @@ pub fn Host.handle(edit self, input: Input) -> Output {
     @store.carries(draft.area) and @store.last_number(draft.area) < largest_number
   }
 
+  proved require if input is :receive(_, :message(message)) { @store.carries(message.id.area) }
+
   // No input can stop a host, so the claims below aren't met by giving up.
   claim never panics
   claim @store.owner == old @store.owner and @store.record_limit == old @store.record_limit
@@ -107,6 +109,25 @@ pub fn Host.handle(edit self, input: Input) -> Output {
     is_queued(post, @store.carriers, old @store.outboxes, @store.outboxes)
   }
 
+  // An area's posts are kept, just as they were posted.
+  claim if result.posted is some(post) {
+    @store.has_archived(post, old @store)
+  } else {
+    every area: AreaId { @store.archived(area) == (old @store).archived(area) }
+  }
+
+  // A host takes up an area only by joining it, and learns of a neighbor's only from that
+  // neighbor's hello, whenever that comes. It never loses either.
+  claim every area: AreaId {
+    @store.areas.has(area) == ((old @store.areas).has(area) or input == :join(area))
+  }
+
+  claim every neighbor: HostId, area: AreaId {
+    @store.carriers.has((neighbor, area))
+      == ((old @store.carriers).has((neighbor, area))
+        or (input is :receive(from, :hello(_, areas)) and from == neighbor and areas.has(area)))
+  }
+
   // A message leaves a neighbor's outbox only when that neighbor says that it has it.
   claim every neighbor, outbox in old @store.outboxes {
     every message in outbox {
@@ -115,11 +136,13 @@ pub fn Host.handle(edit self, input: Input) -> Output {
     }
   }
 
-  // It does leave then. Unless there's a post, nothing joins an outbox or moves within one.
+  // It does leave then. Unless there's a post, nothing moves within an outbox, and all that joins
+  // one is what's owed after a hello with news of a join.
   claim if result.posted is none {
     every neighbor, outbox in old @store.outboxes {
       @store.outboxes.get(neighbor)
         == outbox.filter(message => not is_confirmation(input, neighbor, message.id))
+          + owed_after(input, old @store, neighbor)
     }
   }
 
@@ -147,12 +170,31 @@ pub fn Host.handle(edit self, input: Input) -> Output {
     else => result.packets.is_empty()
   }
 
-  // A message is sent only to a neighbor that it was queued for, and whose hello lacks it.
+  // A message is sent only to a neighbor that it was queued for or is owed to, and whose hello
+  // lacks it.
   claim every packet in result.packets {
     if packet is :message(message) {
       input is :receive(from, :hello(summary, _))
-        and (old @store.outboxes)[from].has(message)
+        and ((old @store.outboxes)[from].has(message)
+          or owed_after(input, old @store, from).has(message))
         and not summary.has(message.id)
+    }
+  }
+
+  // That neighbor is known to carry its area.
+  claim every packet in result.packets {
+    if packet is :message(message) {
+      input is :receive(from, _) and is_carrier(@store.carriers, from, message.id.area)
+    }
+  }
+
+  // On learning of a join, a host queues every old post in that area, unless the hello shows it or
+  // that neighbor is on its path.
+  claim if input is :receive(from, :hello(summary, areas)) {
+    every area in areas {
+      (old @store.carriers).has((from, area)) or every post in (old @store).archived(area) {
+        summary.has(post.id) or post.path.has(from) or @store.outboxes[from].has(post)
+      }
     }
   }
 
@@ -163,10 +205,22 @@ pub fn Host.handle(edit self, input: Input) -> Output {
     }
   }
 
+  // That includes those that the hello itself has just added.
+  claim if input is :receive(from, :hello(_, _)) and (old self).awaits_hello(from) {
+    every message in @store.outboxes[from] { result.packets.has(:message(message)) }
+  }
+
   // A host says that it has just what it has posted.
   claim every packet in result.packets {
     if packet is :hello(summary, _) | :receipt(summary) {
       every id: MessageId { summary.has(id) == @store.posted.has(id) }
+    }
+  }
+
+  // A hello names just the areas that its sender carries, in the order that they were declared.
+  claim every packet in result.packets {
+    if packet is :hello(_, areas) {
+      areas.is_sorted() and every area: AreaId { areas.has(area) == @store.areas.has(area) }
     }
   }
 
@@ -177,12 +231,16 @@ pub fn Host.handle(edit self, input: Input) -> Output {
     :write(draft) => Output { posted: @store.write(draft.text, draft.area) }
     :connect(peer) => {
       @call = Call { peer }
-      Output { packets: [:hello(@store.summary(), @store.areas.keys())] }
+      Output { packets: [:hello(@store.summary(), @store.areas.keys().sorted())] }
     }
     :receive(_, :message(message)) => Output { posted: @store.accept(message) }
     :receive(from, :hello(summary, areas)) => {
       @store.confirm(from, summary)
       @store.learn(from, areas, summary)
+      prove every message in (old @store.outboxes)[from] {
+        summary.has(message.id) or @store.outboxes[from].has(message)
+      }
+
       Output { packets: @answer_hello(from) }
     }
     :receive(from, :done) => {
@@ -212,6 +270,11 @@ pub spec fn is_confirmation(input: Input, neighbor: HostId, id: MessageId) -> Bo
   input is :receive(from, :hello(summary, _) | :receipt(summary))
     and from == neighbor
     and summary.has(id)
+}
+
+pub spec fn owed_after(input: Input, store: Store, neighbor: HostId) -> [Message] {
+  :receive(from, :hello(summary, areas)) = input else return []
+  if from == neighbor { store.owed(neighbor, areas, summary) } else { [] }
 }
 
 // Sends the peer's outbox, once in each call. A hello left over from an earlier call will do as

@@ -103,3 +103,9 @@ test "a host learns of a join from a hello that it doesn't answer, and a restart
   _ = restarted.handle(:connect(barn))
   expect restarted.hear(barn, before) == [:message(move), :done]
 }
+
+test "a hello names its areas in the order that they were declared, and not joined" {
+  var a = new_host(attic, [barn])
+  for area in [AreaId(1), chess, AreaId(1)] { _ = a.handle(:join(area)) }
+  expect a.handle(:connect(barn)).packets == [:hello(Seen(), [chess, AreaId(1)])]
+}

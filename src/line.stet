@@ -36,14 +36,17 @@ pub fn Line.new(call: Call) -> Line {
 
 // Makes room for a backlog at once, so that it isn't moved again and again as it's queued.
 pub fn Line.reserve(edit self, from: HostId, count: Size) {
+  claim identical(@envelopes(), (old self).envelopes())
+
   if from == @call.caller { @from_caller.reserve(count) } else { @from_callee.reserve(count) }
 }
 
-pub fn Line.queue(edit self, from: HostId, take packet: Packet) {
-  require from == @call.caller or from == @call.callee
+pub fn Line.queue(edit self, from: HostId, to: HostId, take packet: Packet) {
+  require @call == Call { caller: from, callee: to } or @call == Call { caller: to, callee: from }
 
   // A new packet goes behind its end's others. It takes no turn, and displaces nothing.
   claim @waiting(from).last() is some(added)
+    and added.to == to
     and identical(added.packet, old packet)
     and identical(@waiting(from), (old self).waiting(from) + [added])
   claim every end: HostId {
@@ -53,9 +56,9 @@ pub fn Line.queue(edit self, from: HostId, take packet: Packet) {
   claim identical(@sending, old @sending) and @last_sender == old @last_sender
 
   if from == @call.caller {
-    @from_caller.push_back(Envelope { from, to: @call.callee, packet })
+    @from_caller.push_back(Envelope { from, to, packet })
   } else {
-    @from_callee.push_back(Envelope { from, to: @call.caller, packet })
+    @from_callee.push_back(Envelope { from, to, packet })
   }
 }
 

@@ -62,12 +62,13 @@ type Network {
   // What has happened since the observer was last told.
   events: List<Event> = [],
 }
-  // Every packet tells the truth, whether it's waiting on a line or is going to arrive late.
+  // Every packet tells the truth, and none has a message from an area that its addressee doesn't
+  // carry, whether it's waiting on a line or is going to arrive late.
   claim every _, line in @lines {
-    every envelope in line.envelopes() { @fleet.is_truthful(envelope.from, envelope.packet) }
+    every envelope in line.envelopes() { may_send(@fleet, envelope) }
   }
 
-  claim every appointment in @agenda.items() { is_truthful(@fleet, appointment.task) }
+  claim every appointment in @agenda.items() { may_schedule(@fleet, appointment.task) }
 
   // No step takes the hosts back to an earlier state, where they'd post or number a message again.
   // Nor is a post shown and then undone within one step.
@@ -78,8 +79,13 @@ type Network {
     }
   }
 
-spec fn is_truthful(fleet: Fleet, task: Task) -> Bool {
-  if task is :arrive(envelope) { fleet.is_truthful(envelope.from, envelope.packet) } else { true }
+spec fn may_send(fleet: Fleet, envelope: Envelope) -> Bool {
+  fleet.is_truthful(envelope.from, envelope.packet)
+    and fleet.is_welcome(envelope.to, envelope.packet)
+}
+
+spec fn may_schedule(fleet: Fleet, task: Task) -> Bool {
+  if task is :arrive(envelope) { may_send(fleet, envelope) } else { true }
 }
 
 fn Network.new(scenario: Scenario) -> Network {
@@ -105,7 +111,7 @@ fn Network.schedule_order(edit self, index: Int, at: Seconds) {
 }
 
 fn Network.schedule(edit self, wait: Seconds, take task: Task) {
-  proved require is_truthful(@fleet, task)
+  proved require may_schedule(@fleet, task)
 
   @agenda.push(Appointment { at: @now + wait, rank: @next_rank, task }, is_sooner)
   @next_rank += 1
@@ -113,7 +119,9 @@ fn Network.schedule(edit self, wait: Seconds, take task: Task) {
 
 // Gives a host one input, reports what it did with any message, and queues its packets on its line.
 fn Network.give(edit self, id: HostId, input: Input) {
-  proved require if input is :receive(from, packet) { @fleet.is_truthful(from, packet) }
+  proved require if input is :receive(from, packet) {
+    may_send(@fleet, Envelope { from, to: id, packet })
+  }
 
   output = @fleet.give(id, input)
   if output.posted is some(message) {
@@ -124,15 +132,22 @@ fn Network.give(edit self, id: HostId, input: Input) {
   }
 
   if output.packets.is_empty() { return }
+  :connect(peer) | :receive(peer, _) = input else panic("a host only speaks when a peer is there")
   line_id = @node(id).line else panic("a host only speaks during a call")
   edit line = @lines[line_id]
   line.reserve(id, output.packets.size)
-  for packet in take output.packets { line.queue(id, packet) }
+  for packet in take output.packets {
+    invariant every envelope in line.envelopes() { may_send(@fleet, envelope) }
+
+    line.queue(id, peer, packet)
+  }
 }
 
 // Like `give`, but the host may crash while it's at work. Returns false if it did so before saving.
 fn Network.give_at_risk(edit self, id: HostId, input: Input) -> Bool {
-  proved require if input is :receive(from, packet) { @fleet.is_truthful(from, packet) }
+  proved require if input is :receive(from, packet) {
+    may_send(@fleet, Envelope { from, to: id, packet })
+  }
 
   downtime = @faults.strikes_for(:crash, edit @rng) else {
     @give(id, input)
@@ -257,7 +272,7 @@ fn Network.transmit(edit self, id: LineId) {
 
 // A late copy arrives whatever has become of its call.
 fn Network.send(edit self, take envelope: Envelope) {
-  proved require @fleet.is_truthful(envelope.from, envelope.packet)
+  proved require may_send(@fleet, envelope)
 
   fate = @faults.fate(envelope, edit @rng)
   if fate.repeat is some(wait) {
@@ -276,7 +291,7 @@ fn Network.send(edit self, take envelope: Envelope) {
 }
 
 fn Network.deliver(edit self, take envelope: Envelope) {
-  proved require @fleet.is_truthful(envelope.from, envelope.packet)
+  proved require may_send(@fleet, envelope)
 
   if @fleet.is_up(envelope.to) {
     _ = @give_at_risk(envelope.to, :receive(envelope.from, take envelope.packet))
@@ -325,7 +340,7 @@ fn Network.follow_order(edit self, index: Int) {
 }
 
 fn Network.perform(edit self, take task: Task) {
-  proved require is_truthful(@fleet, task)
+  proved require may_schedule(@fleet, task)
 
   match take task {
     :order(index) => @follow_order(index)

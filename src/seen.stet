@@ -109,7 +109,18 @@ pub fn Seen.pruned(self) -> Seen {
 
   var tracks = Map<Series, Track>()
   tracks.reserve(@tracks.size)
-  for series, track in @tracks { tracks[series] = track.pruned() }
+  for series, track in @tracks {
+    invariant every other: Series {
+      tracks.has(other) == (@tracks.has(other) and not _rest.has(other))
+    }
+
+    invariant every other, kept in tracks {
+      kept.is_pruned() and every number: Number { kept.has(number) == @tracks[other].has(number) }
+    }
+
+    tracks[series] = track.pruned()
+  }
+
   Seen { tracks }
 }
 

@@ -41,6 +41,16 @@ pub type Store {
   // Records don't pile up.
   claim @seen.is_within(@record_limit)
 
+  // Nothing is posted from an area that this host doesn't carry, or queued for a neighbor that
+  // isn't known to carry it.
+  claim every id in @posted { @carries(id.area) }
+  claim every neighbor, outbox in @outboxes {
+    every message in outbox { is_carrier(@carriers, neighbor, message.id.area) }
+  }
+
+  // However much has been pruned, an area's archive has all of its posts, in the order of posting.
+  claim every area: AreaId { is_archive(@archived(area), area, @posted) }
+
 pub fn Store.new(
   owner: HostId,
   neighbors: [HostId],
@@ -51,6 +61,8 @@ pub fn Store.new(
   claim result.owner == owner and result.record_limit == record_limit and result.posted.is_empty()
   claim every host: HostId { result.outboxes.has(host) == neighbors.has(host) }
   claim every _, outbox in result.outboxes { outbox.is_empty() }
+  claim every area: AreaId { result.areas.has(area) == areas.has(area) }
+  claim every pair: (HostId, AreaId) { result.carriers.has(pair) == carriers.has(pair) }
 
   Store {
     owner,
@@ -99,11 +111,53 @@ fn queue(edit outboxes: Map<HostId, List<Message>>, message: Message, carriers: 
   }
 }
 
-pub fn Store.archived(self, area: AreaId) -> [Message] {
-  if @archives.get(area) is some(posts) { posts } else { [] }
+pub spec fn Store.archived(self, area: AreaId) -> [Message] { posts_in(@archives, area) }
+
+spec fn posts_in(archives: Map<AreaId, List<Message>>, area: AreaId) -> [Message] {
+  if archives.get(area) is some(posts) { posts } else { [] }
+}
+
+spec fn is_archive(posts: [Message], area: AreaId, posted: [MessageId]) -> Bool {
+  opaque
+
+  claim if result {
+    (every post in posts { post.id.area == area and posted.has(post.id) })
+      and every id in posted { id.area != area or posts.any(post => post.id == id) }
+  }
+
+  posts.map(post => post.id) == posted.filter(id => id.area == area)
+}
+
+proof fn archive_keeps_up(posts: [Message], area: AreaId, posted: [MessageId], post: Message) {
+  require is_archive(posts, area, posted)
+  claim is_archive(
+    if post.id.area == area { posts + [post] } else { posts },
+    area,
+    posted + [post.id],
+  )
+
+  filter_join(posted, [post.id], id => id.area == area)
+  map_join(posts, [post], each => each.id)
+}
+
+// The post joins its own area's archive, and no other.
+pub spec fn Store.has_archived(self, post: Message, before: Store) -> Bool {
+  every area: AreaId {
+    @archived(area)
+      == if post.id.area == area { before.archived(area) + [post] } else { before.archived(area) }
+  }
 }
 
 fn archive(edit archives: Map<AreaId, List<Message>>, post: Message) {
+  claim every area: AreaId {
+    posts_in(archives, area)
+      == if post.id.area == area {
+        posts_in(old archives, area) + [post]
+      } else {
+        posts_in(old archives, area)
+      }
+  }
+
   if post.id.area is some(area) { archives.get_or_insert(area, []).push(post) }
 }
 
@@ -114,6 +168,7 @@ pub fn Store.write(edit self, text: Str, area: AreaId? = none) -> Message {
   claim result.text == text and result.path == [@owner]
   claim @posted == old @posted + [result.id]
   claim is_queued(result, @carriers, old @outboxes, @outboxes)
+  claim @has_archived(result, old self)
 
   id = MessageId { origin: @owner, area, number: @last_number(area) + 1 }
   @last_numbers[area] = id.number
@@ -121,6 +176,10 @@ pub fn Store.write(edit self, text: Str, area: AreaId? = none) -> Message {
   @seen.add(id, @record_limit)
   queue(edit @outboxes, message, @carriers)
   archive(edit @archives, message)
+  prove every each: AreaId { is_archive(posts_in(@archives, each), each, @posted + [id]) } by {
+    archive_keeps_up(posts_in(old @archives, each), each, @posted, message)
+  }
+
   @posted = proof_only(@posted + [id])
   message
 }
@@ -128,6 +187,8 @@ pub fn Store.write(edit self, text: Str, area: AreaId? = none) -> Message {
 // Posts a message from another host, and returns it with this host added to its path. Returns none
 // for a duplicate. A message that began here is always one, since it was posted as it was written.
 pub fn Store.accept(edit self, message: Message) -> Message? {
+  proved require @carries(message.id.area)
+
   // It makes no difference how late the message is, or what has come before it.
   claim (result is none) == (message.id.origin == @owner or (old @posted).has(message.id))
   claim if result is some(post) {
@@ -136,6 +197,7 @@ pub fn Store.accept(edit self, message: Message) -> Message? {
       and post.path == message.path + [@owner]
       and @posted == old @posted + [message.id]
       and is_queued(post, @carriers, old @outboxes, @outboxes)
+      and @has_archived(post, old self)
   } else {
     identical(self, old self)
   }
@@ -147,6 +209,12 @@ pub fn Store.accept(edit self, message: Message) -> Message? {
   @seen.add(post.id, @record_limit)
   queue(edit @outboxes, post, @carriers)
   archive(edit @archives, post)
+  prove every area: AreaId {
+    is_archive(posts_in(@archives, area), area, @posted + [post.id])
+  } by {
+    archive_keeps_up(posts_in(old @archives, area), area, @posted, post)
+  }
+
   @posted = proof_only(@posted + [post.id])
   post
 }
@@ -177,19 +245,72 @@ pub fn Store.confirm(edit self, neighbor: HostId, summary: Seen) {
   outbox.retain(message => not summary.has(message.id))
 }
 
-pub fn Store.join(edit self, area: AreaId) { @areas.add(area) }
+pub fn Store.join(edit self, area: AreaId) {
+  claim every other: AreaId {
+    @areas.has(other) == (other == area or (old @areas).has(other))
+  }
 
-// Takes note of the areas that a neighbor's hello names. For each one that's news, it queues the
-// old posts that the neighbor may lack. Any other hello leaves the archives unread.
-pub fn Store.learn(edit self, neighbor: HostId, areas: [AreaId], summary: Seen) {
-  joined = areas.filter(area => not @carriers.has((neighbor, area))).sorted_by(area => Int(area))
-  backlog = joined.flat_map(area => {
-    @archived(area).filter(post => not summary.has(post.id) and not post.path.has(neighbor))
+  claim identical(self, Store { ..old self, areas: @areas })
+
+  @areas.add(area)
+}
+
+// What a hello makes this host owe its sender: for each area that's news, in the hello's order,
+// the posts that the hello doesn't show and that haven't been through that neighbor.
+pub spec fn Store.owed(self, neighbor: HostId, areas: [AreaId], summary: Seen) -> [Message] {
+  opaque
+
+  claim every post in result {
+    post.id.area is some(area)
+      and areas.has(area)
+      and @archived(area).has(post)
+      and not summary.has(post.id)
+  }
+
+  claim every area in areas {
+    @carriers.has((neighbor, area)) or every post in @archived(area) {
+      summary.has(post.id) or post.path.has(neighbor) or result.has(post)
+    }
+  }
+
+  areas
+    .filter(area => not @carriers.has((neighbor, area)))
+    .flat_map(
+      area => @archived(area)
+        .filter(post => not summary.has(post.id) and not post.path.has(neighbor))
+    )
+}
+
+// A hello with no news of a join leaves the archives unread.
+fn Store.backlog(self, neighbor: HostId, areas: [AreaId], summary: Seen) -> List<Message> {
+  claim result == @owed(neighbor, areas, summary)
+
+  joined = areas.filter(area => not @carriers.has((neighbor, area)))
+  joined.flat_map(area => {
+    posts = @archives.get(area) else return []
+    posts.filter(post => not summary.has(post.id) and not post.path.has(neighbor))
   })
+}
 
+// Takes note of the areas that a neighbor's hello names, and queues the old posts that it's owed.
+pub fn Store.learn(edit self, neighbor: HostId, areas: [AreaId], summary: Seen) {
+  claim every host, outbox in old @outboxes {
+    @outboxes.get(host)
+      == if host == neighbor { outbox + (old self).owed(neighbor, areas, summary) } else { outbox }
+  }
+
+  claim every host, _ in @outboxes { (old @outboxes).has(host) }
+  claim every host: HostId, area: AreaId {
+    @carriers.has((host, area))
+      == ((old @carriers).has((host, area)) or (host == neighbor and areas.has(area)))
+  }
+
+  claim identical(self, Store { ..old self, outboxes: @outboxes, carriers: @carriers })
+
+  backlog = @backlog(neighbor, areas, summary)
   edit outbox = @outboxes.get(neighbor) else panic("calls are only made between neighbors")
   outbox.append(backlog)
-  for area in joined { @carriers.add((neighbor, area)) }
+  for area in areas { @carriers.add((neighbor, area)) }
 }
 
 pub fn Store.prune(edit self) {

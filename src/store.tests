@@ -91,7 +91,7 @@ test "on learning of a join, a host queues the old posts that the neighbor may l
   expect store.outboxes[cellar] == [news]
 
   // A second hello changes nothing, and nor does an old one that names no area.
-  hellos: List<List<AreaId>> = [[modems, chess], [modems, chess], [], [chess]]
+  hellos: List<List<AreaId>> = [[chess, modems], [chess, modems], [], [chess]]
   for areas in hellos {
     store.learn(cellar, areas, summary)
     expect store.outboxes[cellar] == [news, second, reply, late, offer]
