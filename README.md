@@ -11,26 +11,34 @@ Build it with `stet build`, which writes tmp/main. Then:
     tmp/main examples/storm.txt --seed 7        # the same scenario with other luck
     tmp/main examples/storm.txt --runs 100      # a line for each of 100 seeds
 
-With no file, it reads standard input. It exits with 0 if every message reached every host, 1 if some
-hadn't by the end, 2 for a bad scenario or option, 3 if a host broke a rule, and 101 if the output
-couldn't be written.
+With no file, it reads standard input. It exits with 0 if every message reached every host that it's
+for, 1 if some hadn't by the end, 2 for a bad scenario or option, 3 if a host broke a rule, and 101 if
+the output couldn't be written.
 
 Each call goes through all that's queued for its peer, and all records that wait behind a missing
 message. So a huge backlog that takes many calls to clear is slow: with `randomly drop 3%`, 25,000 queued
 messages take under a second, and 100,000 take 13 to 15 seconds, whether one end has them all or each
-has half.
+has half. The same goes for a long history that a late joiner takes many calls to fetch. Otherwise an
+area's history doesn't slow a call.
 
 ## How the hosts work
-- **IDs.** A host numbers its own messages attic:1, attic:2 and so on. The count is saved with the
-  message, before anyone hears of it.
+- **IDs.** A host numbers its own messages attic:1, attic:2 and so on, and each area's separately, as
+  in attic/chess:1. The count is saved with the message, before anyone hears of it.
 - **Pruning.** Each ID that a host posts gets a record. Pruning replaces an unbroken run of records
-  with one *mark* for their origin, which means "everything up to here". A mark never steps over a gap,
-  so an old copy is under the mark and a late message is above it. No clock is involved.
+  with one *mark* for their origin and area, which means "everything up to here". A mark never steps
+  over a gap, so an old copy is under the mark and a late message is above it. No clock is involved.
 - **Calls.** Each end says `hello` with its marks and remaining records, sends the messages that the
   other lacks, and says `done`. The other answers with a `receipt` for what it now has. The two
   ends take turns, a packet at a time, so neither's messages wait for the other's whole backlog.
 - **Relaying.** A host adds itself to a message's path, and queues it for each neighbor that isn't on
   the path. It stays queued until that neighbor's hello or receipt shows that it has it.
+- **Areas.** A plain message goes to every host. An area's is queued only for neighbors that are known
+  to carry it, so no other host relays it.
+- **Joining.** Hosts know the `area` lines from the start. A hello names the areas that its sender carried
+  when the call connected. Only from that, even if it's late, does a neighbor learn of a join, and it
+  never forgets. It then queues all that it has ever posted in the area, except what the hello shows or
+  has been through the joiner. These go behind what's already queued, area by area as declared, in the
+  order that it posted them. If that hello is the one that it answers, they go in that call.
 
 The rules are in src/host.stet, src/store.stet and src/seen.stet, which know nothing of the simulator.
 src/fleet.stet holds all of a run's hosts, and the claims that join them.
@@ -48,7 +56,8 @@ src/fleet.stet holds all of a run's hosts, and the claims that join them.
 |-|-|
 | `hosts NAME...` | Declares hosts, before any line that names them. |
 | `link A B` | Makes two hosts neighbors, so that either may call the other. |
-| `records N` | A host prunes an origin's records once it has more than N of them. The default is 16. |
+| `area NAME HOST...` | Declares an area, before any line that names it, and the hosts that carry it from the start. |
+| `records N` | A host prunes its records for an origin and area once it has more than N of them. The default is 16. |
 | `seed N` | Decides everything that's random. The default is 1. |
 | `at TIME ACTION` | Does something. A time is written as in `90s`, `2h` or `1d12h`. |
 | `at TIME every TIME [until TIME] ACTION` | Does it again and again. |
@@ -56,12 +65,14 @@ src/fleet.stet holds all of a run's hosts, and the claims that join them.
 
 | Action | Meaning |
 |-|-|
-| `write HOST TEXT` | A user writes a message there. |
+| `write HOST TEXT` | A user writes a message there, for every host. |
+| `write HOST/AREA TEXT` | The same, in an area. Unless the host is on the `area` line, this can't start before its first `join`. Within a second, the order of the file decides. |
+| `join HOST AREA` | The host carries that area for good, if it doesn't already. If it's down, it makes its joins in order as it restarts, before any waiting write. |
 | `call A B` | A phones B, and they trade messages both ways. |
 | `prune HOST` | The host prunes all that it can, now. |
 | `crash HOST for TIME` | It goes down, and restarts with only what it saved. |
 | `cut A B for TIME` | No call between them gets through. |
-| `lose ID to HOST` | Loses the next packet that carries that message, such as `attic:1`, to that host. |
+| `lose ID to HOST` | Loses the next packet that carries that message, such as `attic:1` or `attic/chess:1`, to that host. |
 | `delay ID to HOST by TIME` | Delays that packet. |
 | `repeat ID to HOST after TIME` | Delivers that packet, and later a copy of it. |
 | `randomly lose N%` | From now on, each packet has this chance of being lost. |
@@ -77,7 +88,18 @@ host, the messages that it `posted`, how many of those came `out of order`, the 
 `refused`, how many of those came `after pruning`, and its `crashes`. The last three columns are what it
 still keeps: `records`, `marks`, and messages `queued` for its neighbors.
 
-After the totals, even with `--brief`, it names each `lose`, `delay` or `repeat` line that caught no
+An area's hosts are those on its `area` line or in a `join` for it. Only they are listed under its
+messages, and only they count toward "reached every host". `out of order`, `records` and `marks` go by
+origin and area together.
+
+After the totals, even with `--brief` but not with `--runs`, each area has a line, which also counts the
+messages that were never written. If the links among its hosts don't connect them all, a second line
+gives the groups:
+
+    Area chess: 2 of 3 messages reached its 3 hosts.
+    Area chess is split: attic barn | depot
+
+After that, even with `--brief`, it names each `lose`, `delay` or `repeat` line that caught no
 packet, in the order of the file:
 
     Line 6 caught no packet: delay attic:2 to barn
@@ -88,23 +110,35 @@ it out.
 
 ## What's proved, and what's tested
 ### Proved of one host
-These hold for any series of writes, packets, prunes and restarts:
+These hold for any series of writes, joins, packets, prunes and restarts:
 - It never posts an ID twice. A message that's written there gets an ID that it has never used, and no
   number is skipped.
-- It posts any message from another origin that it hasn't posted before, however late or out of order.
-- It has more records for an origin than the limit only while they all wait behind a missing message.
-- It queues each post for every neighbor that isn't on the path. The message leaves that outbox when
-  that neighbor says it has it, and at no other time. No outbox is ever added or removed.
+- It posts any message from another origin that it hasn't posted before, however late or out of order,
+  if it's plain or from an area that it carries.
+- It has more records for an origin and area than the limit only while they all wait behind a missing
+  message.
+- It queues each post for just the neighbors that aren't on the path and, if it has an area, are known to
+  carry it. The message leaves that outbox when that neighbor says it has it, and at no other time. No
+  outbox is ever added or removed.
+- It takes up an area just when it joins, and learns of a neighbor's just when that neighbor's hello names
+  it. It never loses either.
+- On learning of a join, it queues just the posts in that area that the hello doesn't show and that haven't
+  been through that neighbor, whatever was pruned. They go behind what's queued, in the order given above.
 - It opens a call with a hello. It answers the peer's first hello with just the queued messages that the
   hello lacks, in order, and then `done`. It answers the peer's `done` with a receipt, and says nothing
   else.
-- Its hellos and receipts cover exactly the messages that it has posted.
-- It never panics, so long as its packets come from its neighbors and it has numbers left, of which
-  there are 9 billion billion.
+- Its hellos and receipts cover exactly the messages that it has posted, and its hellos name exactly the
+  areas that it carries.
+- It never panics, so long as its packets come from its neighbors, what it's sent or asked to write is
+  plain or in an area that it carries, and it has numbers left, of which there are 9 billion billion.
 
 ### Proved of all the hosts together
 These hold after every step of every simulated run, whatever the faults:
 - Whatever a host has posted, each of its neighbors has posted too, or it's still queued for that neighbor.
+  For an area's message, that's each neighbor that the host knows to carry the area.
+- No host is sent, or posts, a message from an area that it doesn't carry, however late the packet. For a
+  user's own write, that rule is checked on every write. That the scenario reader refuses any write that
+  would fail the check, and that a restarted host joins before it writes, is only tested.
 - No host forgets a post, and a host that handles a message has then posted it, now or earlier.
 - An ID stands for one text. Every post has the text that was written under its ID.
 - A post's path runs from its origin to the host that posts it, with no host twice, and every host on it
@@ -117,11 +151,13 @@ These hold after every step of every simulated run, whatever the faults:
 Start from any state that faults can leave. After one good call between two neighbors, each has every
 message that either had. After one good call on each link of a route, in order, every host on the route
 has all that the first one had. A good call is one between hosts that are up, in which no packet is lost
-or delayed and which doesn't drop.
+or delayed and which doesn't drop. For an area's message, this holds if both neighbors, or all the hosts
+on the route, carry the area by then. It doesn't matter how late they joined, or whether anyone knew.
 
 That proof, in src/delivery.stet, uses the simulator's hosts but makes its own calls, one at a time. That
 the simulator's good calls do as much, with late packets and other calls going on, is only tested. So is
 that it makes the calls that a scenario orders, and so that a whole run ends with every message delivered.
+A late hello from before a join can put off an area's messages until the next call.
 
 ### Proved of a call's line
 - While both ends have a packet waiting, neither sends two in a row. The caller goes first.
@@ -143,17 +179,19 @@ mark stays. That the report lists exactly the lines with no mark, under their ow
   tested, and so are the other events and the report.
 
 ### Only tested
-- Delivery in whole runs, on generated networks and faults, and with 100 hosts and with 100,000 messages.
+- Delivery in whole runs, on generated networks, areas, joins and faults, and with 100 hosts and with
+  100,000 messages.
+- That the simulator makes each join when it's ordered, or as its host restarts.
 - That the network is as harsh as it says: every fault can strike every kind of packet, at the chance
   that's given, late packets arrive when they're due, and a crash before a save loses that work.
 - That packets travel only along links, and so that each step of a path is a link.
 - That the same scenario and seed give the same run. The compiler does check that the simulator uses no
   clock, file or outside source of chance.
-- That traps, records, hosts and links don't slow a run down as they pile up.
+- That traps, records, hosts, links and an area's history don't slow a run down as they pile up.
 - That calls take turns in whole runs, and that the report lists just the faults that caught nothing. Both
   are checked on generated scenarios, against what the run's events show.
 - The timing of calls and redials, the scenario reader, the trace and the report.
 
 ### Checked as it runs
 Every run is audited by a ledger that never prunes, for a double post, a reused ID, a new message that was
-refused or a text that nobody wrote.
+refused, a text that nobody wrote or a post from an area that its host doesn't carry.
