@@ -1,14 +1,19 @@
 # Notes
 
 ## Open questions
-None.
+- **Should a late joiner lose the messages that its neighbors have purged?** The ticket for `purge` keeps only
+  what's queued, but nothing is queued for a neighbor until its join is known. Deleting the rest would break
+  rule 3, which the ticket doesn't lift. So for now a purge also keeps what the host would owe a neighbor that
+  has a `join` for the area anywhere in the scenario, until it learns of that join. The price is that such a
+  host frees little or nothing meanwhile, and that its sysop knows of a join in advance, as a real one may
+  not. If joiners should go without, rule 3 needs an exception for purged messages.
 
 ## Rules that must always hold
 1. No host posts a message twice, even when a copy turns up after its record was pruned.
 2. A message that's merely late or out of order is still accepted.
 3. Once calls get through, a plain message reaches every host. An area's message reaches each host that's
    connected to its origin through hosts that carry the area, however late any of them joined, and
-   whatever was pruned.
+   whatever was pruned or purged.
 4. A host never uses an ID twice, however often it crashes and restarts.
 5. Records don't pile up: a host keeps more than its limit for an origin and area only while it waits
    for a missing message from there.
@@ -16,6 +21,9 @@ None.
 7. While both ends of a call have a packet waiting, neither sends two in a row, whatever the faults.
 8. A `lose`, `delay` or `repeat` line is listed exactly when it caught no packet.
 9. No host is ever sent, or posts, a message from an area that it doesn't carry.
+10. A purge never deletes a message that's still queued for a neighbor.
+11. What a host has purged from an area so far, and what it keeps, add up to what it has posted there,
+    whatever crashes or late copies there were.
 
 ## Other rules
 - Posting, recording and queuing a message are one save, which a crash leaves whole or undone.
@@ -40,7 +48,7 @@ None.
 - The arrival of a delayed packet or a repeated copy takes no turn, and never displaces the packet that's
   on the line. If it comes in the second that a turn ends, any answer to it is waiting for the next turn.
 - A call that drops hasn't "got through" for rule 3, but its ends share it in the same way.
-- A host that's down skips its calls and prunes, and a late packet that reaches it is lost.
+- A host that's down skips its calls, prunes and purges, and a late packet that reaches it is lost.
 - A user whose host is down, or crashes before saving, writes the message when it restarts. If the run
   ends first, the message is listed as never written, and counts as not having arrived.
 - A delayed or repeated packet arrives even if its call has ended, its link is cut or `calm` has come.
@@ -55,8 +63,13 @@ None.
 - A message is one line. Control characters in it are shown as U+FFFD.
 - The trace shows a prune that the scenario orders, but not one that a host makes at its limit.
 - An area may have the same name as a host.
-- A host keeps every message that it has posted in an area, for neighbors that join later. Those aren't
-  records, and are never pruned. However many there are, only a hello with news of a join goes through them.
+- A host keeps each message that it has posted in an area until a purge deletes it. Those aren't records, and
+  are never pruned. However many there are, only a purge or a hello with news of a join goes through them.
+- For a neighbor whose `join` it hasn't learned of, a purge keeps each message that hasn't been through that
+  neighbor, even if another host could supply it, or the join is never made. Those count under `keeps`, but not
+  under `queued`. It keeps nothing for a neighbor that isn't one of the area's hosts.
+- A purge is saved at once, and `randomly crash` never strikes it. It changes nothing in a run but its own
+  line of the trace, and what later purges count.
 - A host learns of a neighbor's join even if it doesn't carry that area itself. It learns nothing from a
   message or a receipt.
 - Learning of a join and queuing the area's messages are one save. If the hello isn't the one that the host
