@@ -18,7 +18,7 @@ pub type Store {
   pub readonly seen: Seen = Seen.new(),
   // For each neighbor, the messages that it isn't yet known to have, oldest first.
   pub readonly outboxes: Map<HostId, List<Message>>,
-  // All that this host has posted in each area, oldest first, for neighbors that join later.
+  // Each area's posts that haven't been purged, oldest first, for neighbors that join later.
   archives: Map<AreaId, List<Message>> = Map(),
   // Every ID that this host has ever posted. It exists only in proofs, so it takes no space.
   pub readonly posted: ProofOnly<List<MessageId>> = proof_only([]),
@@ -319,6 +319,28 @@ pub fn Store.prune(edit self) {
 
   @seen.prune()
 }
+
+fn queued_ids(outboxes: Map<HostId, List<Message>>, area: AreaId) -> Set<MessageId> {
+  var ids = Set<MessageId>()
+  for _, outbox in outboxes {
+    for message in outbox {
+      if message.id.area == area { ids.add(message.id) }
+    }
+  }
+
+  ids
+}
+
+// Deletes the posts in an area that this host has finished passing on.
+pub fn Store.purge(edit self, area: AreaId) {
+  if @kept_count(area) == 0 { return }
+
+  queued = queued_ids(@outboxes, area)
+  @archives[area].retain(post => queued.has(post.id))
+}
+
+// How many of an area's messages this host still stores.
+pub fn Store.kept_count(self, area: AreaId) -> Size { @archives.get(area)?.size else 0 }
 
 // Counts a message once for each neighbor that it's waiting for.
 pub fn Store.queued_count(self) -> Int { @outboxes.map((_, outbox) => outbox.size).sum() }

@@ -106,3 +106,33 @@ test "a host remembers a neighbor's join of an area that it only joins later" {
   move = store.write("e4", chess)
   expect store.outboxes[cellar] == [move] and store.outboxes[attic] == []
 }
+
+test "a purge keeps a message until every neighbor that it's queued for has it" {
+  var store = new_barn()
+  _ = store.write("For sale", modems)
+  summary = store.summary()
+  for neighbor in [attic, cellar] {
+    store.purge(modems)
+    expect store.kept_count(modems) == 1
+    store.confirm(neighbor, summary)
+  }
+
+  unsent = store.write("Sold", modems)
+  store.purge(modems)
+  expect store.archives[modems] == [unsent]
+}
+
+test "a purge touches only its own area's messages, and a copy of one is still refused" {
+  var origin = new_attic(), store = new_barn()
+  move = origin.write("e4", chess)
+  _ = store.accept(move)
+  _ = store.accept(origin.write("For sale", modems))
+  store.confirm(cellar, store.summary())
+  _ = store.accept(origin.write("News"))
+  before = copy store
+
+  store.purge(chess)
+  expect store.accept(move) is none
+  expect store.kept_count(chess) == 0 and store.kept_count(modems) == 1
+  expect store.seen == before.seen and store.outboxes == before.outboxes
+}
