@@ -1,10 +1,12 @@
 // The proofs say nothing of a call that panics, so these show that the proved calls do return.
+import ./host { Input }
 import ./message { AreaId, Draft }
 import ./scenario { Site }
 
 const attic = HostId(0)
 const barn = HostId(1)
 const cellar = HostId(2)
+const chess = AreaId(0)
 
 fn chain() -> Fleet {
   sites = [
@@ -13,7 +15,7 @@ fn chain() -> Fleet {
     Site { name: "cellar", neighbors: [barn] },
   ]
 
-  Fleet(sites, 0)
+  Fleet(sites, 0, [(attic, chess), (barn, chess), (cellar, chess)])
 }
 
 fn write(edit fleet: Fleet, host: HostId) -> MessageId {
@@ -46,7 +48,6 @@ test "a good call makes up for one whose messages were all lost, and for a crash
 }
 
 test "an area's message waits at a gap in the route, and crosses once that host joins" {
-  chess = AreaId(0)
   var fleet = chain()
   for host in [attic, cellar] { _ = fleet.give(host, :join(chess)) }
   move =
@@ -57,4 +58,19 @@ test "an area's message waits at a gap in the route, and crosses once that host 
   _ = fleet.give(barn, :join(chess))
   relay(edit fleet, [attic, barn, cellar])
   expect [barn, cellar].all(host => fleet.store(host).seen.has(move.id))
+}
+
+test "a purge before a neighbor's join doesn't cost it the area's old messages" {
+  var fleet = chain()
+  _ = fleet.give(attic, :join(chess))
+  move =
+    fleet.give(attic, :write(Draft { text: "e4", area: chess })).posted else panic("it's posted")
+  purge = Input.purge(chess, fleet.joiners(attic, chess))
+  _ = fleet.give(attic, purge)
+  _ = fleet.give(barn, :join(chess))
+  call(edit fleet, attic, barn)
+  expect fleet.store(barn).seen.has(move.id)
+
+  _ = fleet.give(attic, purge)
+  expect fleet.store(attic).kept_count(chess) == 0
 }

@@ -35,6 +35,8 @@ fn Machine.started(take self) -> Machine {
 pub type Fleet {
   // A HostId is a position in this list.
   machines: List<Machine>,
+  // Every join that may be made in this run, so that a purge can leave what a joiner will need.
+  joins: Set<(HostId, AreaId)>,
   // Every message that a user has written anywhere. It exists only in proofs.
   written: ProofOnly<List<(MessageId, Text)>> = proof_only([]),
 }
@@ -171,7 +173,7 @@ pub spec fn Fleet.differs_only_at(self, id: HostId, earlier: Fleet) -> Bool {
   }
 }
 
-pub fn Fleet.new(sites: [Site], record_limit: Size) -> Fleet {
+pub fn Fleet.new(sites: [Site], record_limit: Size, joins: [(HostId, AreaId)] = []) -> Fleet {
   claim every host: HostId { result.has(host) == (0 <= Int(host) < sites.size) }
   claim every host: HostId, neighbor: HostId {
     result.is_linked(host, neighbor)
@@ -196,6 +198,7 @@ pub fn Fleet.new(sites: [Site], record_limit: Size) -> Fleet {
         Host.start(Store(HostId(index), site.neighbors, record_limit, site.areas, carriers))
       )
     }),
+    joins: Set.of(joins),
   }
 }
 
@@ -207,7 +210,13 @@ pub fn Fleet.is_due_to_restart(self, id: HostId, now: Seconds) -> Bool {
   @machines[Int(id)] is :down(_, until) and until <= now
 }
 
+// A host's neighbors that have joined an area or are going to.
+pub fn Fleet.joiners(self, id: HostId, area: AreaId) -> List<HostId> {
+  @store(id).outboxes.keys().filter(neighbor => @joins.has((neighbor, area)))
+}
+
 pub fn Fleet.give(edit self, id: HostId, input: Input) -> Output {
+  require if input is :join(area) { @joins.has((id, area)) }
   proved require if input is :receive(from, packet) {
     @is_truthful(from, packet) and @is_welcome(id, packet)
   }

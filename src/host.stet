@@ -20,6 +20,7 @@ pub type Input =
   | hang_up
   | join(AreaId)
   | prune
+  | purge(AreaId, joiners: List<HostId>)
 
 // What a host does about one input. It has saved before it returns this, so nothing that it shows
 // or says can be undone by a crash. The packets go to the other end of the current call.
@@ -261,6 +262,10 @@ pub fn Host.handle(edit self, input: Input) -> Output {
     }
     :prune => {
       @store.prune()
+      Output {}
+    }
+    :purge(area, joiners) => {
+      @store.purge(area, joiners)
       Output {}
     }
   }

@@ -92,7 +92,7 @@ fn Network.new(scenario: Scenario) -> Network {
   var network = Network {
     scenario,
     rng: random.new(scenario.seed),
-    fleet: Fleet(scenario.sites, scenario.record_limit),
+    fleet: Fleet(scenario.sites, scenario.record_limit, scenario.joins()),
     nodes: List.filled(scenario.sites.size, Node {}),
   }
 

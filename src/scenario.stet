@@ -59,6 +59,11 @@ pub fn Scenario.groups(self, area: Area) -> List<List<HostId>> {
   groups
 }
 
+// One for each `join` line.
+pub fn Scenario.joins(self) -> List<(HostId, AreaId)> {
+  @orders.filter_map(order => if order.action is :join(host, area) { (host, area) } else { none })
+}
+
 // One for each `lose`, `delay` or `repeat` line, in the order of the file.
 pub fn Scenario.traps(self) -> List<Trap> {
   @orders.filter_map(order => if order.action is :trap(trap) { trap } else { none })

@@ -331,12 +331,17 @@ fn queued_ids(outboxes: Map<HostId, List<Message>>, area: AreaId) -> Set<Message
   ids
 }
 
-// Deletes the posts in an area that this host has finished passing on.
-pub fn Store.purge(edit self, area: AreaId) {
+// Deletes the posts in an area that this host has finished passing on. `joiners` are the neighbors
+// that have joined the area or are going to. Nothing is queued for one until its hello says that it
+// has, so until then the posts that it will be owed have to stay too.
+pub fn Store.purge(edit self, area: AreaId, joiners: [HostId]) {
   if @kept_count(area) == 0 { return }
 
   queued = queued_ids(@outboxes, area)
-  @archives[area].retain(post => queued.has(post.id))
+  awaited = joiners.filter(joiner => not @carriers.has((joiner, area)))
+  @archives[area].retain(
+    post => queued.has(post.id) or awaited.any(joiner => not post.path.has(joiner))
+  )
 }
 
 // How many of an area's messages this host still stores.

@@ -112,13 +112,13 @@ test "a purge keeps a message until every neighbor that it's queued for has it" 
   _ = store.write("For sale", modems)
   summary = store.summary()
   for neighbor in [attic, cellar] {
-    store.purge(modems)
+    store.purge(modems, [])
     expect store.kept_count(modems) == 1
     store.confirm(neighbor, summary)
   }
 
   unsent = store.write("Sold", modems)
-  store.purge(modems)
+  store.purge(modems, [])
   expect store.archives[modems] == [unsent]
 }
 
@@ -131,8 +131,25 @@ test "a purge touches only its own area's messages, and a copy of one is still r
   _ = store.accept(origin.write("News"))
   before = copy store
 
-  store.purge(chess)
+  store.purge(chess, [])
   expect store.accept(move) is none
   expect store.kept_count(chess) == 0 and store.kept_count(modems) == 1
   expect store.seen == before.seen and store.outboxes == before.outboxes
+}
+
+test "a purge keeps what a joiner will be owed, until the joiner has it" {
+  var store = Store(barn, [attic], 0, [chess]), joiner = new_attic()
+  move = store.write("e4", chess)
+  _ = store.accept(joiner.write("It has this one already", chess))
+  store.purge(chess, [attic])
+  expect store.archives[chess] == [move] and store.queued_count() == 0
+
+  store.learn(attic, [chess], joiner.summary())
+  store.purge(chess, [attic])
+  expect store.archives[chess] == [move] and store.outboxes[attic] == [move]
+
+  _ = joiner.accept(move)
+  store.confirm(attic, joiner.summary())
+  store.purge(chess, [attic])
+  expect store.kept_count(chess) == 0
 }
