@@ -18,6 +18,7 @@ pub type Event =
   | posted(HostId, Message)
   | refused(HostId, MessageId, was_pruned: Bool)
   | pruned(HostId, record_count: Int)
+  | purged(HostId, AreaId, deleted_count: Int, kept_count: Int)
   | joined(HostId, AreaId)
   | connected(Call)
   | busy(Call)

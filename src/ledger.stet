@@ -120,7 +120,7 @@ pub fn Ledger.add(edit self, at: Seconds, event: Event) {
     :unanswered(_) => @traffic.unanswered += 1
     :crashed(host, _) => @tallies[Int(host)].crashes += 1
     :never_written(host, draft) => @unwritten.push((host, draft))
-    :pruned(_, _) | :hung_up(_) | :restarted(_) => {}
+    :pruned(_, _) | :purged(_, _, _, _) | :hung_up(_) | :restarted(_) => {}
   }
 }
 

@@ -311,6 +311,13 @@ fn Network.prune(edit self, id: HostId) {
   @events.push(:pruned(id, before - @fleet.store(id).seen.record_count()))
 }
 
+fn Network.purge(edit self, id: HostId, area: AreaId) {
+  before = @fleet.store(id).kept_count(area)
+  @give(id, :purge(area, @fleet.joiners(id, area)))
+  kept_count = @fleet.store(id).kept_count(area)
+  @events.push(:purged(id, area, before - kept_count, kept_count))
+}
+
 fn Network.act(edit self, action: Action) {
   match action {
     :write(id, draft) => {
@@ -322,6 +329,7 @@ fn Network.act(edit self, action: Action) {
       if not @node(caller).redials.has(callee) { @dial(Call { caller, callee }) }
     }
     :prune(id) => if @fleet.is_up(id) { @prune(id) }
+    :purge(id, area) => if @fleet.is_up(id) { @purge(id, area) }
     :crash(id, downtime) => @crash(id, :between_steps, downtime)
     :cut(a, b, duration) => @cut(a, b, duration)
     :trap(trap) => @faults.add_trap(trap)

@@ -168,6 +168,10 @@ fn Parser.action(self, edit line: Line) -> Action {
     :call(caller, callee)
   } else if line.accept("prune") {
     :prune(@host(edit line))
+  } else if line.accept("purge") {
+    host = @host(edit line)
+    name = line.name()
+    :purge(host, @area_named(line, name))
   } else if line.accept("crash") {
     victim = @host(edit line)
     :crash(victim, line.period_after("for"))
@@ -191,7 +195,7 @@ fn Parser.action(self, edit line: Line) -> Action {
     :calm
   } else {
     fail line.unexpected(
-      "write, join, call, prune, crash, cut, lose, delay, repeat, randomly or calm"
+      "write, join, call, prune, purge, crash, cut, lose, delay, repeat, randomly or calm"
     )
   }
 }

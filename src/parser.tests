@@ -172,3 +172,13 @@ test "a write can't start before its host's first join, by time and then by line
   expect area_problem("at 1h join c chess\n" + write + "at 1h join c chess") == "nothing"
   expect area_problem("at 0s write a/chess Hi\nat {each("0s", "1h")} join a chess") == "nothing"
 }
+
+test "a purge names any host and a declared area, and doesn't make that host one of the area's" {
+  scenario = parse(two_areas + "at 1h purge a modems")
+  expect scenario.orders[0].action == :purge(a, modems) and scenario.area(modems).hosts == [b]
+  expect area_problem("at 0s purge a news\narea news a")
+    == `no earlier line declares an area "news"`
+  expect area_problem("at 0s purge a").starts_with("expected a name")
+  expect area_problem("at 0s purge {each("d chess", "a/chess")}").starts_with("expected a host")
+  expect area_problem("at 0s purge a chess modems").starts_with("expected the end of the line")
+}

@@ -15,6 +15,7 @@ pub type Action =
   | join(HostId, AreaId)
   | call(caller: HostId, callee: HostId)
   | prune(HostId)
+  | purge(HostId, AreaId)
   | crash(HostId, downtime: Period)
   | cut(HostId, HostId, Period)
   | trap(Trap)

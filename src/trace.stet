@@ -43,6 +43,10 @@ fn describe(scenario: Scenario, at: Seconds, event: Event) -> Text {
       "{scenario.name(host)} refuses a copy of {id_text(scenario, id)} ({evidence})"
     }
     :pruned(host, count) => "{scenario.name(host)} prunes {count.with_noun("record", "records")}"
+    :purged(host, area, deleted_count, kept_count) => {
+      deleted = "{deleted_count.with_noun("message", "messages")} from {scenario.area(area).name}"
+      "{scenario.name(host)} purges {deleted}, and keeps {kept_count.with_commas()}"
+    }
     :joined(host, area) => "{scenario.name(host)} joins {scenario.area(area).name}"
     :connected(call) => "{call_text(scenario, call)} connects"
     :busy(call) => "{call_text(scenario, call)} finds a modem busy"
