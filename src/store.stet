@@ -320,28 +320,28 @@ pub fn Store.prune(edit self) {
   @seen.prune()
 }
 
-fn queued_ids(outboxes: Map<HostId, List<Message>>, area: AreaId) -> Set<MessageId> {
+// The posts in an area that this host has finished passing on. `joiners` are the neighbors that
+// have joined the area or are going to. Nothing is queued for one until its hello says that it has,
+// so until then the posts that it will be owed aren't finished either.
+fn Store.finished(self, area: AreaId, joiners: [HostId]) -> Set<MessageId> {
+  posts = @archives.get(area) else return Set()
+  awaited = joiners.filter(joiner => not @carriers.has((joiner, area)))
   var ids = Set<MessageId>()
-  for _, outbox in outboxes {
-    for message in outbox {
-      if message.id.area == area { ids.add(message.id) }
-    }
+  for post in posts {
+    if awaited.all(joiner => post.path.has(joiner)) { ids.add(post.id) }
+  }
+
+  for _, outbox in @outboxes {
+    if ids.is_empty() { break }
+    for message in outbox { ids.swap_remove(message.id) }
   }
 
   ids
 }
 
-// Deletes the posts in an area that this host has finished passing on. `joiners` are the neighbors
-// that have joined the area or are going to. Nothing is queued for one until its hello says that it
-// has, so until then the posts that it will be owed have to stay too.
 pub fn Store.purge(edit self, area: AreaId, joiners: [HostId]) {
-  if @kept_count(area) == 0 { return }
-
-  queued = queued_ids(@outboxes, area)
-  awaited = joiners.filter(joiner => not @carriers.has((joiner, area)))
-  @archives[area].retain(
-    post => queued.has(post.id) or awaited.any(joiner => not post.path.has(joiner))
-  )
+  finished = @finished(area, joiners)
+  if edit @archives.get(area) is some(posts) { posts.retain(post => not finished.has(post.id)) }
 }
 
 // How many of an area's messages this host still stores.
