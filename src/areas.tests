@@ -9,15 +9,15 @@ import ./report
 import ./rules { Pick, World, storm }
 import ./scenario { Scenario }
 
-type Topic = Int where 0 <= it < 2
+pub type Topic = Int where 0 <= it < 2
 
 // The last of these leaves time for a message to cross every link, as in rules.tests.
-type Minute = Int where 0 <= it <= 780
+pub type Minute = Int where 0 <= it <= 780
 
 // A host that carries an area, either from the start or by joining, and then writes in it.
-data Member { host: Pick, topic: Topic, joins_at: Minute?, writes_after: List<Minute> }
+pub data Member { host: Pick, topic: Topic, joins_at: Minute?, writes_after: List<Minute> }
 
-data Interests { world: World, founders: (Pick, Pick), members: List<Member> }
+pub data Interests { world: World, founders: (Pick, Pick), members: List<Member> }
 
 fn Interests.index(self, pick: Pick) -> Int { pick % @world.host_count() }
 
@@ -32,7 +32,7 @@ fn Interests.hosts_where(self, is_wanted: fn(Member) -> Bool) -> List<Int> {
 
 fn names(hosts: [Int]) -> Text { hosts.map(host => "h{host}").join(" ") }
 
-fn Interests.text(self) -> Text {
+pub fn Interests.text(self) -> Text {
   var text = @world.text()
   for topic in 0..2 {
     founders = @hosts_where(member => member.topic == topic and member.joins_at is none)
@@ -138,8 +138,7 @@ test "an area's message reaches just the hosts that it should, once each" (inter
   _ = check_areas(interests)
 }
 
-test "hosts that join one by one in a storm are each sent the whole history" {
-  set_time_limit(120s)
+pub fn joins_in_a_storm(seed: Int) -> Interests {
   members = List.filled_by(9, index => Member {
     host: index * 5 % 6,
     topic: index / 6,
@@ -147,5 +146,10 @@ test "hosts that join one by one in a storm are each sent the whole history" {
     writes_after: [0, 10, 20, 200],
   })
 
-  expect check_areas(Interests { world: storm(each(0..20)), founders: (0, 2), members }) > 20
+  Interests { world: storm(seed), founders: (0, 2), members }
+}
+
+test "hosts that join one by one in a storm are each sent the whole history" {
+  set_time_limit(120s)
+  expect check_areas(joins_in_a_storm(each(0..20))) > 20
 }

@@ -53,6 +53,16 @@ area chess a b\nat 1h every 1m join c chess
 area chess a b\nat 70d join c chess
 END
 
+expect_quick 'purges after a long history has gone' <<END
+hosts a b
+link a b
+area chess a b
+at 1m every 1m until 200000m write a/chess Move
+at 1m10s every 1m call a b
+at 100000m every 20s purge a chess
+end 200010m
+END
+
 # No order may make the rest of the run slower, however often it's given and whatever the limit.
 while read -r action; do
   for limit in 0 1000000; do
