@@ -97,6 +97,8 @@ pub fn relay(edit fleet: Fleet, route: [HostId]) {
   }
 
   for hop in 1..route.size {
+    invariant fleet.follows(old fleet)
+
     // The messages have got as far as the calls have, and no host on the way has lost them.
     invariant every reached in 0..min(hop, route.size) {
       every id: MessageId {
@@ -104,6 +106,10 @@ pub fn relay(edit fleet: Fleet, route: [HostId]) {
           fleet.has_posted(route[reached], id)
         }
       }
+    }
+
+    prove every id: MessageId {
+      if all_carry(old fleet, route, id) { all_carry(fleet, [route[hop - 1], route[hop]], id) }
     }
 
     call(edit fleet, route[hop - 1], route[hop])

@@ -57,6 +57,21 @@ pub type Fleet {
     if @knows_carrier(host, neighbor, area) { @carries(neighbor, area) }
   }
 
+  // All that it may not know of are their joins.
+  claim every host: HostId, neighbor: HostId, area: AreaId {
+    if @is_linked(host, neighbor) and @carries(neighbor, area) {
+      @knows_carrier(host, neighbor, area) or @may_join(neighbor, area)
+    }
+  }
+
+  // A purge costs nobody a message. What a host has purged, each neighbor that carries its area or
+  // ever will has posted.
+  claim every host: HostId, neighbor: HostId, id: MessageId {
+    if @is_linked(host, neighbor) and @has_purged(host, id) and @will_want(neighbor, id) {
+      @has_posted(neighbor, id)
+    }
+  }
+
   // No message is dropped on the way. What a host has posted, each neighbor that's known to carry
   // its area has posted too, or else it's still queued for that neighbor.
   claim every host: HostId, neighbor: HostId, id: MessageId {
@@ -106,6 +121,23 @@ pub spec fn Fleet.knows_carrier(self, host: HostId, neighbor: HostId, area: Area
 
 pub spec fn Fleet.has_posted(self, host: HostId, id: MessageId) -> Bool {
   @has(host) and @machines[Int(host)].store().posted.has(id)
+}
+
+spec fn Fleet.has_purged(self, host: HostId, id: MessageId) -> Bool {
+  @has(host) and @machines[Int(host)].store().purged.has(id)
+}
+
+spec fn Fleet.may_join(self, host: HostId, area: AreaId) -> Bool { @joins.has((host, area)) }
+
+spec fn Fleet.will_want(self, host: HostId, id: MessageId) -> Bool {
+  id.area is some(area) and (@carries(host, area) or @may_join(host, area))
+}
+
+// These are just the neighbors of this host that have joined the area or are going to.
+pub spec fn Fleet.are_joiners(self, joiners: [HostId], host: HostId, area: AreaId) -> Bool {
+  every neighbor: HostId {
+    joiners.has(neighbor) == (@is_linked(host, neighbor) and @may_join(neighbor, area))
+  }
 }
 
 // The neighbor has posted this message, or the host has it queued for that neighbor.
@@ -190,16 +222,23 @@ pub fn Fleet.new(sites: [Site], record_limit: Size, joins: [(HostId, AreaId)] = 
       == (result.is_linked(host, neighbor) and result.carries(neighbor, area))
   }
 
-  Fleet {
-    machines: List.filled_by(sites.size, index => {
-      site = sites[index]
-      carriers = site.neighbors.flat_map(host => sites[Int(host)].areas.map(area => (host, area)))
-      Machine.up(
-        Host.start(Store(HostId(index), site.neighbors, record_limit, site.areas, carriers))
-      )
-    }),
-    joins: Set.of(joins),
+  machines = List.filled_by(sites.size, index => {
+    site = sites[index]
+    carriers = first_carriers(sites, site.neighbors)
+    Machine.up(Host.start(Store(HostId(index), site.neighbors, record_limit, site.areas, carriers)))
+  })
+
+  Fleet { machines, joins: Set.of(joins) }
+}
+
+// Each of these hosts, with each area that it carries from the start.
+fn first_carriers(sites: [Site], hosts: [HostId]) -> List<(HostId, AreaId)> {
+  claim every host: HostId, area: AreaId {
+    result.has((host, area))
+      == (hosts.has(host) and sites.get(Int(host)) is some(site) and site.areas.has(area))
   }
+
+  hosts.flat_map(host => sites[Int(host)].areas.map(area => (host, area)))
 }
 
 pub fn Fleet.store(self, id: HostId) -> read Store { @machines[Int(id)].store() }
@@ -210,8 +249,9 @@ pub fn Fleet.is_due_to_restart(self, id: HostId, now: Seconds) -> Bool {
   @machines[Int(id)] is :down(_, until) and until <= now
 }
 
-// A host's neighbors that have joined an area or are going to.
 pub fn Fleet.joiners(self, id: HostId, area: AreaId) -> List<HostId> {
+  claim @are_joiners(result, id, area)
+
   @store(id).outboxes.keys().filter(neighbor => @joins.has((neighbor, area)))
 }
 
@@ -220,6 +260,8 @@ pub fn Fleet.give(edit self, id: HostId, input: Input) -> Output {
   proved require if input is :receive(from, packet) {
     @is_truthful(from, packet) and @is_welcome(id, packet)
   }
+
+  proved require if input is :purge(area, joiners) { @are_joiners(joiners, id, area) }
 
   claim @follows(old self)
   claim every packet in result.packets { @is_truthful(id, packet) }
@@ -286,6 +328,14 @@ pub fn Fleet.give(edit self, id: HostId, input: Input) -> Output {
   }
 
   // A neighbor whose join is news has each old post, or else it's now queued.
+  prove if input is :receive(peer, :hello(summary, areas)) {
+    every area in areas {
+      (old self).knows_carrier(id, peer, area) or every post in (old self).archived(id, area) {
+        summary.has(post.id) or post.path.has(peer) or @outbox(id, peer).has(post)
+      }
+    }
+  }
+
   prove if input is :receive(peer, :hello(_, areas)) {
     every area in areas {
       (old self).knows_carrier(id, peer, area)
@@ -295,7 +345,8 @@ pub fn Fleet.give(edit self, id: HostId, input: Input) -> Output {
 
   prove every posted: MessageId {
     if (old self).has_posted(id, posted) and posted.area is some(area) {
-      (old self).archived(id, area).any(post => post.id == posted)
+      (old self).has_purged(id, posted)
+        or (old self).archived(id, area).any(post => post.id == posted)
     }
   }
 
@@ -331,6 +382,31 @@ pub fn Fleet.give(edit self, id: HostId, input: Input) -> Output {
 
   prove every neighbor: HostId, area: AreaId {
     if @knows_carrier(id, neighbor, area) { @carries(neighbor, area) }
+  }
+
+  // A purged post wasn't queued, so each known carrier had it. Any other joiner is on its path.
+  prove if input is :purge(area, joiners) {
+    every post in (old self).archived(id, area) {
+      every neighbor: HostId {
+        if (old self).store(id).is_finished(post, area, joiners)
+            and (old self).is_linked(id, neighbor)
+            and (old self).will_want(neighbor, post.id) {
+          (old self).has_posted(neighbor, post.id)
+        }
+      }
+    }
+  }
+
+  prove every neighbor: HostId, posted: MessageId {
+    if @will_want(neighbor, posted) { (old self).will_want(neighbor, posted) }
+  }
+
+  prove every neighbor: HostId, posted: MessageId {
+    if @is_linked(id, neighbor) and @has_purged(id, posted) and @will_want(neighbor, posted) {
+      (old self).has_posted(neighbor, posted)
+    }
+  } by {
+    cases (old self).has_purged(id, posted)
   }
 
   output

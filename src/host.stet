@@ -110,9 +110,12 @@ pub fn Host.handle(edit self, input: Input) -> Output {
     is_queued(post, @store.carriers, old @store.outboxes, @store.outboxes)
   }
 
-  // An area's posts are kept, just as they were posted.
+  // An area's posts are kept, just as they were posted, until a purge finds them finished.
+  claim input is :purge(_, _) or @store.purged == old @store.purged
   claim if result.posted is some(post) {
     @store.has_archived(post, old @store)
+  } else if input is :purge(area, joiners) {
+    @store.has_purged(area, joiners, old @store)
   } else {
     every area: AreaId { @store.archived(area) == (old @store).archived(area) }
   }
@@ -227,6 +230,9 @@ pub fn Host.handle(edit self, input: Input) -> Output {
 
   // An order to prune leaves only the records that wait behind a missing message.
   claim if input is :prune { @store.seen.is_within(0) }
+
+  // A purge leaves the records and marks as they are.
+  claim if input is :purge(_, _) { identical(@store.seen, old @store.seen) }
 
   match input {
     :write(draft) => Output { posted: @store.write(draft.text, draft.area) }

@@ -123,6 +123,8 @@ fn Network.give(edit self, id: HostId, input: Input) {
     may_send(@fleet, Envelope { from, to: id, packet })
   }
 
+  proved require if input is :purge(area, joiners) { @fleet.are_joiners(joiners, id, area) }
+
   output = @fleet.give(id, input)
   if output.posted is some(message) {
     @events.push(if input is :write(_) { :written(id, message) } else { :posted(id, message) })
@@ -148,6 +150,8 @@ fn Network.give_at_risk(edit self, id: HostId, input: Input) -> Bool {
   proved require if input is :receive(from, packet) {
     may_send(@fleet, Envelope { from, to: id, packet })
   }
+
+  proved require input is not :purge(_, _)
 
   downtime = @faults.strikes_for(:crash, edit @rng) else {
     @give(id, input)

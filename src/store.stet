@@ -22,6 +22,8 @@ pub type Store {
   archives: Map<AreaId, List<Message>> = Map(),
   // Every ID that this host has ever posted. It exists only in proofs, so it takes no space.
   pub readonly posted: ProofOnly<List<MessageId>> = proof_only([]),
+  // Those of them that it has purged, also only in proofs.
+  pub readonly purged: ProofOnly<List<MessageId>> = proof_only([]),
 }
   // No message is posted twice.
   claim every id in @posted { @posted.count_of(id) == 1 }
@@ -48,8 +50,23 @@ pub type Store {
     every message in outbox { is_carrier(@carriers, neighbor, message.id.area) }
   }
 
-  // However much has been pruned, an area's archive has all of its posts, in the order of posting.
-  claim every area: AreaId { is_archive(@archived(area), area, @posted) }
+  // However much has been pruned, an area's archive has all of its posts that haven't been purged,
+  // in the order of posting.
+  claim every area: AreaId { is_archive(@archived(area), area, @posted, @purged) }
+  claim every area: AreaId { are_distinct(@archived(area)) }
+
+  // What has been purged from an area, and what's kept, add up to what has been posted there.
+  claim every id in @purged { @posted.has(id) }
+  claim every area: AreaId {
+    count_in(@purged, area) + @archived(area).size == count_in(@posted, area)
+  }
+
+  // Nothing that's queued has been purged.
+  claim every _, outbox in @outboxes {
+    every message in outbox { not @purged.has(message.id) }
+  }
+
+pub spec fn count_in(ids: [MessageId], area: AreaId) -> Int { ids.count(id => id.area == area) }
 
 pub fn Store.new(
   owner: HostId,
@@ -117,27 +134,73 @@ spec fn posts_in(archives: Map<AreaId, List<Message>>, area: AreaId) -> [Message
   if archives.get(area) is some(posts) { posts } else { [] }
 }
 
-spec fn is_archive(posts: [Message], area: AreaId, posted: [MessageId]) -> Bool {
+spec fn is_archive(
+  posts: [Message],
+  area: AreaId,
+  posted: [MessageId],
+  purged: [MessageId],
+) -> Bool {
   opaque
 
   claim if result {
-    (every post in posts { post.id.area == area and posted.has(post.id) })
-      and every id in posted { id.area != area or posts.any(post => post.id == id) }
+    (every post in posts {
+      post.id.area == area and posted.has(post.id) and not purged.has(post.id)
+    })
+      and every id in posted {
+        id.area != area or purged.has(id) or posts.any(post => post.id == id)
+      }
   }
 
-  posts.map(post => post.id) == posted.filter(id => id.area == area)
+  posts.map(post => post.id) == posted.filter(id => id.area == area and not purged.has(id))
 }
 
-proof fn archive_keeps_up(posts: [Message], area: AreaId, posted: [MessageId], post: Message) {
-  require is_archive(posts, area, posted)
+spec fn are_distinct(posts: [Message]) -> Bool {
+  every a in posts {
+    every b in posts { a.id != b.id or a == b }
+  }
+}
+
+proof fn archive_keeps_up(
+  posts: [Message],
+  area: AreaId,
+  posted: [MessageId],
+  purged: [MessageId],
+  post: Message,
+) {
+  require is_archive(posts, area, posted, purged) and not purged.has(post.id)
   claim is_archive(
     if post.id.area == area { posts + [post] } else { posts },
     area,
     posted + [post.id],
+    purged,
   )
 
-  filter_join(posted, [post.id], id => id.area == area)
+  filter_join(posted, [post.id], id => id.area == area and not purged.has(id))
   map_join(posts, [post], each => each.id)
+}
+
+proof fn archive_shrinks(
+  posts: [Message],
+  area: AreaId,
+  posted: [MessageId],
+  purged: [MessageId],
+  gone: [MessageId],
+) {
+  require is_archive(posts, area, posted, purged)
+  claim is_archive(posts.filter(post => not gone.has(post.id)), area, posted, purged + gone)
+
+  ids_of_rest(posts, gone)
+  rest_of_rest(posted, area, purged, gone)
+}
+
+proof fn ids_of_rest(posts: [Message], gone: [MessageId]) {
+  claim posts.filter(post => not gone.has(post.id)).map(post => post.id)
+    == posts.map(post => post.id).filter(id => not gone.has(id))
+}
+
+proof fn rest_of_rest(posted: [MessageId], area: AreaId, purged: [MessageId], gone: [MessageId]) {
+  claim posted.filter(id => id.area == area and not purged.has(id)).filter(id => not gone.has(id))
+    == posted.filter(id => id.area == area and not (purged + gone).has(id))
 }
 
 // The post joins its own area's archive, and no other.
@@ -176,8 +239,10 @@ pub fn Store.write(edit self, text: Str, area: AreaId? = none) -> Message {
   @seen.add(id, @record_limit)
   queue(edit @outboxes, message, @carriers)
   archive(edit @archives, message)
-  prove every each: AreaId { is_archive(posts_in(@archives, each), each, @posted + [id]) } by {
-    archive_keeps_up(posts_in(old @archives, each), each, @posted, message)
+  prove every each: AreaId {
+    is_archive(posts_in(@archives, each), each, @posted + [id], @purged)
+  } by {
+    archive_keeps_up(posts_in(old @archives, each), each, @posted, @purged, message)
   }
 
   @posted = proof_only(@posted + [id])
@@ -210,9 +275,9 @@ pub fn Store.accept(edit self, message: Message) -> Message? {
   queue(edit @outboxes, post, @carriers)
   archive(edit @archives, post)
   prove every area: AreaId {
-    is_archive(posts_in(@archives, area), area, @posted + [post.id])
+    is_archive(posts_in(@archives, area), area, @posted + [post.id], @purged)
   } by {
-    archive_keeps_up(posts_in(old @archives, area), area, @posted, post)
+    archive_keeps_up(posts_in(old @archives, area), area, @posted, @purged, post)
   }
 
   @posted = proof_only(@posted + [post.id])
@@ -320,32 +385,141 @@ pub fn Store.prune(edit self) {
   @seen.prune()
 }
 
-// The posts in an area that this host has finished passing on. `joiners` are the neighbors that
-// have joined the area or are going to. Nothing is queued for one until its hello says that it has,
-// so until then the posts that it will be owed aren't finished either.
-fn Store.finished(self, area: AreaId, joiners: [HostId]) -> Set<MessageId> {
-  posts = @archives.get(area) else return Set()
-  awaited = joiners.filter(joiner => not @carriers.has((joiner, area)))
-  var ids = Set<MessageId>()
-  for post in posts {
-    if awaited.all(joiner => post.path.has(joiner)) { ids.add(post.id) }
+spec fn is_unqueued(id: MessageId, outboxes: Map<HostId, List<Message>>) -> Bool {
+  every _, outbox in outboxes { not outbox.any(message => message.id == id) }
+}
+
+// Whether this host has finished passing a post on. `joiners` are the neighbors that have joined
+// the area or are going to. Nothing is queued for one until its hello says that it has, so until
+// then the posts that it will be owed aren't finished either.
+pub spec fn Store.is_finished(self, post: Message, area: AreaId, joiners: [HostId]) -> Bool {
+  is_unqueued(post.id, @outboxes)
+    and every joiner in joiners { @carriers.has((joiner, area)) or post.path.has(joiner) }
+}
+
+// The area's finished posts leave its archive, and no others do.
+pub spec fn Store.has_purged(self, area: AreaId, joiners: [HostId], before: Store) -> Bool {
+  @archived(area)
+      == before.archived(area).filter(post => not before.is_finished(post, area, joiners))
+    and (every other: AreaId { other == area or @archived(other) == before.archived(other) })
+    and every id: MessageId {
+      @purged.has(id)
+        == (before.purged.has(id)
+          or before.archived(area)
+            .any(post => post.id == id and before.is_finished(post, area, joiners)))
+    }
+}
+
+// The posts that have been through every one of these hosts.
+fn ids_that_visited(posts: [Message], hosts: [HostId]) -> Set<MessageId> {
+  claim every id: MessageId {
+    result.has(id) == posts.any(post => post.id == id and hosts.all(host => post.path.has(host)))
   }
 
-  for _, outbox in @outboxes {
-    if ids.is_empty() { break }
-    for message in outbox { ids.swap_remove(message.id) }
+  var ids = Set<MessageId>()
+  for index, post in posts {
+    invariant every id: MessageId {
+      ids.has(id)
+        == posts[..index].any(each => each.id == id and hosts.all(host => each.path.has(host)))
+    }
+
+    if hosts.all(host => post.path.has(host)) { ids.add(post.id) }
   }
 
   ids
 }
 
+fn remove_queued(edit ids: Set<MessageId>, outboxes: Map<HostId, List<Message>>) {
+  claim every id: MessageId {
+    ids.has(id) == ((old ids).has(id) and is_unqueued(id, outboxes))
+  }
+
+  for _, outbox in outboxes {
+    invariant every id: MessageId {
+      ids.has(id)
+        == ((old ids).has(id) and every neighbor, messages in outboxes {
+          _rest.has(neighbor) or not messages.any(message => message.id == id)
+        })
+    }
+
+    if ids.is_empty() { return }
+    spec before = ids
+    for index, message in outbox {
+      invariant every id: MessageId {
+        ids.has(id) == (before.has(id) and not outbox[..index].any(each => each.id == id))
+      }
+
+      ids.swap_remove(message.id)
+    }
+  }
+}
+
+fn Store.finished(self, area: AreaId, joiners: [HostId]) -> Set<MessageId> {
+  claim every post in @archived(area) { result.has(post.id) == @is_finished(post, area, joiners) }
+
+  posts = @archives.get(area) else return Set()
+  var ids = ids_that_visited(posts, joiners.filter(joiner => not @carriers.has((joiner, area))))
+  remove_queued(edit ids, @outboxes)
+  ids
+}
+
 pub fn Store.purge(edit self, area: AreaId, joiners: [HostId]) {
+  claim @has_purged(area, joiners, old self)
+  claim identical(self, Store { ..old self, archives: @archives, purged: @purged })
+
   finished = @finished(area, joiners)
+  spec gone = @archived(area).filter(post => finished.has(post.id)).map(post => post.id)
+  prove every id: MessageId {
+    gone.has(id) == (finished.has(id) and @archived(area).any(post => post.id == id))
+  }
+
+  prove every id in gone { id.area == area }
+  prove @archived(area).filter(post => not finished.has(post.id))
+    == @archived(area).filter(post => not gone.has(post.id))
+  prove @archived(area).filter(post => not finished.has(post.id))
+    == @archived(area).filter(post => not @is_finished(post, area, joiners))
+  prove every each: AreaId {
+    each == area or every post in @archived(each) { not gone.has(post.id) }
+  }
+
   if edit @archives.get(area) is some(posts) { posts.retain(post => not finished.has(post.id)) }
+  prove every each: AreaId {
+    posts_in(@archives, each) == posts_in(old @archives, each).filter(post => not gone.has(post.id))
+  } by {
+    cases each == area
+  }
+
+  prove every each: AreaId {
+    is_archive(posts_in(@archives, each), each, @posted, @purged + gone)
+  } by {
+    archive_shrinks(posts_in(old @archives, each), each, @posted, @purged, gone)
+  }
+
+  prove every each: AreaId {
+    count_in(@purged + gone, each) + posts_in(@archives, each).size == count_in(@posted, each)
+  } by {
+    count_join(@purged, gone, id => id.area == each)
+    prove count_in(gone, each) == if each == area { gone.size } else { 0 }
+    prove gone.size + posts_in(@archives, area).size == posts_in(old @archives, area).size by {
+      permutation_partition(
+        posts_in(old @archives, area),
+        post => finished.has(post.id),
+        post => not finished.has(post.id),
+      )
+    }
+
+    cases each == area
+  }
+
+  @purged = proof_only(@purged + gone)
 }
 
 // How many of an area's messages this host still stores.
-pub fn Store.kept_count(self, area: AreaId) -> Size { @archives.get(area)?.size else 0 }
+pub fn Store.kept_count(self, area: AreaId) -> Size {
+  claim result == @archived(area).size
+
+  @archives.get(area)?.size else 0
+}
 
 // Counts a message once for each neighbor that it's waiting for.
 pub fn Store.queued_count(self) -> Int { @outboxes.map((_, outbox) => outbox.size).sum() }
