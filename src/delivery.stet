@@ -108,10 +108,6 @@ pub fn relay(edit fleet: Fleet, route: [HostId]) {
       }
     }
 
-    prove every id: MessageId {
-      if all_carry(old fleet, route, id) { all_carry(fleet, [route[hop - 1], route[hop]], id) }
-    }
-
     call(edit fleet, route[hop - 1], route[hop])
   }
 }

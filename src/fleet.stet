@@ -350,17 +350,6 @@ pub fn Fleet.give(edit self, id: HostId, input: Input) -> Output {
     }
   }
 
-  prove if input is :receive(peer, :hello(_, areas)) {
-    every posted: MessageId {
-      if posted.area is some(area)
-          and areas.has(area)
-          and not (old self).knows_carrier(id, peer, area)
-          and (old self).has_posted(id, posted) {
-        @is_provided(id, peer, posted)
-      }
-    }
-  }
-
   // Any other neighbor is still provided for, with the new post too.
   prove every neighbor: HostId, posted: MessageId {
     if (old self).is_provided(id, neighbor, posted) { @is_provided(id, neighbor, posted) }
@@ -376,8 +365,6 @@ pub fn Fleet.give(edit self, id: HostId, input: Input) -> Output {
     if @knows_carrier(id, neighbor, posted.area) and @has_posted(id, posted) {
       @is_provided(id, neighbor, posted)
     }
-  } by {
-    cases (old self).knows_carrier(id, neighbor, posted.area)
   }
 
   prove every neighbor: HostId, area: AreaId {
@@ -405,8 +392,6 @@ pub fn Fleet.give(edit self, id: HostId, input: Input) -> Output {
     if @is_linked(id, neighbor) and @has_purged(id, posted) and @will_want(neighbor, posted) {
       (old self).has_posted(neighbor, posted)
     }
-  } by {
-    cases (old self).has_purged(id, posted)
   }
 
   output

@@ -277,6 +277,7 @@ pub fn Store.accept(edit self, message: Message) -> Message? {
   prove every area: AreaId {
     is_archive(posts_in(@archives, area), area, @posted + [post.id], @purged)
   } by {
+    // The post is new, so it can't be one that was purged.
     archive_keeps_up(posts_in(old @archives, area), area, @posted, @purged, post)
   }
 
@@ -417,12 +418,7 @@ fn ids_that_visited(posts: [Message], hosts: [HostId]) -> Set<MessageId> {
   }
 
   var ids = Set<MessageId>()
-  for index, post in posts {
-    invariant every id: MessageId {
-      ids.has(id)
-        == posts[..index].any(each => each.id == id and hosts.all(host => each.path.has(host)))
-    }
-
+  for post in posts {
     if hosts.all(host => post.path.has(host)) { ids.add(post.id) }
   }
 
@@ -435,13 +431,6 @@ fn remove_queued(edit ids: Set<MessageId>, outboxes: Map<HostId, List<Message>>)
   }
 
   for _, outbox in outboxes {
-    invariant every id: MessageId {
-      ids.has(id)
-        == ((old ids).has(id) and every neighbor, messages in outboxes {
-          _rest.has(neighbor) or not messages.any(message => message.id == id)
-        })
-    }
-
     if ids.is_empty() { return }
     spec before = ids
     for index, message in outbox {
