@@ -19,7 +19,8 @@ Each call goes through all that's queued for its peer, and all records that wait
 message. So a huge backlog that takes many calls to clear is slow: with `randomly drop 3%`, 25,000 queued
 messages take under a second, and 100,000 take 13 to 15 seconds, whether one end has them all or each
 has half. The same goes for a long history that a late joiner takes many calls to fetch. Otherwise an
-area's history doesn't slow a call.
+area's history doesn't slow a call. A purge goes through all that its host keeps in the area, and at worst
+all that it has queued. That takes about 5 ms for 100,000 messages, each time, even if none can be deleted.
 
 ## How the hosts work
 - **IDs.** A host numbers its own messages attic:1, attic:2 and so on, and each area's separately, as
@@ -36,9 +37,13 @@ area's history doesn't slow a call.
   to carry it, so no other host relays it.
 - **Joining.** Hosts know the `area` lines from the start. A hello names the areas that its sender carried
   when the call connected. Only from that, even if it's late, does a neighbor learn of a join, and it
-  never forgets. It then queues all that it has ever posted in the area, except what the hello shows or
+  never forgets. It then queues all that it has posted in the area, except what the hello shows or
   has been through the joiner. These go behind what's already queued, area by area as declared, in the
   order that it posted them. If that hello is the one that it answers, they go in that call.
+- **Purging.** A host stores an area's messages until a purge deletes those that it has finished passing
+  on. One that's still queued stays. So does one that it will owe a neighbor whose `join` it hasn't yet
+  learned of, even if that join is later in the scenario. So a late joiner still gets the whole history.
+  NOTES.md has an open question about that.
 
 The rules are in src/host.stet, src/store.stet and src/seen.stet, which know nothing of the simulator.
 src/fleet.stet holds all of a run's hosts, and the claims that join them.
@@ -70,6 +75,7 @@ src/fleet.stet holds all of a run's hosts, and the claims that join them.
 | `join HOST AREA` | The host carries that area for good, if it doesn't already. If it's down, it makes its joins in order as it restarts, before any waiting write. |
 | `call A B` | A phones B, and they trade messages both ways. |
 | `prune HOST` | The host prunes all that it can, now. |
+| `purge HOST AREA` | The host deletes the messages of that area that it has finished passing on, unless it's down. The trace says `attic purges 2 messages from chess, and keeps 1`. Records, marks and the report don't change. |
 | `crash HOST for TIME` | It goes down, and restarts with only what it saved. |
 | `cut A B for TIME` | No call between them gets through. |
 | `lose ID to HOST` | Loses the next packet that carries that message, such as `attic:1` or `attic/chess:1`, to that host. |
@@ -110,7 +116,7 @@ it out.
 
 ## What's proved, and what's tested
 ### Proved of one host
-These hold for any series of writes, joins, packets, prunes and restarts:
+These hold for any series of writes, joins, packets, prunes, purges and restarts:
 - It never posts an ID twice. A message that's written there gets an ID that it has never used, and no
   number is skipped.
 - It posts any message from another origin that it hasn't posted before, however late or out of order,
@@ -122,8 +128,14 @@ These hold for any series of writes, joins, packets, prunes and restarts:
   outbox is ever added or removed.
 - It takes up an area just when it joins, and learns of a neighbor's just when that neighbor's hello names
   it. It never loses either.
-- On learning of a join, it queues just the posts in that area that the hello doesn't show and that haven't
-  been through that neighbor, whatever was pruned. They go behind what's queued, in the order given above.
+- On learning of a join, it queues just the unpurged posts in that area that the hello doesn't show and that
+  haven't been through that neighbor, whatever was pruned. They go behind what's queued, in the order given
+  above.
+- A purge deletes just those of its area's messages that aren't queued, and that have been through each
+  joiner that it's told of and hasn't yet learned of by a hello. It changes no other area, outbox, record,
+  mark or call. Nothing that's queued has ever been purged.
+- What it has purged from an area and what it keeps add up to what it has posted there. That the trace
+  gives those counts is only tested.
 - It opens a call with a hello. It answers the peer's first hello with just the queued messages that the
   hello lacks, in order, and then `done`. It answers the peer's `done` with a receipt, and says nothing
   else.
@@ -139,7 +151,10 @@ These hold after every step of every simulated run, whatever the faults:
 - No host is sent, or posts, a message from an area that it doesn't carry, however late the packet. For a
   user's own write, that rule is checked on every write. That the scenario reader refuses any write that
   would fail the check, and that a restarted host joins before it writes, is only tested.
-- No host forgets a post, and a host that handles a message has then posted it, now or earlier.
+- Whatever a host has purged, each neighbor that carries the area or ever will has already posted. That
+  rests on every join being known from the start of the run, which is checked on every join.
+- No host forgets that it posted a message, even a purged one, and a host that handles a message has then
+  posted it, now or earlier.
 - An ID stands for one text. Every post has the text that was written under its ID.
 - A post's path runs from its origin to the host that posts it, with no host twice, and every host on it
   has posted it. The path of a message that's being sent ends with its sender.
@@ -152,7 +167,8 @@ Start from any state that faults can leave. After one good call between two neig
 message that either had. After one good call on each link of a route, in order, every host on the route
 has all that the first one had. A good call is one between hosts that are up, in which no packet is lost
 or delayed and which doesn't drop. For an area's message, this holds if both neighbors, or all the hosts
-on the route, carry the area by then. It doesn't matter how late they joined, or whether anyone knew.
+on the route, carry the area by then. It doesn't matter how late they joined, whether any host had
+learned of it, or what was purged.
 
 That proof, in src/delivery.stet, uses the simulator's hosts but makes its own calls, one at a time. That
 the simulator's good calls do as much, with late packets and other calls going on, is only tested. So is
@@ -182,6 +198,8 @@ mark stays. That the report lists exactly the lines with no mark, under their ow
 - Delivery in whole runs, on generated networks, areas, joins and faults, and with 100 hosts and with
   100,000 messages.
 - That the simulator makes each join when it's ordered, or as its host restarts.
+- That it makes each purge when it's ordered, unless the host is down, and that a purge changes nothing else
+  in a run. That a purge waits only for joins that are in the scenario.
 - That the network is as harsh as it says: every fault can strike every kind of packet, at the chance
   that's given, late packets arrive when they're due, and a crash before a save loses that work.
 - That packets travel only along links, and so that each step of a path is a link.
