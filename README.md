@@ -124,16 +124,15 @@ These hold for any series of writes, joins, packets, prunes, purges and restarts
 - It has more records for an origin and area than the limit only while they all wait behind a missing
   message.
 - It queues each post for just the neighbors that aren't on the path and, if it has an area, are known to
-  carry it. The message leaves that outbox when that neighbor says it has it, and at no other time. No
-  outbox is ever added or removed.
+  carry it. The message leaves a neighbor's queue when that neighbor says it has it, and at no other time.
 - It takes up an area just when it joins, and learns of a neighbor's just when that neighbor's hello names
   it. It never loses either.
 - On learning of a join, it queues just the unpurged posts in that area that the hello doesn't show and that
   haven't been through that neighbor, whatever was pruned. They go behind what's queued, in the order given
   above.
-- A purge deletes just those of its area's messages that aren't queued, and that have been through each
-  joiner that it's told of and hasn't yet learned of by a hello. It changes no other area, outbox, record,
-  mark or call. Nothing that's queued has ever been purged.
+- A purge keeps the area's messages that are queued, or that it will owe a neighbor whose join it hasn't yet
+  learned of, and deletes the rest. It changes no other area, and no queue, record, mark or call. Nothing
+  that's queued has ever been purged.
 - What it has purged from an area and what it keeps add up to what it has posted there. That the trace
   gives those counts is only tested.
 - It opens a call with a hello. It answers the peer's first hello with just the queued messages that the
@@ -165,15 +164,16 @@ These hold after every step of every simulated run, whatever the faults:
 ### Proved of delivery
 Start from any state that faults can leave. After one good call between two neighbors, each has every
 message that either had. After one good call on each link of a route, in order, every host on the route
-has all that the first one had. A good call is one between hosts that are up, in which no packet is lost
-or delayed and which doesn't drop. For an area's message, this holds if both neighbors, or all the hosts
+has all that the first one had. For an area's message, this holds if both neighbors, or all the hosts
 on the route, carry the area by then. It doesn't matter how late they joined, whether any host had
 learned of it, or what was purged.
 
-That proof, in src/delivery.stet, uses the simulator's hosts but makes its own calls, one at a time. That
-the simulator's good calls do as much, with late packets and other calls going on, is only tested. So is
-that it makes the calls that a scenario orders, and so that a whole run ends with every message delivered.
-A late hello from before a join can put off an area's messages until the next call.
+A good call is one between hosts that are up, which doesn't drop, in which no packet is lost, delayed or
+repeated, and during which no late packet turns up.
+
+That proof, in src/delivery.stet, uses the simulator's hosts but makes its own calls, one at a time. Delivery
+by the simulator's calls, with late packets and other calls going on, is only tested. It has one known
+exception: a late hello from before a join can put off an area's messages until a later call.
 
 ### Proved of a call's line
 - While both ends have a packet waiting, neither sends two in a row. The caller goes first.
@@ -184,11 +184,13 @@ Those claims, in src/line.stet, are about how a line picks its next packet. That
 the right moments, and sends what it picks, is only tested.
 
 ### Proved of `lose`, `delay` and `repeat`
-A line is marked as having caught a packet just when its own fault decides what happens to one, and the
-mark stays. That the report lists exactly the lines with no mark, under their own numbers, is only tested.
+A scenario's line counts as having caught a packet just when its own fault decides what happens to one, and
+nothing undoes that. That the report lists exactly the other lines, under their own numbers, is only tested.
 
 ### Where the proofs stop
 - They take a save to be all or nothing, as it is in the simulator.
+- They don't say that a run follows its scenario. That it has the scenario's hosts, links, areas, joins and
+  record limit, and that each order and restart happens when it's due, is only tested.
 - They say nothing of a step that never ends, or of a panic in the simulator around the hosts. That
   neither happens is only tested.
 - An event never tells of a post that its host doesn't have. That each post has just one event is only
@@ -197,15 +199,16 @@ mark stays. That the report lists exactly the lines with no mark, under their ow
 ### Only tested
 - Delivery in whole runs, on generated networks, areas, joins and faults, and with 100 hosts and with
   100,000 messages.
-- That the simulator makes each join when it's ordered, or as its host restarts.
-- That it makes each purge when it's ordered, unless the host is down, and that a purge changes nothing else
-  in a run. That a purge waits only for joins that are in the scenario.
+- That a host that's down skips a purge, and makes its joins as it restarts.
+- That a purge changes nothing else in a run.
 - That the network is as harsh as it says: every fault can strike every kind of packet, at the chance
   that's given, late packets arrive when they're due, and a crash before a save loses that work.
 - That packets travel only along links, and so that each step of a path is a link.
 - That the same scenario and seed give the same run. The compiler does check that the simulator uses no
   clock, file or outside source of chance.
-- That traps, records, hosts, links and an area's history don't slow a run down as they pile up.
+- That waiting `lose`, `delay` and `repeat` orders, records and one area's history don't slow a run down as
+  they pile up, and that a scenario with many hosts and links starts quickly. Calls do slow down as more hosts
+  write in more areas, as REVIEWS.md shows.
 - That calls take turns in whole runs, and that the report lists just the faults that caught nothing. Both
   are checked on generated scenarios, against what the run's events show.
 - The timing of calls and redials, the scenario reader, the trace and the report.
