@@ -88,3 +88,81 @@ README.md or NOTES.md names each of these, and the program does as they say.
   `at 3s every 8s call d c`, a message written at b hadn't reached every host after two days of
   `at 1m every 1h call b c`, and 1,049 busy dials. It takes a schedule that keeps both modems in use most of
   the time. Is that acceptable?
+
+## 2027-01-06, a second review, of 3afec60
+I found two more bugs, both of speed, and no wrong answer, lost message or panic. The code hasn't changed
+since the first review, so its bugs and questions still stand.
+
+### What I tried
+- Busy modems, where the first review's model stopped. In 3,000 generated scenarios with crowded schedules,
+  cuts, crashes and all five random faults, I checked each dial, redial and waiting write, and the `Calls:`
+  line, against NOTES.md. They had 229,311 busy dials, and all agreed. I wrote the checker after reading the code.
+- The tickets' promise that older scenarios give the same output, as quickly. Half of those 3,000 ran on the
+  build before areas (6b44779), and half on the one before purges (e1a7e80). Every byte and exit code matched.
+  Three large runs showed no clear change in time.
+- `--runs 200` against 200 runs with `--seed`, which matched.
+- A scenario through a symbolic link, a broken link, a folder and a slow pipe, other ways to write a time, and
+  message text that looks like a comment, an ID or an order.
+- Messages of up to 3,000 bytes, and long gaps in a host's records that are only partly filled.
+
+### Bug 3: one waiting record slows every later call, if a long gap was filled before it
+Of 200,000 messages from a to b, the first is three days late, and the last but one is lost. Host a doesn't
+call again. From day 7, b has one mark, one record and nothing queued. Then c, which doesn't carry the area,
+calls b every minute:
+
+    hosts a b c
+    link a b
+    link b c
+    area x a b
+    at 1s every 1s until 200000s write a/x Hi
+    at 0s delay a/x:1 to b by 3d
+    at 0s lose a/x:199999 to b
+    at 3d call a b
+    at 7d every 1m call c b
+    end 365d
+
+**Right:** about a second with `--brief`, which is what it takes without the `delay` line, or without the
+`lose` line. README.md says that a call is slowed by what's queued and by waiting records, and that "otherwise
+an area's history doesn't slow a call". The ticket for areas (ce22b19) says that a long history "mustn't slow
+later calls, whether or not the neighbor carries it".
+
+**It did:** the right report, after 175 and 195 seconds in two runs. With 20,000 messages it took 9 seconds.
+Plain messages are slow too. Unlike bug 1, this takes only one origin and one area.
+
+### Bug 4: README.md's time for a backlog holds only for short messages
+This is README.md's own case, of 100,000 queued messages and 3% drops, with a page of text in each:
+
+    printf '%s\n' 'hosts a b' 'link a b' 'at 0s randomly drop 3%' 'at 2d every 1h call a b' 'end 200d' \
+      "at 1s every 1s until 100000s write a $(printf %02000d 0)" > long
+    tmp/main long --brief
+
+**Right:** README.md's "13 to 15 seconds". It says nothing of a message's length, and NOTES.md says that its
+figures have to stay true. With messages of 2 or 40 bytes, this machine takes 10 to 12 seconds.
+
+**It did:** the right report, after 86 and 99 seconds in two runs. With 500 bytes it took 43. Every one of these
+runs had 4,753 calls, of which 3,652 dropped. This is the lesser bug, since the owner has accepted that such a
+backlog is slow.
+
+### For the owner to decide
+README.md or NOTES.md allows each of these, and the program does as they say.
+- **A late copy that never arrives passes in silence.** This run is meant to try a copy after pruning, but the
+  copy is due an hour after the end. The `repeat` caught a packet, so it isn't listed, and the run says
+  `1 repeated` and "No rule was broken", and exits with 0. The report's only sign is a 0 under `refused`. Nor is
+  the line listed if b is down when the copy comes. The ticket in 3b6eeb9 complained of much the same false
+  comfort. Should the report name such lines too?
+
+      hosts a b
+      link a b
+      at 0s write a Hi
+      at 0s repeat a:1 to b after 2d
+      at 1h call a b
+      at 1d prune b
+      end 2d
+
+- **One long message can hold up all that's behind it for good.** Host a writes 3,000 bytes, which take 13
+  seconds to send, and then a short message each day. It calls b hourly, and each call is cut after 12 seconds.
+  After 30 days and 720 calls, none of the 31 messages had arrived, though any short one would fit in a call.
+  Should short messages get past one that keeps failing?
+- **A `lose` with `every` outlasts its `until`, and `calm` too.** Each repeat waits for a packet of its own.
+  So `at 0s every 1m until 1h lose a:1 to b`, with `calm` at 2h and a daily call from day 1, had lost a:1
+  59 times by day 60, and never delivered it. Should `until` also end the waiting?
