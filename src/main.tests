@@ -581,8 +581,22 @@ table Target | text: Str {
 
 type Minute = Int where 0 <= it <= 8
 
+// Calls start on the minute, so a trap's late packet is due at about this second of a later one.
+type LateSecond = Int where 32 <= it <= 37
+
 data TrapLine { snag: Snag, target: Target, start: Minute, repeats: Bool }
-data Trapping { seed: Int, is_stormy: Bool, blank_lines: u8, lines: List<TrapLine> }
+data Outage { is_at_b: Bool, start: Minute, length: LateSecond }
+
+data Trapping {
+  seed: Int,
+  is_stormy: Bool,
+  // Whether hosts crash at every packet, in the seconds when the traps' late packets are due.
+  is_fragile: Bool,
+  outages: List<Outage>,
+  overtime: LateSecond?,
+  blank_lines: u8,
+  lines: List<TrapLine>,
+}
 
 // All of the scenario that comes before its traps.
 fn Trapping.preamble(self) -> Text {
@@ -592,7 +606,7 @@ fn Trapping.preamble(self) -> Text {
     hosts a b c
     link a b
     link a c
-    end 8m
+    end 8m{@overtime else 0}s
     at 0s every 3m until 3m write a Hi
     at 0s write b Hi
     at 1m every 2m call a b
@@ -606,6 +620,15 @@ fn Trapping.preamble(self) -> Text {
     }
   }
 
+  if @is_fragile {
+    text.add("at 30s every 1m randomly crash 100% up to 2s\n")
+    text.add("at 50s every 1m randomly crash 0% up to 2s\n")
+  }
+
+  for Outage { is_at_b, start, length } in @outages {
+    text.add("at {start}m crash {if is_at_b { "b" } else { "c" }} for {length}s\n")
+  }
+
   text + "\n".repeat(5 * Int(@blank_lines))
 }
 
@@ -613,10 +636,15 @@ fn TrapLine.text(self) -> Text {
   "at {@start}m {if @repeats { "every 1m " } else { "" }}{@snag.name} {@target.text}{@snag.ending}\n"
 }
 
-// Works out from a run's events which lines caught a packet, by their positions. What befalls a
-// message on the line is the work of the oldest trap that's waiting for it, if there is one.
-fn catchers(lines: [TrapLine], scenario: Scenario) -> Set<Int> {
+// One that's late at random has no catcher.
+data LatePacket { due: Int, envelope: Envelope, catcher: Int? }
+
+// Works out from a run's events which lines caught a packet, and which had a late packet arrive, by
+// their positions. What befalls a message on the line is the work of the oldest trap that's waiting
+// for it, if there is one.
+fn catchers(lines: [TrapLine], scenario: Scenario) -> (Set<Int>, Set<Int>) {
   var waiting = List<(Int, Int)>(), caught = Set<Int>(), down = Set<Int>()
+  var late = List<LatePacket>()
   for minute in 0..=8 {
     for index, line in lines {
       if minute == line.start or (line.repeats and minute > line.start) {
@@ -629,7 +657,13 @@ fn catchers(lines: [TrapLine], scenario: Scenario) -> Set<Int> {
     if event is :crashed(host, _) { down.add(Int(host)) }
     if event is :restarted(host) { down.swap_remove(Int(host)) }
     (snag, envelope): (Snag, Envelope) = match event {
-      :lost(sent) if not down.has(Int(sent.to)) => (:lose, sent)
+      :lost(sent) if down.has(Int(sent.to)) => {
+        // A host can't restart between two packets of one second, so of twins it loses the last.
+        position = late.find_last_where(packet => packet.due == now and packet.envelope == sent)
+        late.remove(position else panic("only a late packet reaches a host that's down"))
+        return
+      }
+      :lost(sent) => (:lose, sent)
       :delayed(sent, _) => (:delay, sent)
       :repeated(sent, _) => (:repeat, sent)
       else => return
@@ -638,26 +672,36 @@ fn catchers(lines: [TrapLine], scenario: Scenario) -> Set<Int> {
     :message(message) = envelope.packet else return
     target = "{trace.id_text(scenario, message.id)} to {scenario.name(envelope.to)}"
     oldest = waiting.find_where(((at, index)) => at <= now and lines[index].target.text == target)
-    if oldest is some(position) {
-      (_, index) = waiting.remove(position)
+    catcher = oldest.map(position => waiting.remove(position).1)
+    if catcher is some(index) {
       expect lines[index].snag == snag
       caught.add(index)
     }
+
+    if event is :delayed(_, wait) | :repeated(_, wait) {
+      late.push(LatePacket { due: now + wait, envelope, catcher })
+    }
   })
 
-  caught
+  late.retain(packet => packet.due <= scenario.end)
+  (caught, Set.of(late.filter_map(packet => packet.catcher)))
 }
 
-test "a lose, delay or repeat is listed exactly when it caught no packet" (trapping: Trapping) {
+test "a fault is listed exactly when it caught no packet, or none of its late packets arrived" (
+  trapping: Trapping,
+) {
   set_time_limit(120s)
   preamble = trapping.preamble()
   scenario = parser.parse(preamble + trapping.lines.map(line => line.text()).join(""))
-  caught = catchers(trapping.lines, scenario)
+  (caught, arrived) = catchers(trapping.lines, scenario)
   var expected = List<Text>(), printed = List<u8>()
   for index, line in trapping.lines {
+    number = preamble.count("\n") + index + 1
+    fault = "{line.snag.name} {line.target.text}"
     if not caught.has(index) {
-      number = preamble.count("\n") + index + 1
-      expected.push("Line {number} caught no packet: {line.snag.name} {line.target.text}")
+      expected.push("Line {number} caught no packet: {fault}")
+    } else if line.snag != :lose and not arrived.has(index) {
+      expected.push("Line {number}'s late packet never arrived: {fault}")
     }
   }
 
@@ -673,7 +717,9 @@ test "a lose, delay or repeat is listed exactly when it caught no packet" (trapp
   output = printed.utf8_lossy().lines().map(line => copy line)
   packets = output.find_where(line => line.starts_with("Packets:")) else panic("it has totals")
   expect output[packets + 1..output.size - 1] == expected
-  expect not output[..packets].any(line => line.contains("caught"))
+  expect not output[..packets].any(
+    line => line.contains("caught") or line.contains("never arrived")
+  )
 }
 
 test "an area's messages go to its hosts, and only they are listed" with scenarios {
