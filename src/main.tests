@@ -669,10 +669,13 @@ fn catchers(lines: [TrapLine], scenario: Scenario) -> (Set<Int>, Set<Int>) {
       else => return
     }
 
-    :message(message) = envelope.packet else return
-    target = "{trace.id_text(scenario, message.id)} to {scenario.name(envelope.to)}"
-    oldest = waiting.find_where(((at, index)) => at <= now and lines[index].target.text == target)
-    catcher = oldest.map(position => waiting.remove(position).1)
+    var catcher: Int? = none
+    if envelope.packet is :message(message) {
+      target = "{trace.id_text(scenario, message.id)} to {scenario.name(envelope.to)}"
+      oldest = waiting.find_where(((at, index)) => at <= now and lines[index].target.text == target)
+      catcher = oldest.map(position => waiting.remove(position).1)
+    }
+
     if catcher is some(index) {
       expect lines[index].snag == snag
       caught.add(index)
