@@ -19,7 +19,9 @@
    for a missing message from there.
 6. The same scenario with the same seed gives the same run.
 7. While both ends of a call have a packet waiting, neither sends two in a row, whatever the faults.
-8. A `lose`, `delay` or `repeat` line is listed exactly when it caught no packet.
+8. A `lose`, `delay` or `repeat` line is listed as having caught no packet exactly when it caught none. A
+   `delay` or `repeat` line's late packet is listed as never having arrived exactly when the line caught a
+   packet and none of its late packets arrived.
 9. No host is ever sent, or posts, a message from an area that it doesn't carry.
 10. A purge never deletes a message that's still queued for a neighbor.
 11. What a host has purged from an area so far, and what it keeps, add up to what it has posted there,

@@ -105,14 +105,19 @@ gives the groups:
     Area chess: 2 of 3 messages reached its 3 hosts.
     Area chess is split: attic barn | depot
 
-After that, even with `--brief`, it names each `lose`, `delay` or `repeat` line that caught no
-packet, in the order of the file:
+After that, even with `--brief`, it names each `lose`, `delay` or `repeat` line that caught no packet, and
+each `delay` or `repeat` line whose late packet never arrived, all in the order of the file:
 
+    Line 4's late packet never arrived: repeat attic:1 to barn
     Line 6 caught no packet: delay attic:2 to barn
 
-A line with `every` is listed once, and only if none of its repeats caught a packet. Lines that aim at the
-same message and host each answer for themselves. None of this changes the exit code, and `--runs` leaves
-it out.
+A `delay` line's late packet is the one that it delayed, and a `repeat` line's is the copy. It arrives if it's
+due by the end, that second included, and its host is up then, even if the host refuses it or crashes handling
+it. Another packet with the same message doesn't count.
+
+A line with `every` is listed once, and only if none of its repeats caught a packet, or none of its late packets
+arrived. Lines that aim at the same message and host each answer for themselves. None of this changes the exit
+code, and `--runs` leaves it out.
 
 ## What's proved, and what's tested
 ### Proved of one host
@@ -186,6 +191,7 @@ the right moments, and sends what it picks, is only tested.
 ### Proved of `lose`, `delay` and `repeat`
 A scenario's line counts as having caught a packet just when its own fault decides what happens to one, and
 nothing undoes that. That the report lists exactly the other lines, under their own numbers, is only tested.
+So is which lines it lists for a late packet that never arrived.
 
 ### Where the proofs stop
 - They take a save to be all or nothing, as it is in the simulator.
@@ -209,8 +215,8 @@ nothing undoes that. That the report lists exactly the other lines, under their 
 - That waiting `lose`, `delay` and `repeat` orders, records and one area's history don't slow a run down as
   they pile up, and that a scenario with many hosts and links starts quickly. Calls do slow down as more hosts
   write in more areas, as REVIEWS.md shows.
-- That calls take turns in whole runs, and that the report lists just the faults that caught nothing. Both
-  are checked on generated scenarios, against what the run's events show.
+- That calls take turns in whole runs, and that the report lists just the faults that caught nothing or whose
+  late packets never arrived. Both are checked on generated scenarios, against what the run's events show.
 - The timing of calls and redials, the scenario reader, the trace and the report.
 
 ### Checked as it runs

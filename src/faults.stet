@@ -27,17 +27,23 @@ pub data Trap { id: MessageId, to: HostId, fate: Fate, line_number: Int }
 
 data WaitingTrap { fate: Fate, line_number: Int }
 
+// How a trap's line fell short of what the operator meant it to try.
+pub type Miss = caught_nothing | never_arrived
+
 pub type Faults {
   risks: Map<Fault, Risk>,
   // The traps that are waiting for each message on its way to each host, in order.
   traps: Map<(MessageId, HostId), Deque<WaitingTrap>> = Map(),
   // The scenario's lines whose traps have caught a packet.
   sprung_lines: Set<Int> = Set(),
+  // Those that have had a late packet arrive.
+  arrived_lines: Set<Int> = Set(),
   // When each link that has been cut works again, under both orders of its ends.
   cuts: Map<(HostId, HostId), Seconds> = Map(),
 }
   // Only a packet can spring a trap, and nothing undoes that.
   claim every method except [fate, spring_trap] { @sprung_lines == old @sprung_lines }
+  claim every method except [note_arrival] { @arrived_lines == old @arrived_lines }
 
 // The trap that has waited longest for this packet's message on its way to this host.
 spec fn Faults.next_trap(self, envelope: Envelope) -> WaitingTrap? {
@@ -46,7 +52,7 @@ spec fn Faults.next_trap(self, envelope: Envelope) -> WaitingTrap? {
 }
 
 pub fn Faults.new() -> Faults {
-  claim result.sprung_lines.is_empty()
+  claim result.sprung_lines.is_empty() and result.arrived_lines.is_empty()
 
   Faults { risks: Map() }
 }
@@ -65,14 +71,26 @@ pub fn Faults.add_trap(edit self, trap: Trap) {
   @traps.get_or_insert((trap.id, trap.to), Deque()).push_back(waiting)
 }
 
-pub fn Faults.has_sprung(self, trap: Trap) -> Bool { @sprung_lines.has(trap.line_number) }
+// A packet that this line's trap made late has reached a host that's up.
+pub fn Faults.note_arrival(edit self, trap_line: Int) {
+  claim every number: Int {
+    @arrived_lines.has(number) == ((old @arrived_lines).has(number) or number == trap_line)
+  }
 
-fn Faults.spring_trap(edit self, envelope: Envelope) -> Fate? {
+  @arrived_lines.add(trap_line)
+}
+
+pub fn Faults.miss(self, trap: Trap) -> Miss? {
+  if not @sprung_lines.has(trap.line_number) { return :caught_nothing }
+  if trap.fate.is_lost or @arrived_lines.has(trap.line_number) { none } else { :never_arrived }
+}
+
+fn Faults.spring_trap(edit self, envelope: Envelope) -> WaitingTrap? {
   :message(message) = envelope.packet else return none
   edit waiting = @traps.get((message.id, envelope.to)) else return none
   trap = try waiting.pop_front()
   @sprung_lines.add(trap.line_number)
-  trap.fate
+  trap
 }
 
 // A link that's already cut stays cut until the later of its two times.
@@ -97,15 +115,17 @@ pub fn Faults.strikes_for(self, fault: Fault, edit rng: random.Rng) -> Seconds? 
   rng.between(1, @risks[fault].longest else panic("a fault that takes time has a longest time"))
 }
 
-pub fn Faults.fate(edit self, envelope: Envelope, edit rng: random.Rng) -> Fate {
+// Also returns the line of the trap that caught the packet, if one did.
+pub fn Faults.fate(edit self, envelope: Envelope, edit rng: random.Rng) -> (Fate, Int?) {
   // A line counts as sprung just when its own trap decides what happens to a packet.
   spec trap = (old self).next_trap(envelope)
-  claim if trap is some(caught_by) { result == caught_by.fate }
+  claim if trap is some(caught_by) { result.0 == caught_by.fate }
+  claim result.1 == trap?.line_number
   claim every number: Int {
     @sprung_lines.has(number) == ((old @sprung_lines).has(number) or trap?.line_number == number)
   }
 
-  if @spring_trap(envelope) is some(fate) { return fate }
-  if @strikes(:lose, edit rng) { return Fate { is_lost: true } }
-  Fate { delay: @strikes_for(:delay, edit rng), repeat: @strikes_for(:repeat, edit rng) }
+  if @spring_trap(envelope) is some(sprung) { return (sprung.fate, sprung.line_number) }
+  if @strikes(:lose, edit rng) { return (Fate { is_lost: true }, none) }
+  (Fate { delay: @strikes_for(:delay, edit rng), repeat: @strikes_for(:repeat, edit rng) }, none)
 }

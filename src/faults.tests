@@ -26,7 +26,7 @@ fn with_traps(fates: [Fate]) -> Faults {
 
 fn Faults.fates(edit self, envelope: Envelope, count: Size) -> List<Fate> {
   var rng = random.new(1), fates = List<Fate>()
-  for _ in 0..count { fates.push(@fate(envelope, edit rng)) }
+  for _ in 0..count { fates.push(@fate(envelope, edit rng).0) }
   fates
 }
 

@@ -3,7 +3,7 @@
 import random
 import ./clock { Seconds }
 import ./event { Call, CrashPoint, Envelope, Event }
-import ./faults { Faults, Trap }
+import ./faults { Faults, Miss, Trap }
 import ./fleet { Fleet }
 import ./host { Input, Packet }
 import ./line { Line }
@@ -29,15 +29,21 @@ type Node {
   joins: Set<AreaId> = Set(),
 }
 
-type Task = order(Int) | redial(Call) | transmit(LineId) | arrive(Envelope) | restart(HostId)
+type Task =
+  | order(Int)
+  | redial(Call)
+  | transmit(LineId)
+  // `trap_line` is the scenario's line that made the packet late, unless chance did.
+  | arrive(Envelope, trap_line: Int?)
+  | restart(HostId)
 
 // When a task runs within its second. Redials come last, so that one can have a modem that has just
 // come free, before the next second's orders take it again.
 table stage(task: Task) -> Int {
-  :restart(_)                => 0
-  :order(_)                  => 1
-  :transmit(_) or :arrive(_) => 2
-  :redial(_)                 => 3
+  :restart(_)                   => 0
+  :order(_)                     => 1
+  :transmit(_) or :arrive(_, _) => 2
+  :redial(_)                    => 3
 }
 
 // Within a stage, `rank` puts restarts in the order of their hosts, the scenario's orders in the
@@ -85,7 +91,7 @@ spec fn may_send(fleet: Fleet, envelope: Envelope) -> Bool {
 }
 
 spec fn may_schedule(fleet: Fleet, task: Task) -> Bool {
-  if task is :arrive(envelope) { may_send(fleet, envelope) } else { true }
+  if task is :arrive(envelope, _) { may_send(fleet, envelope) } else { true }
 }
 
 fn Network.new(scenario: Scenario) -> Network {
@@ -278,17 +284,17 @@ fn Network.transmit(edit self, id: LineId) {
 fn Network.send(edit self, take envelope: Envelope) {
   proved require may_send(@fleet, envelope)
 
-  fate = @faults.fate(envelope, edit @rng)
+  (fate, trap_line) = @faults.fate(envelope, edit @rng)
   if fate.repeat is some(wait) {
     @events.push(:repeated(envelope, wait))
-    @schedule(wait, :arrive(envelope))
+    @schedule(wait, :arrive(envelope, trap_line))
   }
 
   if fate.is_lost {
     @events.push(:lost(envelope))
   } else if fate.delay is some(wait) {
     @events.push(:delayed(envelope, wait))
-    @schedule(wait, :arrive(envelope))
+    @schedule(wait, :arrive(envelope, trap_line))
   } else {
     @deliver(envelope)
   }
@@ -358,13 +364,17 @@ fn Network.perform(edit self, take task: Task) {
     :order(index) => @follow_order(index)
     :redial(call) => @redial_if_due(call)
     :transmit(id) => @transmit(id)
-    :arrive(envelope) => @deliver(envelope)
+    :arrive(envelope, trap_line) => {
+      if trap_line is some(number) and @fleet.is_up(envelope.to) { @faults.note_arrival(number) }
+      @deliver(envelope)
+    }
     :restart(id) => @restart_if_due(id)
   }
 }
 
-// What's on each host's disk at the end of a run, and the traps that never caught a packet.
-pub data Ending { stores: List<Store>, unsprung: List<Trap> }
+// What's on each host's disk at the end of a run, and the traps that fell short, in the file's
+// order.
+pub data Ending { stores: List<Store>, misses: List<(Trap, Miss)> }
 
 // Tells `observe` of each event as it happens.
 pub fn run<E>(scenario: Scenario, observe: fn(Seconds, Event) fails E) -> Ending uses nothing {
@@ -382,6 +392,6 @@ pub fn run<E>(scenario: Scenario, observe: fn(Seconds, Event) fails E) -> Ending
 
   Ending {
     stores: scenario.hosts().map(id => copy network.fleet.store(id)),
-    unsprung: scenario.traps().filter(trap => not network.faults.has_sprung(trap)),
+    misses: scenario.traps().filter_map(trap => (trap, try network.faults.miss(trap))),
   }
 }

@@ -2,7 +2,7 @@
 import printf
 import unicode
 import ./clock
-import ./faults { Trap }
+import ./faults { Miss, Trap }
 import ./ledger { Entry, Ledger, Traffic }
 import ./message { HostId, MessageId }
 import ./scenario { Scenario }
@@ -77,11 +77,14 @@ pub fn areas(scenario: Scenario, ledger: Ledger) -> Text {
   text
 }
 
-pub fn unsprung(scenario: Scenario, trap: Trap) -> Text {
+pub fn missed(scenario: Scenario, trap: Trap, miss: Miss) -> Text {
   fate = trap.fate
   action = if fate.is_lost { "lose" } else if fate.delay is not none { "delay" } else { "repeat" }
   target = "{id_text(scenario, trap.id)} to {scenario.name(trap.to)}"
-  "Line {trap.line_number} caught no packet: {action} {target}\n"
+  match miss {
+    :caught_nothing => "Line {trap.line_number} caught no packet: {action} {target}\n"
+    :never_arrived => "Line {trap.line_number}'s late packet never arrived: {action} {target}\n"
+  }
 }
 
 // One line on how the run went, and another for each time that a rule was broken.
