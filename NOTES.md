@@ -1,12 +1,7 @@
 # Notes
 
 ## Open questions
-- **Should a late joiner lose the messages that its neighbors have purged?** The ticket for `purge` keeps only
-  what's queued, but nothing is queued for a neighbor until its join is known. Deleting the rest would break
-  rule 3, which the ticket doesn't lift. So for now a purge also keeps what the host would owe a neighbor that
-  has a `join` for the area anywhere in the scenario, until it learns of that join. The price is that such a
-  host frees little or nothing meanwhile, and that its sysop knows of a join in advance, as a real one may
-  not. If joiners should go without, rule 3 needs an exception for purged messages.
+None.
 
 ## Rules that must always hold
 1. No host posts a message twice, even when a copy turns up after its record was pruned.
@@ -41,12 +36,13 @@
   further orders for that call are skipped meanwhile. A call that gets no answer isn't redialed, and a
   caller that crashes forgets its redials.
 - A redial comes after all else in its second, so it can have a modem that came free in that second.
-  It needs both modems at once, so if other calls never leave both free, it never gets through.
+  It needs both modems at once, so hosts whose modems are never both free never connect.
 - A call carries one packet at a time. Each takes a second, and one more for every 240 bytes of text.
 - The ends take turns of one packet, of any kind or length, and the caller's hello goes first. When a
   packet's time on the line is over, it's the other end's turn, whether it arrived, was lost or was delayed.
 - If the end whose turn it is has nothing waiting, the other sends again at once. If neither has anything,
-  the call ends. Each end's packets go in the order that it made them.
+  the call ends. Each end's packets go in the order that it made them, so short messages don't overtake a
+  long one that keeps failing.
 - The arrival of a delayed packet or a repeated copy takes no turn, and never displaces the packet that's
   on the line. If it comes in the second that a turn ends, any answer to it is waiting for the next turn.
 - A call that drops hasn't "got through" for rule 3, but its ends share it in the same way.
@@ -61,21 +57,27 @@
 - Orders that are due at once run in the order of the file, after any restart that's due then. Restarts
   go in the order that the hosts were declared.
 - `until` and `end` include their own second, and an order that starts after `end` is refused.
+- `until` ends an order's repeats. Neither it nor `calm` cancels a `lose`, `delay` or `repeat` that's waiting
+  for a packet.
 - Names are made of ASCII letters, digits, dots, dashes and underscores, and case matters.
 - A message is one line. Control characters in it are shown as U+FFFD.
 - The trace shows a prune that the scenario orders, but not one that a host makes at its limit.
 - An area may have the same name as a host.
 - A host keeps each message that it has posted in an area until a purge deletes it. Those aren't records, and
   are never pruned. However many there are, only a purge or a hello with news of a join goes through them.
+- A late joiner gets the whole history. Sysops know of joins in advance, and their purges keep what the joiner
+  will be owed.
 - For a neighbor whose `join` it hasn't learned of, a purge keeps each message that hasn't been through that
   neighbor, even if another host could supply it, or the join is never made. Those count under `keeps`, but not
   under `queued`. It keeps nothing for a neighbor that isn't one of the area's hosts.
+- One purge may take over a second on a hub with a huge backlog for hundreds of neighbors.
 - A purge is saved at once, and `randomly crash` never strikes it. It changes nothing in a run but its own
   line of the trace, and what later purges count.
 - A host learns of a neighbor's join even if it doesn't carry that area itself. It learns nothing from a
   message or a receipt.
 - Learning of a join and queuing the area's messages are one save. If the hello isn't the one that the host
   answers, those messages wait for the next hello that it does answer.
+- A late hello from before a join may put off that area's messages until a later call.
 - A join is saved at once, and `randomly crash` never strikes it. If its host is down until the end, the join
   is never made and the trace doesn't show it, but the host still counts as one of the area's.
 - A host's first `join` is the earliest in time, wherever it is in the file.

@@ -43,7 +43,6 @@ all that it has queued. That takes about 5 ms for 100,000 messages, each time, e
 - **Purging.** A host stores an area's messages until a purge deletes those that it has finished passing
   on. One that's still queued stays. So does one that it will owe a neighbor whose `join` it hasn't yet
   learned of, even if that join is later in the scenario. So a late joiner still gets the whole history.
-  NOTES.md has an open question about that.
 
 The rules are in src/host.stet, src/store.stet and src/seen.stet, which know nothing of the simulator.
 src/fleet.stet holds all of a run's hosts, and the claims that join them.
@@ -87,6 +86,10 @@ src/fleet.stet holds all of a run's hosts, and the claims that join them.
 | `randomly drop N%` | The chance, at each packet, that the call drops. |
 | `randomly crash N% up to TIME` | The chance that a host crashes as it handles a packet or a write, either before it saves or just after. |
 | `calm` | Ends all of the `randomly` faults. |
+
+`until` ends an order's repeats. Neither it nor `calm` cancels a `lose`, `delay` or `repeat` that's waiting
+for a packet. Each repeat waits for a packet of its own, so `at 0s every 1m until 1h lose attic:1 to barn`
+loses the next 61 packets that carry that message there, however late they're sent.
 
 ## The report
 It lists each message with when and by what path it reached each host. A table then gives, for each

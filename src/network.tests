@@ -280,6 +280,26 @@ test "a trap that's waiting when calm comes still catches its packet" {
 // Every ten minutes, a takes up the modem at b.
 const collisions = "hosts a b c\nlink a b\nlink b c\nat 0s every 10m call a b\n"
 
+test "`until` ends a trap's repeats, and those that are waiting still catch a packet each" {
+  orders = "at 0s write a Hi\nat 0s every 1m until 2m lose a:1 to b\nat 1h every 1h call a b"
+  lost = "a:1 from a to b is lost"
+  expect events_with("a:1", chain + orders)
+    == ["a writes a:1", lost, lost, lost, "b posts a:1 (a > b)"]
+}
+
+test "a short message doesn't overtake a long one that keeps failing" {
+  writes = "at 0s write a {"x".repeat(3000)}\nat 1s write a Hi\n"
+  cuts = "at 1h every 1h call a b\nat 1h12s every 1h until 20h12s cut a b for 1s"
+  expect trace_of(chain + writes + cuts).filter(line => line.contains("posts"))
+    == ["0d 21:00:15  b posts a:1 (a > b)", "0d 21:00:17  b posts a:2 (a > b)"]
+}
+
+test "hosts whose modems are never both free never connect" {
+  text = "hosts a b c d\nlink a b\nlink b c\nlink c d\nend 2h\nat 1m call b c\n"
+  dials = events_with("from b", text + "at 0s every 8s call a b\nat 3s every 8s call d c")
+  expect Set.of(dials) == Set.of(["call from b to c finds a modem busy"])
+}
+
 test "a redial comes after 30 seconds to 5 minutes, whichever end was busy" {
   call = each("c b", "b c")
   var busy_at: Seconds? = none, waits = Set<Int>()
