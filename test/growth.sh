@@ -2,11 +2,7 @@
 # Checks that the built program, $PROGRAM, doesn't slow down as things pile up in a run. Each case
 # takes about a second. If a step's work grew with the steps before it, it would take minutes.
 set -eu
-
-# Runs the scenario on standard input, which has to deliver everything within 20 seconds of CPU.
-expect_quick() {
-  (ulimit -t 20; "$PROGRAM" --brief > out) || { echo "$1: exit code $?"; exit 1; }
-}
+. "$(dirname "$0")/quick"
 
 # For 100,000 minutes, a host writes a message and passes it on.
 steady='hosts a b

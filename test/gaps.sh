@@ -1,0 +1,28 @@
+#!/bin/sh
+# Checks that a gap in a host's records doesn't slow later calls once it has been filled.
+set -eu
+. "$(dirname "$0")/quick"
+
+expect_quick 'one record that still waits' 1 <<END
+hosts a b c
+link a b
+link b c
+area x a b
+at 1s every 1s until 200000s write a/x Hi
+at 0s delay a/x:1 to b by 3d
+at 0s lose a/x:199999 to b
+at 3d call a b
+at 7d every 1m call c b
+end 365d
+END
+cmp - out <<END
+host  posted  out of order  refused  after pruning  crashes  records  marks  queued
+a     200000             0        0              0        0       12      1       2
+b     199999             1        0              0        0        1      1       0
+c          0             0        0              0        0        0      0       0
+
+Calls: 515522 connected, 0 dropped, 0 busy, 0 unanswered.
+Packets: 1 lost, 1 delayed, 0 repeated.
+Area x: 199,999 of 200,000 messages reached its 2 hosts.
+Seed 1: 199,999 of 200,000 messages reached every host. No rule was broken.
+END
