@@ -26,3 +26,26 @@ Packets: 1 lost, 1 delayed, 0 repeated.
 Area x: 199,999 of 200,000 messages reached its 2 hosts.
 Seed 1: 199,999 of 200,000 messages reached every host. No rule was broken.
 END
+
+# However the gap was filled, and however few records are left behind another, calls stay quick. That
+# goes for calls that bring news too, even with late copies of their hellos on the way.
+for filling in 'at 0s delay a/x:1 to b by 3d' 'at 3d1m randomly delay 50% up to 3d'; do
+  for left in 1 50; do
+    for calls in 'call c b' 'call a b\nat 9d every 1m write a Hi\nat 9d randomly repeat 100% up to 5m'; do
+      expect_quick "$filling, with $left left, and $calls" 1 <<END
+hosts a b c
+link a b
+link b c
+area x a b
+at 1s every 1s until 200000s write a/x Hi
+at 0s every 30s lose a/x:$((200000 - left)) to b
+$filling
+at 3d call a b
+at 6d calm
+at 9d30s every 1m $(printf '%b' "$calls")
+end 100d
+END
+      grep -qF 'Area x: 199,999 of 200,000 messages' out
+    done
+  done
+done
