@@ -28,7 +28,7 @@ None.
 - Hosts, links and areas are the same for a whole run, and a host never leaves an area.
 - Hosts don't lie, and packets are never forged or garbled.
 - Records may wait behind a missing message, as rule 5 says, however many there are. A hello lists them
-  all in its one second.
+  all in its one second. A gap that has been filled doesn't slow later calls.
 - A huge backlog that takes many dropped calls to clear may be as slow as README.md says. Its figures have
   to stay true.
 - Calls happen only when the scenario orders them. A host with no route of calls to it gets nothing.

@@ -10,6 +10,8 @@ type Track {
   prunable: Set<Int> = Set(),
   // The records that wait behind a missing message.
   waiting: Set<Int> = Set(),
+  // The most that have waited at once since that set last gave back its spare space.
+  waiting_peak: Size = 0,
 }
   claim 0 <= @mark <= largest_number - @prunable.size
   claim every number: Int {
@@ -45,7 +47,7 @@ fn Track.pruned(self) -> Track {
   claim every number: Number { result.has(number) == @has(number) }
   claim result.is_pruned()
 
-  Track { mark: @mark + @prunable.size, waiting: @waiting }
+  Track { mark: @mark + @prunable.size, waiting: @waiting, waiting_peak: @waiting_peak }
 }
 
 fn Track.add(edit self, added: Number, record_limit: Size) {
@@ -53,6 +55,7 @@ fn Track.add(edit self, added: Number, record_limit: Size) {
   claim @is_within(record_limit)
 
   if not @has(added) { @waiting.add(added) }
+  @waiting_peak = max(@waiting_peak, @waiting.size)
   while @waiting.swap_remove(@mark + @prunable.size + 1) {
     invariant every number in @waiting { @mark + @prunable.size < number <= largest_number }
     invariant every number: Number {
@@ -63,8 +66,13 @@ fn Track.add(edit self, added: Number, record_limit: Size) {
     @prunable.add(@mark + @prunable.size + 1)
   }
 
-  // An emptied set keeps its space, which every summary would then copy.
-  if @waiting.is_empty() { @waiting.shrink_to_fit() }
+  // A set keeps its space as it empties, and every copy of it would then take as long as a full
+  // one.
+  if @waiting.size <= @waiting_peak / 2 {
+    @waiting.shrink_to_fit()
+    @waiting_peak = @waiting.size
+  }
+
   if @record_count() > record_limit { @prune() }
 }
 
