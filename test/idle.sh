@@ -23,3 +23,25 @@ area_writes() {
 { tree 50; area_writes 50 50; echo 'end 365d'; } | expect_quick 'a year with nothing to send'
 [ "$(grep -cE '^h[0-9]+ +2500 +0 +0 +0 +0 +2500 +2500 +0$' out)" = 50 ]
 grep -qxF 'Calls: 429240 connected, 0 dropped, 1054 busy, 0 unanswered.' out
+
+# The same goes for many origins, many areas or some of each, whether or not a little news keeps coming,
+# and whether or not late packets hold on to old hellos and receipts.
+while read -r host_count area_count days; do
+  for news in '' "at 0s every 1h until $((days - 2))d write h1/x1 News"; do
+    for chance in 0% 20%; do
+      {
+        tree "$host_count"
+        area_writes "$host_count" "$area_count"
+        echo "$news"
+        echo "at 0s randomly repeat $chance up to 5d"
+        echo "at 0s randomly delay $chance up to 2d"
+        echo "at $((days - 2))d calm"
+        echo "end ${days}d"
+      } | expect_quick "$host_count hosts and $area_count areas, with $chance late and '$news'"
+    done
+  done
+done <<END
+500 1 40
+50 50 100
+10 500 200
+END
