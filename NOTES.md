@@ -29,6 +29,8 @@ None.
 - Hosts don't lie, and packets are never forged or garbled.
 - Records may wait behind a missing message, as rule 5 says, however many there are. A hello lists them
   all in its one second. A gap that has been filled doesn't slow later calls.
+- A call with nothing to send isn't slowed by how many marks its hosts have. Random delays and repeats don't
+  double the memory of 50 hosts that have each written in 50 areas.
 - A huge backlog that takes many dropped calls to clear may be as slow as README.md says. Its figures have
   to stay true.
 - Calls happen only when the scenario orders them. A host with no route of calls to it gets nothing.

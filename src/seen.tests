@@ -48,27 +48,39 @@ test "each of an origin's areas has its own mark, gaps and limit" {
 type FewOrigins = Int where 0 <= it < 2
 type FewNumbers = Int where 1 <= it <= 6
 type SmallLimit = Int where 0 <= it <= 3
-type Step = add(FewOrigins, FewNumbers) | prune
+type Step = add(FewOrigins, is_plain: Bool, FewNumbers) | prune
 
-test "it answers like a list that's never pruned" (steps: List<Step>, limit: SmallLimit) {
-  var seen = Seen(), model = List<MessageId>()
+fn id_in(origin: Size, is_plain: Bool, number: Number) -> MessageId {
+  MessageId { ..id(origin, number), area: if is_plain { none } else { AreaId(0) } }
+}
+
+fn expect_just(seen: Seen, model: [MessageId]) {
+  for origin in 0..3 {
+    for number in 1..=7 {
+      for asked in [id_in(origin, true, number), id_in(origin, false, number)] {
+        expect seen.has(asked) == model.has(asked)
+      }
+    }
+  }
+}
+
+test "it answers like a list that's never pruned, and so do its old copies" (
+  steps: List<Step>,
+  limit: SmallLimit,
+) {
+  var seen = Seen(), model = List<MessageId>(), copies = List<(Seen, Size)>()
   for step in steps {
     match step {
-      :add(origin, number) => {
-        seen.add(id(origin, number), limit)
-        model.push(id(origin, number))
+      :add(origin, is_plain, number) => {
+        seen.add(id_in(origin, is_plain, number), limit)
+        model.push(id_in(origin, is_plain, number))
       }
       :prune => seen.prune()
     }
 
-    var pruned = copy seen
-    pruned.prune()
-    expect seen.pruned() == pruned
-
-    for origin in 0..3 {
-      for number in 1..=7 {
-        expect seen.has(id(origin, number)) == model.has(id(origin, number))
-      }
-    }
+    expect_just(seen, model)
+    copies.push((seen, model.size))
   }
+
+  for (earlier, size) in copies { expect_just(earlier, model[..size]) }
 }

@@ -292,7 +292,7 @@ pub fn Store.summary(self) -> Seen {
   // Every call makes four of these, and late packets hold on to them, so none takes new memory.
   claim never allocates
 
-  @seen.pruned()
+  @seen
 }
 
 // Lets go of the messages that a neighbor's summary says it has. An old summary is harmless,
