@@ -18,3 +18,24 @@ hub   219200             0        0              0        0     1600    200  219
 a     218600             0        0              0        0     1000    200       0
 dead       0             0        0              0        0        0      0       0
 END
+
+# A hub purges a small area every minute, with 200,000 other messages queued for one neighbor. It makes no
+# difference what those are, where that neighbor comes among the links, or whether it's owed the small area too.
+for backlog in hub hub/big; do
+  for links in 'link hub a\nlink hub dead' 'link hub dead\nlink hub a'; do
+    for readers in 'a' 'a dead'; do
+      expect_quick "a backlog from $backlog, with $links and readers $readers" 1 <<END
+hosts hub a dead
+$(printf '%b' "$links")
+area big hub dead
+area small hub $readers
+at 1s every 1s until 200000s write $backlog Hi
+at 3d call a hub
+at 6d every 1d write hub/small Hi
+at 6d12h every 1d call a hub
+at 6d every 1m purge hub small
+end 100d
+END
+    done
+  done
+done
