@@ -62,7 +62,7 @@ fn Track.add(edit self, added: Number, record_limit: Size) {
     @waiting_peak = @waiting.size
   }
 
-  if @record_count() > record_limit { @prune() }
+  if @waiting.size > record_limit - @prunable_count { @prune() }
 }
 
 // One origin's tracks, by area.
