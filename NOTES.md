@@ -72,6 +72,7 @@ None.
 - For a neighbor whose `join` it hasn't learned of, a purge keeps each message that hasn't been through that
   neighbor, even if another host could supply it, or the join is never made. Those count under `keeps`, but not
   under `queued`. It keeps nothing for a neighbor that isn't one of the area's hosts.
+- What's queued in other areas doesn't slow a purge.
 - One purge may take over a second on a hub with a huge backlog for hundreds of neighbors.
 - A purge is saved at once, and `randomly crash` never strikes it. It changes nothing in a run but its own
   line of the trace, and what later purges count.

@@ -1,6 +1,7 @@
 // Everything that a host keeps on its disk. Each call that edits a Store is one save, which a crash
 // leaves whole or undone. So a message can't be posted without being recorded and queued, and a
 // number can't be used without being counted.
+import ./counts { Counts }
 import ./message { AreaId, HostId, Message, MessageId, Number }
 import ./seen { Seen }
 
@@ -18,6 +19,8 @@ pub type Store {
   pub readonly seen: Seen = Seen.new(),
   // For each neighbor, the messages that it isn't yet known to have, oldest first.
   pub readonly outboxes: Map<HostId, List<Message>>,
+  // How many times each area's posts are queued, so that a purge needn't read the outboxes.
+  queue_counts: Counts = Counts.new(),
   // Each area's posts that haven't been purged, oldest first, for neighbors that join later.
   archives: Map<AreaId, List<Message>> = Map(),
   // Every ID that this host has ever posted. It exists only in proofs, so it takes no space.
@@ -48,6 +51,10 @@ pub type Store {
   claim every id in @posted { @carries(id.area) }
   claim every neighbor, outbox in @outboxes {
     every message in outbox { is_carrier(@carriers, neighbor, message.id.area) }
+  }
+
+  claim every id: MessageId {
+    id.area is none or @queue_counts.of(id) == times_queued(@outboxes, id)
   }
 
   // However much has been pruned, an area's archive has all of its posts that haven't been purged,
@@ -119,13 +126,40 @@ pub spec fn is_queued(
   }
 }
 
-fn queue(edit outboxes: Map<HostId, List<Message>>, message: Message, carriers: Carriers) {
-  claim is_queued(message, carriers, old outboxes, outboxes)
+spec fn times_in(messages: [Message], id: MessageId) -> Int {
+  messages.count(message => message.id == id)
+}
 
-  for neighbor, edit outbox in outboxes {
-    if message.id.area is some(area) and not carriers.has((neighbor, area)) { continue }
-    if not message.path.has(neighbor) { outbox.push(message) }
+spec fn times_queued(outboxes: Map<HostId, List<Message>>, id: MessageId) -> Int {
+  claim 0 <= result <= 1 << 112 by {
+    sum_bounds(outboxes.values(), outbox => times_in(outbox, id), 0, 1 << 56)
   }
+
+  outboxes.values().sum(outbox => times_in(outbox, id))
+}
+
+// Returns how many outboxes the message joined.
+fn queue(edit outboxes: Map<HostId, List<Message>>, message: Message, carriers: Carriers) -> Int {
+  claim is_queued(message, carriers, old outboxes, outboxes)
+  claim every id: MessageId {
+    times_queued(outboxes, id)
+      == times_queued(old outboxes, id) + if id == message.id { result } else { 0 }
+  }
+
+  var count = 0
+  for neighbor, edit outbox in outboxes {
+    invariant every id: MessageId {
+      times_queued(outboxes, id)
+        == times_queued(old outboxes, id) + if id == message.id { count } else { 0 }
+    }
+
+    if message.id.area is some(area) and not carriers.has((neighbor, area)) { continue }
+    if message.path.has(neighbor) { continue }
+    outbox.push(message)
+    count += 1
+  }
+
+  count
 }
 
 pub spec fn Store.archived(self, area: AreaId) -> [Message] { posts_in(@archives, area) }
@@ -237,7 +271,7 @@ pub fn Store.write(edit self, text: Str, area: AreaId? = none) -> Message {
   @last_numbers[area] = id.number
   message = Message { id, text, path: [@owner] }
   @seen.add(id, @record_limit)
-  queue(edit @outboxes, message, @carriers)
+  @queue_counts.add(id, queue(edit @outboxes, message, @carriers))
   archive(edit @archives, message)
   prove every each: AreaId {
     is_archive(posts_in(@archives, each), each, @posted + [id], @purged)
@@ -272,7 +306,7 @@ pub fn Store.accept(edit self, message: Message) -> Message? {
   var post = copy message
   post.path.push(@owner)
   @seen.add(post.id, @record_limit)
-  queue(edit @outboxes, post, @carriers)
+  @queue_counts.add(post.id, queue(edit @outboxes, post, @carriers))
   archive(edit @archives, post)
   prove every area: AreaId {
     is_archive(posts_in(@archives, area), area, @posted + [post.id], @purged)
@@ -295,6 +329,25 @@ pub fn Store.summary(self) -> Seen {
   @seen
 }
 
+fn uncount_confirmed(edit counts: Counts, outbox: [Message], summary: Seen) {
+  proved require every id: MessageId { id.area is none or 0 <= counts.of(id) <= 1 << 112 }
+  claim every id: MessageId {
+    id.area is none
+      or counts.of(id)
+        == (old counts).of(id) - if summary.has(id) { times_in(outbox, id) } else { 0 }
+  }
+
+  for index, message in outbox {
+    invariant every id: MessageId {
+      id.area is none
+        or counts.of(id)
+          == (old counts).of(id) - if summary.has(id) { times_in(outbox[..index], id) } else { 0 }
+    }
+
+    if message.id.area is not none and summary.has(message.id) { counts.add(message.id, -1) }
+  }
+}
+
 // Lets go of the messages that a neighbor's summary says it has. An old summary is harmless,
 // because a host never forgets an ID.
 pub fn Store.confirm(edit self, neighbor: HostId, summary: Seen) {
@@ -308,9 +361,10 @@ pub fn Store.confirm(edit self, neighbor: HostId, summary: Seen) {
   }
 
   claim every host, _ in @outboxes { (old @outboxes).has(host) }
-  claim identical(self, Store { ..old self, outboxes: @outboxes })
+  claim identical(self, Store { ..old self, outboxes: @outboxes, queue_counts: @queue_counts })
 
   edit outbox = @outboxes.get(neighbor) else panic("calls are only made between neighbors")
+  uncount_confirmed(edit @queue_counts, outbox, summary)
   outbox.retain(message => not summary.has(message.id))
 }
 
@@ -361,6 +415,21 @@ fn Store.backlog(self, neighbor: HostId, areas: [AreaId], summary: Seen) -> List
   })
 }
 
+fn count_queued(edit counts: Counts, posts: [Message]) {
+  proved require every id: MessageId { id.area is none or 0 <= counts.of(id) <= 1 << 112 }
+  claim every id: MessageId {
+    id.area is none or counts.of(id) == (old counts).of(id) + times_in(posts, id)
+  }
+
+  for index, post in posts {
+    invariant every id: MessageId {
+      id.area is none or counts.of(id) == (old counts).of(id) + times_in(posts[..index], id)
+    }
+
+    counts.add(post.id, 1)
+  }
+}
+
 // Takes note of the areas that a neighbor's hello names, and queues the old posts that it's owed.
 pub fn Store.learn(edit self, neighbor: HostId, areas: [AreaId], summary: Seen) {
   claim every host, outbox in old @outboxes {
@@ -374,10 +443,16 @@ pub fn Store.learn(edit self, neighbor: HostId, areas: [AreaId], summary: Seen) 
       == ((old @carriers).has((host, area)) or (host == neighbor and areas.has(area)))
   }
 
-  claim identical(self, Store { ..old self, outboxes: @outboxes, carriers: @carriers })
+  claim identical(self, Store {
+    ..old self,
+    outboxes: @outboxes,
+    queue_counts: @queue_counts,
+    carriers: @carriers,
+  })
 
   backlog = @backlog(neighbor, areas, summary)
   edit outbox = @outboxes.get(neighbor) else panic("calls are only made between neighbors")
+  count_queued(edit @queue_counts, backlog)
   outbox.append(backlog)
   for area in areas { @carriers.add((neighbor, area)) }
 }
@@ -414,44 +489,26 @@ pub spec fn Store.has_purged(self, area: AreaId, joiners: [HostId], before: Stor
     }
 }
 
-// The posts that have been through every one of these hosts.
-fn ids_that_visited(posts: [Message], hosts: [HostId]) -> Set<MessageId> {
-  claim every id: MessageId {
-    result.has(id) == posts.any(post => post.id == id and hosts.all(host => post.path.has(host)))
-  }
-
-  var ids = Set<MessageId>()
-  for post in posts {
-    if hosts.all(host => post.path.has(host)) { ids.add(post.id) }
-  }
-
-  ids
-}
-
-fn remove_queued(edit ids: Set<MessageId>, outboxes: Map<HostId, List<Message>>) {
-  claim every id: MessageId {
-    ids.has(id) == ((old ids).has(id) and is_unqueued(id, outboxes))
-  }
-
-  for _, outbox in outboxes {
-    if ids.is_empty() { return }
-    spec before = ids
-    for index, message in outbox {
-      invariant every id: MessageId {
-        ids.has(id) == (before.has(id) and not outbox[..index].any(each => each.id == id))
-      }
-
-      ids.swap_remove(message.id)
-    }
-  }
-}
-
 fn Store.finished(self, area: AreaId, joiners: [HostId]) -> Set<MessageId> {
   claim every post in @archived(area) { result.has(post.id) == @is_finished(post, area, joiners) }
 
   posts = @archives.get(area) else return Set()
-  var ids = ids_that_visited(posts, joiners.filter(joiner => not @carriers.has((joiner, area))))
-  remove_queued(edit ids, @outboxes)
+  unheard = joiners.filter(joiner => not @carriers.has((joiner, area)))
+  var ids = Set<MessageId>()
+  prove every id: MessageId {
+    (times_queued(@outboxes, id) == 0) == is_unqueued(id, @outboxes)
+  }
+
+  for index, post in posts {
+    invariant every id: MessageId {
+      ids.has(id) == posts[..index].any(each => each.id == id and @is_finished(each, area, joiners))
+    }
+
+    if unheard.all(joiner => post.path.has(joiner)) and @queue_counts.of(post.id) == 0 {
+      ids.add(post.id)
+    }
+  }
+
   ids
 }
 
