@@ -296,5 +296,12 @@ fn Host.answer_hello(edit self, from: HostId) -> List<Packet> {
   if call.peer != from or call.has_sent_messages { return [] }
 
   call.has_sent_messages = true
-  @store.outboxes[from].map(message => Packet.message(message)) + [Packet.done]
+  @store.outboxes[from].map(message => packet_for(message)) + [Packet.done]
+}
+
+// Each call makes one of these for the whole outbox, so its cost can't depend on what's in a message.
+fn packet_for(message: Message) -> Packet {
+  claim never allocates
+
+  :message(message)
 }
