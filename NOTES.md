@@ -32,7 +32,7 @@ None.
 - A call with nothing to send isn't slowed by how many marks its hosts have. Random delays and repeats don't
   double the memory of 50 hosts that have each written in 50 areas.
 - A huge backlog that takes many dropped calls to clear may be as slow as README.md says. Its figures have
-  to stay true.
+  to stay true. Each gives its scenario, and says that machines differ. Long messages don't make it slower.
 - Calls happen only when the scenario orders them. A host with no route of calls to it gets nothing.
 - A host has one modem. If either end is busy, the caller redials after 30 seconds to 5 minutes, and
   further orders for that call are skipped meanwhile. A call that gets no answer isn't redialed, and a

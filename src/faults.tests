@@ -12,7 +12,11 @@ const late = Fate { delay: 60 }
 const twice = Fate { repeat: 60 }
 
 fn carrying(id: MessageId, to: HostId) -> Envelope {
-  Envelope { from: a, to, packet: :message(Message { id, text: "Hi", path: [a] }) }
+  Envelope {
+    from: a,
+    to,
+    packet: :message(Message { id, text: Frozen.of("Hi"), path: Frozen.of([a]) }),
+  }
 }
 
 fn with_traps(fates: [Fate]) -> Faults {

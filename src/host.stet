@@ -299,7 +299,7 @@ fn Host.answer_hello(edit self, from: HostId) -> List<Packet> {
   @store.outboxes[from].map(message => packet_for(message)) + [Packet.done]
 }
 
-// Each call makes one of these for the whole outbox, so its cost can't depend on what's in a message.
+// A call makes one for each message in the outbox, so it mustn't cost more for a long message.
 fn packet_for(message: Message) -> Packet {
   claim never allocates
 

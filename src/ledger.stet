@@ -80,8 +80,8 @@ fn Ledger.add_post(edit self, at: Seconds, host: HostId, message: Message) {
     @violations.push(Violation { at, host, id, breach: :posted_twice })
   } else if id.area is some(area) and not @carried.has((host, area)) {
     @violations.push(Violation { at, host, id, breach: :not_carried })
-  } else if edit @entries.get(id) is some(entry) and entry.text == message.text {
-    entry.arrivals[host] = Arrival { at, path: message.path }
+  } else if edit @entries.get(id) is some(entry) and entry.text == message.text.value {
+    entry.arrivals[host] = Arrival { at, path: message.path.value }
   } else {
     @violations.push(Violation { at, host, id, breach: :invented })
   }
@@ -98,7 +98,7 @@ pub fn Ledger.add(edit self, at: Seconds, event: Event) {
       @violations.push(Violation { at, host, id: message.id, breach: :reused_id })
     }
     :written(host, message) => {
-      @entries[message.id] = Entry { text: message.text }
+      @entries[message.id] = Entry { text: message.text.value }
       @add_post(at, host, message)
     }
     :posted(host, message) => @add_post(at, host, message)

@@ -4,7 +4,7 @@ const a = HostId(0)
 const b = HostId(1)
 
 fn message(number: Int, text: Str = "Hi") -> Message {
-  Message { id: MessageId { origin: a, number }, text, path: [a] }
+  Message { id: MessageId { origin: a, number }, text: Frozen.of(copy text), path: Frozen.of([a]) }
 }
 
 fn ledger_of(events: [Event]) -> Ledger {
@@ -36,7 +36,11 @@ test "counts posts that are out of order, and refusals" {
 }
 
 fn chess_move(number: Int) -> Message {
-  Message { id: MessageId { origin: a, area: AreaId(0), number }, text: "Move", path: [a] }
+  Message {
+    id: MessageId { origin: a, area: AreaId(0), number },
+    text: Frozen.of("Move"),
+    path: Frozen.of([a]),
+  }
 }
 
 test "a post is out of order only within its own area" {
@@ -63,7 +67,12 @@ test "catches a host that breaks a rule" {
 }
 
 test "catches a post from an area that its host doesn't carry" {
-  local = Message { id: MessageId { origin: a, area: AreaId(1), number: 1 }, text: "Hi", path: [a] }
+  local = Message {
+    id: MessageId { origin: a, area: AreaId(1), number: 1 },
+    text: Frozen.of("Hi"),
+    path: Frozen.of([a]),
+  }
+
   expect ledger_of([:written(a, local)]).verdict() == :delivered
   expect ledger_of([:written(a, local), :posted(b, local)]).violations.map(each => each.breach)
     == [:not_carried]

@@ -22,5 +22,6 @@ pub fn MessageId.series(self) -> Series { Series { origin: @origin, area: @area 
 // What a user wants to write, before it has an ID.
 pub data Draft { text: Text, area: AreaId? = none }
 
-// `path` lists the hosts that this copy has visited, starting with its origin.
-pub data Message { id: MessageId, text: Text, path: List<HostId> }
+// `path` lists the hosts that this copy has visited, starting with its origin. It and the text are
+// shared by the outboxes, archives and packets that hold the message.
+pub data Message { id: MessageId, text: Frozen<Text>, path: Frozen<List<HostId>> }

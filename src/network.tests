@@ -344,7 +344,7 @@ test "a packet takes another second for each whole 240 bytes" {
 test "messages that waited for a host are written in order, however often it crashes" {
   writes = "at 0s crash a for 1h\nat 1s write a One\nat 2s write a Two\nat 3s write a Three\n"
   text = chain + writes + "at 0s randomly crash 100% up to 1m\nseed {each(0..10)}"
-  expect disks_after(text)[0].outboxes[HostId(1)].map(message => message.text)
+  expect disks_after(text)[0].outboxes[HostId(1)].map(message => copy message.text.value)
     == ["One", "Two", "Three"]
 }
 

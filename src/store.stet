@@ -269,7 +269,7 @@ pub fn Store.write(edit self, text: Str, area: AreaId? = none) -> Message {
 
   id = MessageId { origin: @owner, area, number: @last_number(area) + 1 }
   @last_numbers[area] = id.number
-  message = Message { id, text, path: [@owner] }
+  message = Message { id, text: Frozen.of(copy text), path: Frozen.of([@owner]) }
   @seen.add(id, @record_limit)
   @queue_counts.add(id, queue(edit @outboxes, message, @carriers))
   archive(edit @archives, message)
@@ -303,8 +303,7 @@ pub fn Store.accept(edit self, message: Message) -> Message? {
 
   if message.id.origin == @owner or @seen.has(message.id) { return none }
 
-  var post = copy message
-  post.path.push(@owner)
+  post = Message { ..message, path: Frozen.of(message.path.value + [@owner]) }
   @seen.add(post.id, @record_limit)
   @queue_counts.add(post.id, queue(edit @outboxes, post, @carriers))
   archive(edit @archives, post)

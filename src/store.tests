@@ -33,7 +33,7 @@ test "each area's messages are numbered separately, and so are the plain ones" {
 test "a copy is refused after its record is pruned" {
   var origin = new_attic(), store = new_barn()
   message = origin.write("hello")
-  expect store.accept(message) == Message { ..message, path: [attic, barn] }
+  expect store.accept(message) == Message { ..message, path: Frozen.of([attic, barn]) }
   expect not store.seen.has_record(message.id)
   expect store.accept(message) is none
   expect origin.accept(message) is none

@@ -169,7 +169,7 @@ test "no backlog at the other end holds up a message" (backlog: u8, is_caller: B
 
   var has_arrived = false
   _ = network.run(scenario, (_, event) => {
-    if event is :posted(_, message) and message.text == "Hi" { has_arrived = true }
+    if event is :posted(_, message) and message.text.value == "Hi" { has_arrived = true }
   })
 
   expect has_arrived
