@@ -303,7 +303,12 @@ pub fn Store.accept(edit self, message: Message) -> Message? {
 
   if message.id.origin == @owner or @seen.has(message.id) { return none }
 
-  post = Message { ..message, path: Frozen.of(message.path.value + [@owner]) }
+  // Adding to a copy of the path would leave spare space in it, for as long as the post is kept.
+  var path = List<HostId>()
+  path.reserve(message.path.size + 1)
+  path.extend(message.path.value)
+  path.push(@owner)
+  post = Message { ..message, path: Frozen.of(path) }
   @seen.add(post.id, @record_limit)
   @queue_counts.add(post.id, queue(edit @outboxes, post, @carriers))
   archive(edit @archives, post)
