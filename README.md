@@ -15,12 +15,44 @@ With no file, it reads standard input. It exits with 0 if every message reached 
 for, 1 if some hadn't by the end, 2 for a bad scenario or option, 3 if a host broke a rule, and 101 if
 the output couldn't be written.
 
-Each call goes through all that's queued for its peer, and all records that wait behind a missing
-message. So a huge backlog that takes many calls to clear is slow: with `randomly drop 3%`, 25,000 queued
-messages take under a second, and 100,000 take 13 to 15 seconds, whether one end has them all or each
-has half. The same goes for a long history that a late joiner takes many calls to fetch. Otherwise an
-area's history doesn't slow a call. A purge goes through all that its host keeps in the area, and at worst
-all that it has queued. That takes about 5 ms for 100,000 messages, each time, even if none can be deleted.
+## Speed
+Each call goes through all that's queued for its peer, and the list of areas that each end carries. So a huge
+backlog that takes many calls to clear is slow, and so is a long history that a late joiner takes many calls to
+fetch. Long messages take more memory, but hardly more time. Otherwise a call isn't slowed by an area's history,
+by how many marks a host has or by a gap that has been filled. Records that wait behind a missing message can
+slow it, if news comes while a late hello or receipt is on its way.
+
+A purge goes through all that its host keeps in the area, each time, even if none can be deleted. What's queued
+in other areas doesn't slow it.
+
+These times are from one machine, with `--brief`. Machines differ, and yours may take several times as long.
+
+| Scenario | Time |
+|-|-|
+| The backlog below, of 100,000 messages | 6 seconds |
+| The same, with 2,000 bytes in each message | 6 seconds |
+| The same, with a and b each writing `until 50000s` | 7 seconds |
+| The same, with a writing `until 25000s` | 0.4 seconds |
+| The purges below: 1,000 of them, which each keep 100,000 messages | 2 seconds, or 2 ms a purge |
+| The same, with `at 2d call a b`, so that the first purge deletes them all | 0.2 seconds |
+
+The backlog:
+
+    hosts a b
+    link a b
+    at 0s randomly drop 3%
+    at 1s every 1s until 100000s write a Hi
+    at 2d every 1h call a b
+    end 200d
+
+The purges:
+
+    hosts a b
+    link a b
+    area x a b
+    at 1s every 1s until 100000s write a/x Hi
+    at 5d every 1s until 5d999s purge a x
+    end 9d
 
 ## How the hosts work
 - **IDs.** A host numbers its own messages attic:1, attic:2 and so on, and each area's separately, as
@@ -148,6 +180,8 @@ These hold for any series of writes, joins, packets, prunes, purges and restarts
   else.
 - Its hellos and receipts cover exactly the messages that it has posted, and its hellos name exactly the
   areas that it carries.
+- Putting its marks and records in a hello or a receipt takes no new memory, and nor does putting a queued
+  message's text and path in a packet.
 - It never panics, so long as its packets come from its neighbors, what it's sent or asked to write is
   plain or in an area that it carries, and it has numbers left, of which there are 9 billion billion.
 
@@ -216,8 +250,10 @@ So is which lines it lists for a late packet that never arrived.
 - That the same scenario and seed give the same run. The compiler does check that the simulator uses no
   clock, file or outside source of chance.
 - That waiting `lose`, `delay` and `repeat` orders, records and one area's history don't slow a run down as
-  they pile up, and that a scenario with many hosts and links starts quickly. Calls do slow down as more hosts
-  write in more areas, as REVIEWS.md shows.
+  they pile up, and that a scenario with many hosts and links starts quickly.
+- That calls stay quick with many marks, after a filled gap and with long messages, and that what's queued in
+  other areas doesn't slow a purge. The times under "Speed", and the memory that late packets take, were only
+  measured by hand.
 - That calls take turns in whole runs, and that the report lists just the faults that caught nothing or whose
   late packets never arrived. Both are checked on generated scenarios, against what the run's events show.
 - The timing of calls and redials, the scenario reader, the trace and the report.
