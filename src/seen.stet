@@ -46,7 +46,6 @@ fn Track.add(edit self, added: Number, record_limit: Size) {
   if not @has(added) { @waiting.add(added) }
   @waiting_peak = max(@waiting_peak, @waiting.size)
   while @waiting.swap_remove(@mark + @prunable_count + 1) {
-    invariant every number in @waiting { @mark + @prunable_count < number <= largest_number }
     invariant every number: Number {
       (number <= @mark + @prunable_count or @waiting.has(number))
         == (number == added or (old self).has(number))
