@@ -53,6 +53,7 @@ pub type Store {
     every message in outbox { is_carrier(@carriers, neighbor, message.id.area) }
   }
 
+  // The counts that a purge goes by are never out of date.
   claim every id: MessageId {
     id.area is none or @queue_counts.of(id) == times_queued(@outboxes, id)
   }
@@ -131,6 +132,7 @@ spec fn times_in(messages: [Message], id: MessageId) -> Int {
 }
 
 spec fn times_queued(outboxes: Map<HostId, List<Message>>, id: MessageId) -> Int {
+  // A map and a list each hold at most 2^56 items, so a count fits in an i128 with room to spare.
   claim 0 <= result <= 1 << 112 by {
     sum_bounds(outboxes.values(), outbox => times_in(outbox, id), 0, 1 << 56)
   }
