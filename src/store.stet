@@ -415,10 +415,15 @@ fn Store.backlog(self, neighbor: HostId, areas: [AreaId], summary: Seen) -> List
   claim result == @owed(neighbor, areas, summary)
 
   joined = areas.filter(area => not @carriers.has((neighbor, area)))
-  joined.flat_map(area => {
-    posts = @archives.get(area) else return []
-    posts.filter(post => not summary.has(post.id) and not post.path.has(neighbor))
-  })
+  joined.flat_map(area => @posts_lacking(area, neighbor, summary))
+}
+
+fn Store.posts_lacking(self, area: AreaId, neighbor: HostId, summary: Seen) -> List<Message> {
+  claim result
+    == @archived(area).filter(post => not summary.has(post.id) and not post.path.has(neighbor))
+
+  posts = @archives.get(area) else return []
+  posts.filter(post => not summary.has(post.id) and not post.path.has(neighbor))
 }
 
 fn count_queued(edit counts: Counts, posts: [Message]) {
