@@ -1,14 +1,11 @@
 # Notes
 
-## Open questions
-None.
-
 ## Rules that must always hold
 1. No host posts a message twice, even when a copy turns up after its record was pruned.
 2. A message that's merely late or out of order is still accepted.
-3. Once calls get through, a plain message reaches every host. An area's message reaches each host that's
-   connected to its origin through hosts that carry the area, however late any of them joined, and
-   whatever was pruned or purged.
+3. Once calls get through without dropping, a plain message reaches every host. An area's message reaches
+   each host that's connected to its origin through hosts that carry the area, however late any of them
+   joined, and whatever was pruned or purged.
 4. A host never uses an ID twice, however often it crashes and restarts.
 5. Records don't pile up: a host keeps more than its limit for an origin and area only while it waits
    for a missing message from there.
@@ -23,67 +20,53 @@ None.
     whatever crashes or late copies there were.
 
 ## Other rules
-- Posting, recording and queuing a message are one save, which a crash leaves whole or undone.
-- What's saved stays saved: a host doesn't lose its disk or go back to a backup.
-- Hosts, links and areas are the same for a whole run, and a host never leaves an area.
-- Hosts don't lie, and packets are never forged or garbled.
-- Records may wait behind a missing message, as rule 5 says, however many there are. A hello lists them
-  all in its one second. A gap that has been filled doesn't slow later calls.
-- A call with nothing to send isn't slowed by how many marks its hosts have. Random delays and repeats don't
-  double the memory of 50 hosts that have each written in 50 areas.
-- A huge backlog that takes many dropped calls to clear may be as slow as README.md says. Its figures have
-  to stay true. Each gives its scenario, and says that machines differ. Long messages don't make it slower.
-- Calls happen only when the scenario orders them. A host with no route of calls to it gets nothing.
-- A host has one modem. If either end is busy, the caller redials after 30 seconds to 5 minutes, and
-  further orders for that call are skipped meanwhile. A call that gets no answer isn't redialed, and a
-  caller that crashes forgets its redials.
-- A redial comes after all else in its second, so it can have a modem that came free in that second.
-  It needs both modems at once, so hosts whose modems are never both free never connect.
-- A call carries one packet at a time. Each takes a second, and one more for every 240 bytes of text.
-- The ends take turns of one packet, of any kind or length, and the caller's hello goes first. When a
-  packet's time on the line is over, it's the other end's turn, whether it arrived, was lost or was delayed.
-- If the end whose turn it is has nothing waiting, the other sends again at once. If neither has anything,
-  the call ends. Each end's packets go in the order that it made them, so short messages don't overtake a
-  long one that keeps failing.
-- The arrival of a delayed packet or a repeated copy takes no turn, and never displaces the packet that's
-  on the line. If it comes in the second that a turn ends, any answer to it is waiting for the next turn.
-- A call that drops hasn't "got through" for rule 3, but its ends share it in the same way.
-- A host that's down skips its calls, prunes and purges, and a late packet that reaches it is lost.
-- A user whose host is down, or crashes before saving, writes the message when it restarts. If the run
-  ends first, the message is listed as never written, and counts as not having arrived.
-- A delayed or repeated packet arrives even if its call has ended, its link is cut or `calm` has come.
+These are the ones that neither SPEC.md nor README.md gives.
+
+### Calls
+- A host has one modem. If either end is busy, the caller redials after 30 seconds to 5 minutes, and further
+  orders for that call are skipped meanwhile. A redial comes after all else in its second, so it can have a
+  modem that came free in that second, but it needs both at once. A call that gets no answer isn't redialed.
+- A packet takes a second, and one more for every 240 bytes of message text. So a hello takes one second,
+  however many records it lists.
+- A turn is one packet, of any kind or length, and is over when that packet's time is, whether it arrived, was
+  lost or was delayed. An end with nothing waiting misses its turn, and the call ends when neither has anything.
+  A late packet's arrival takes no turn. If it comes in the second that a turn ends, any answer to it is waiting
+  for the next turn.
+
+### Faults
+- A packet is never forged or garbled, a host never lies, and a disk never loses what was saved.
+- Posting, recording and queuing a message are one save. So are learning of a join and queuing the area's
+  messages. A `join` or a `purge` is saved at once, and `randomly crash` never strikes it.
+- A host that's down skips its calls and prunes, and a late packet that reaches it is lost. Otherwise a late
+  packet arrives even if its call has ended, its link is cut or `calm` has come.
+- A user whose host is down, or crashes before saving, writes the message when it restarts. If the run ends
+  first, the message is listed as never written, and counts as not having arrived.
 - Crashes of one host that overlap, or cuts of one link, last until the latest of their ends.
-- A packet that `lose`, `delay` or `repeat` catches isn't also lost, delayed or repeated at random. If
-  several are aimed at one message and host, they catch one packet each, in order. A packet at which
-  the call drops is never sent, so nothing catches it. Nor does anything catch a late packet as it arrives.
-- Orders that are due at once run in the order of the file, after any restart that's due then. Restarts
-  go in the order that the hosts were declared.
+- A packet that `lose`, `delay` or `repeat` catches isn't also lost, delayed or repeated at random. If several
+  are aimed at one message and host, they catch one packet each, in order. None catches a late packet as it
+  arrives, or the packet at which a call drops, which is never sent. One may name an origin or a host that
+  never carries the area, and then catches nothing.
+
+### Areas
+- A host learns of a neighbor's join even if it doesn't carry that area itself. If the hello with that news
+  isn't the one that it answers, the area's messages wait for the next hello that it does answer.
+- If a host is down from its `join` until the end, the join is never made and the trace doesn't show it, but
+  the host still counts as one of the area's.
+- Until a host learns of a neighbor's `join`, its purges keep each message that hasn't been through that
+  neighbor, even if another host could supply it, or the join is never made. Those count under `keeps`, but
+  not under `queued`.
+- Whether an area is split goes by all of its hosts and the `link` lines, whatever calls, cuts or crashes there
+  were. Hosts are listed in the order of the `hosts` lines, and not of the `area` line.
+
+### Scenarios and output
+- Orders that are due at once run in the order of the file, after any restart that's due then. Restarts go in
+  the order that the hosts were declared. A host's first `join` is the earliest in time, wherever it is in the
+  file.
 - `until` and `end` include their own second, and an order that starts after `end` is refused.
-- `until` ends an order's repeats. Neither it nor `calm` cancels a `lose`, `delay` or `repeat` that's waiting
-  for a packet.
-- Names are made of ASCII letters, digits, dots, dashes and underscores, and case matters.
+- Names are made of ASCII letters, digits, dots, dashes and underscores, and case matters. An area may have the
+  same name as a host.
 - A message is one line. Control characters in it are shown as U+FFFD.
 - The trace shows a prune that the scenario orders, but not one that a host makes at its limit.
-- An area may have the same name as a host.
-- A host keeps each message that it has posted in an area until a purge deletes it. Those aren't records, and
-  are never pruned. However many there are, only a purge or a hello with news of a join goes through them.
-- A late joiner gets the whole history. Sysops know of joins in advance, and their purges keep what the joiner
-  will be owed.
-- For a neighbor whose `join` it hasn't learned of, a purge keeps each message that hasn't been through that
-  neighbor, even if another host could supply it, or the join is never made. Those count under `keeps`, but not
-  under `queued`. It keeps nothing for a neighbor that isn't one of the area's hosts.
-- What's queued in other areas doesn't slow a purge.
-- One purge may take over a second on a hub with a huge backlog for hundreds of neighbors.
-- A purge is saved at once, and `randomly crash` never strikes it. It changes nothing in a run but its own
-  line of the trace, and what later purges count.
-- A host learns of a neighbor's join even if it doesn't carry that area itself. It learns nothing from a
-  message or a receipt.
-- Learning of a join and queuing the area's messages are one save. If the hello isn't the one that the host
-  answers, those messages wait for the next hello that it does answer.
-- A late hello from before a join may put off that area's messages until a later call.
-- A join is saved at once, and `randomly crash` never strikes it. If its host is down until the end, the join
-  is never made and the trace doesn't show it, but the host still counts as one of the area's.
-- A host's first `join` is the earliest in time, wherever it is in the file.
-- A `lose`, `delay` or `repeat` may name an origin or a host that never carries the area. It catches nothing.
-- Whether an area is split goes by all of its hosts and the `link` lines, whatever calls, cuts or crashes
-  there were. Hosts are listed in the order of the `hosts` lines, and not of the `area` line.
+
+### Memory
+- Random delays and repeats don't double the memory of 50 hosts that have each written in 50 areas.

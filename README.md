@@ -23,7 +23,8 @@ by how many marks a host has or by a gap that has been filled. Records that wait
 slow it, if news comes while a late hello or receipt is on its way.
 
 A purge goes through all that its host keeps in the area, each time, even if none can be deleted. What's queued
-in other areas doesn't slow it.
+in other areas doesn't slow it. One purge may take over a second on a hub with a huge backlog for hundreds of
+neighbors.
 
 These times are from one machine, with `--brief`. Machines differ, and yours may take several times as long.
 
@@ -98,6 +99,9 @@ src/fleet.stet holds all of a run's hosts, and the claims that join them.
 | `at TIME ACTION` | Does something. A time is written as in `90s`, `2h` or `1d12h`. |
 | `at TIME every TIME [until TIME] ACTION` | Does it again and again. |
 | `end TIME` | When the run stops. |
+
+Hosts, links and areas are the same for a whole run. Calls happen only when the scenario orders them, so a host
+with no route of calls to it gets nothing.
 
 | Action | Meaning |
 |-|-|
