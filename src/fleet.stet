@@ -3,9 +3,10 @@
 import ./clock { Seconds }
 import ./host { Host, Input, Output, Packet }
 import ./message { AreaId, HostId, Message, MessageId }
+import ./outboxes { is_carrier }
 import ./scenario { Site }
 import ./seen { Seen }
-import ./store { Store, is_carrier }
+import ./store { Store }
 
 // All that's left of a host that has crashed is its disk.
 type Machine = up(Host) | down(disk: Store, until: Seconds)
@@ -95,11 +96,11 @@ pub type Fleet {
 pub spec fn Fleet.has(self, host: HostId) -> Bool { 0 <= Int(host) < @machines.size }
 
 pub spec fn Fleet.is_linked(self, host: HostId, neighbor: HostId) -> Bool {
-  @has(host) and @machines[Int(host)].store().outboxes.has(neighbor)
+  @has(host) and @machines[Int(host)].store().outboxes.has_neighbor(neighbor)
 }
 
 pub spec fn Fleet.outbox(self, host: HostId, neighbor: HostId) -> [Message] {
-  if @is_linked(host, neighbor) { @machines[Int(host)].store().outboxes[neighbor] } else { [] }
+  if @is_linked(host, neighbor) { @machines[Int(host)].store().outboxes.of(neighbor) } else { [] }
 }
 
 pub spec fn Fleet.archived(self, host: HostId, area: AreaId) -> [Message] {
@@ -252,7 +253,7 @@ pub fn Fleet.is_due_to_restart(self, id: HostId, now: Seconds) -> Bool {
 pub fn Fleet.joiners(self, id: HostId, area: AreaId) -> List<HostId> {
   claim @are_joiners(result, id, area)
 
-  @store(id).outboxes.keys().filter(neighbor => @joins.has((neighbor, area)))
+  @store(id).outboxes.neighbors().filter(neighbor => @joins.has((neighbor, area)))
 }
 
 pub fn Fleet.give(edit self, id: HostId, input: Input) -> Output {

@@ -8,8 +8,9 @@
 // Any packet may be lost or repeated, or turn up during some later call. Nothing is resent within a
 // call, and nothing times out: whatever is missed, the next call's hello asks for again.
 import ./message { AreaId, Draft, HostId, Message, MessageId, largest_number }
+import ./outboxes { is_carrier }
 import ./seen { Seen }
-import ./store { Store, is_carrier, is_queued }
+import ./store { Store }
 
 pub type Packet = hello(Seen, List<AreaId>) | message(Message) | done | receipt(Seen)
 
@@ -55,7 +56,7 @@ pub fn Host.into_store(take self) -> Store {
 }
 
 pub fn Host.handle(edit self, input: Input) -> Output {
-  require if input is :receive(from, _) { @store.outboxes.has(from) }
+  require if input is :receive(from, _) { @store.outboxes.has_neighbor(from) }
   require if input is :write(draft) {
     @store.carries(draft.area) and @store.last_number(draft.area) < largest_number
   }
@@ -107,7 +108,7 @@ pub fn Host.handle(edit self, input: Input) -> Output {
 
   // Whatever is posted is queued for the known carriers of its area that it hasn't visited.
   claim if result.posted is some(post) {
-    is_queued(post, @store.carriers, old @store.outboxes, @store.outboxes)
+    @store.outboxes.has_queued(post, @store.carriers, old @store.outboxes)
   }
 
   // An area's posts are kept, just as they were posted, until a purge finds them finished.
@@ -133,25 +134,25 @@ pub fn Host.handle(edit self, input: Input) -> Output {
   }
 
   // A message leaves a neighbor's outbox only when that neighbor says that it has it.
-  claim every neighbor, outbox in old @store.outboxes {
-    every message in outbox {
-      (@store.outboxes.get(neighbor) is some(kept) and kept.has(message))
-        or is_confirmation(input, neighbor, message.id)
+  claim every neighbor: HostId {
+    every message in (old @store.outboxes).of(neighbor) {
+      @store.outboxes.of(neighbor).has(message) or is_confirmation(input, neighbor, message.id)
     }
   }
 
   // It does leave then. Unless there's a post, nothing moves within an outbox, and all that joins
   // one is what's owed after a hello with news of a join.
   claim if result.posted is none {
-    every neighbor, outbox in old @store.outboxes {
-      @store.outboxes.get(neighbor)
-        == outbox.filter(message => not is_confirmation(input, neighbor, message.id))
+    every neighbor: HostId {
+      @store.outboxes.of(neighbor)
+        == (old @store.outboxes).of(neighbor)
+            .filter(message => not is_confirmation(input, neighbor, message.id))
           + owed_after(input, old @store, neighbor)
     }
   }
 
   // Each neighbor keeps its outbox, even when it's empty, and nobody else gets one.
-  claim every host: HostId { @store.outboxes.has(host) == (old @store.outboxes).has(host) }
+  claim @store.outboxes.has_same_neighbors(old @store.outboxes)
 
   // A call stays as it is until the peer's first hello or a hang-up.
   claim match input {
@@ -168,7 +169,7 @@ pub fn Host.handle(edit self, input: Input) -> Output {
   claim match input {
     :connect(_) => result.packets is [:hello(_, _)]
     :receive(from, :hello(_, _)) if (old self).awaits_hello(from) => {
-      result.packets == @store.outboxes[from].map(message => Packet.message(message)) + [:done]
+      result.packets == @store.outboxes.of(from).map(message => Packet.message(message)) + [:done]
     }
     :receive(from, :done) if (old self).is_on_line(from) => result.packets is [:receipt(_)]
     else => result.packets.is_empty()
@@ -179,7 +180,7 @@ pub fn Host.handle(edit self, input: Input) -> Output {
   claim every packet in result.packets {
     if packet is :message(message) {
       input is :receive(from, :hello(summary, _))
-        and ((old @store.outboxes)[from].has(message)
+        and ((old @store.outboxes).of(from).has(message)
           or owed_after(input, old @store, from).has(message))
         and not summary.has(message.id)
     }
@@ -197,21 +198,21 @@ pub fn Host.handle(edit self, input: Input) -> Output {
   claim if input is :receive(from, :hello(summary, areas)) {
     every area in areas {
       (old @store.carriers).has((from, area)) or every post in (old @store).archived(area) {
-        summary.has(post.id) or post.path.has(from) or @store.outboxes[from].has(post)
+        summary.has(post.id) or post.path.has(from) or @store.outboxes.of(from).has(post)
       }
     }
   }
 
   // The first hello of a call is answered with every queued message that the peer lacks.
   claim if input is :receive(from, :hello(summary, _)) and (old self).awaits_hello(from) {
-    every message in (old @store.outboxes)[from] {
+    every message in (old @store.outboxes).of(from) {
       summary.has(message.id) or result.packets.has(:message(message))
     }
   }
 
   // That includes those that the hello itself has just added.
   claim if input is :receive(from, :hello(_, _)) and (old self).awaits_hello(from) {
-    every message in @store.outboxes[from] { result.packets.has(:message(message)) }
+    every message in @store.outboxes.of(from) { result.packets.has(:message(message)) }
   }
 
   // A host says that it has just what it has posted.
@@ -244,8 +245,8 @@ pub fn Host.handle(edit self, input: Input) -> Output {
     :receive(from, :hello(summary, areas)) => {
       @store.confirm(from, summary)
       @store.learn(from, areas, summary)
-      prove every message in (old @store.outboxes)[from] {
-        summary.has(message.id) or @store.outboxes[from].has(message)
+      prove every message in (old @store.outboxes).of(from) {
+        summary.has(message.id) or @store.outboxes.of(from).has(message)
       }
 
       Output { packets: @answer_hello(from) }
@@ -296,7 +297,7 @@ fn Host.answer_hello(edit self, from: HostId) -> List<Packet> {
   if call.peer != from or call.has_sent_messages { return [] }
 
   call.has_sent_messages = true
-  @store.outboxes[from].map(message => packet_for(message)) + [Packet.done]
+  @store.outboxes.of(from).map(message => packet_for(message)) + [Packet.done]
 }
 
 // A call makes one for each message in the outbox, so it mustn't cost more for a long message.

@@ -344,7 +344,7 @@ test "a packet takes another second for each whole 240 bytes" {
 test "messages that waited for a host are written in order, however often it crashes" {
   writes = "at 0s crash a for 1h\nat 1s write a One\nat 2s write a Two\nat 3s write a Three\n"
   text = chain + writes + "at 0s randomly crash 100% up to 1m\nseed {each(0..10)}"
-  expect disks_after(text)[0].outboxes[HostId(1)].map(message => copy message.text.value)
+  expect disks_after(text)[0].outboxes.of(HostId(1)).map(message => copy message.text.value)
     == ["One", "Two", "Three"]
 }
 
@@ -467,7 +467,7 @@ test "a join is never made if its host stays down, and no random crash strikes o
 
 test "a host learns of a join from a late hello, but not from a lost one" {
   call = chess_at_a + "at 0s join b chess\nat 0s call a b\n"
-  expect disks_after(call + only_at(2, "delay", "20h"))[0].outboxes[HostId(1)].size == 1
+  expect disks_after(call + only_at(2, "delay", "20h"))[0].outboxes.of(HostId(1)).size == 1
   expect disks_after(call + "at 2s randomly lose 100%\nat 3s calm")[0].queued_count() == 0
 }
 

@@ -32,7 +32,7 @@ fn unfinished_count(
   readers = unpurged.sites[Int(host)].neighbors.filter(each => unpurged.area(area).hosts.has(each))
   posts.count(((at, post)) => readers.any(reader => {
     if at < now and store.carriers.has((reader, area)) {
-      store.outboxes[reader].has(post)
+      store.outboxes.of(reader).has(post)
     } else {
       not post.path.has(reader)
     }

@@ -1,12 +1,9 @@
 // Everything that a host keeps on its disk. Each call that edits a Store is one save, which a crash
 // leaves whole or undone. So a message can't be posted without being recorded and queued, and a
 // number can't be used without being counted.
-import ./counts { Counts }
 import ./message { AreaId, HostId, Message, MessageId, Number }
+import ./outboxes { Carriers, Outboxes, is_carrier }
 import ./seen { Seen }
-
-// Pairs of a neighbor and an area that it's known to carry.
-pub type Carriers = Set<(HostId, AreaId)>
 
 pub type Store {
   pub readonly owner: HostId,
@@ -17,10 +14,7 @@ pub type Store {
   // The number of the last message that began here, in each area that has had one.
   last_numbers: Map<AreaId?, Number> = Map(),
   pub readonly seen: Seen = Seen.new(),
-  // For each neighbor, the messages that it isn't yet known to have, oldest first.
-  pub readonly outboxes: Map<HostId, List<Message>>,
-  // How many times each area's posts are queued, so that a purge needn't read the outboxes.
-  queue_counts: Counts = Counts.new(),
+  pub readonly outboxes: Outboxes,
   // Each area's posts that haven't been purged, oldest first, for neighbors that join later.
   archives: Map<AreaId, List<Message>> = Map(),
   // Every ID that this host has ever posted. It exists only in proofs, so it takes no space.
@@ -49,13 +43,8 @@ pub type Store {
   // Nothing is posted from an area that this host doesn't carry, or queued for a neighbor that
   // isn't known to carry it.
   claim every id in @posted { @carries(id.area) }
-  claim every neighbor, outbox in @outboxes {
-    every message in outbox { is_carrier(@carriers, neighbor, message.id.area) }
-  }
-
-  // The counts that a purge goes by are never out of date.
-  claim every id: MessageId {
-    id.area is none or @queue_counts.of(id) == times_queued(@outboxes, id)
+  claim every neighbor: HostId {
+    every message in @outboxes.of(neighbor) { is_carrier(@carriers, neighbor, message.id.area) }
   }
 
   // However much has been pruned, an area's archive has all of its posts that haven't been purged,
@@ -70,8 +59,8 @@ pub type Store {
   }
 
   // Nothing that's queued has been purged.
-  claim every _, outbox in @outboxes {
-    every message in outbox { not @purged.has(message.id) }
+  claim every neighbor: HostId {
+    every message in @outboxes.of(neighbor) { not @purged.has(message.id) }
   }
 
 pub spec fn count_in(ids: [MessageId], area: AreaId) -> Int { ids.count(id => id.area == area) }
@@ -84,8 +73,8 @@ pub fn Store.new(
   carriers: [(HostId, AreaId)] = [],
 ) -> Store {
   claim result.owner == owner and result.record_limit == record_limit and result.posted.is_empty()
-  claim every host: HostId { result.outboxes.has(host) == neighbors.has(host) }
-  claim every _, outbox in result.outboxes { outbox.is_empty() }
+  claim every host: HostId { result.outboxes.has_neighbor(host) == neighbors.has(host) }
+  claim every host: HostId { result.outboxes.of(host).is_empty() }
   claim every area: AreaId { result.areas.has(area) == areas.has(area) }
   claim every pair: (HostId, AreaId) { result.carriers.has(pair) == carriers.has(pair) }
 
@@ -94,7 +83,7 @@ pub fn Store.new(
     record_limit,
     areas: Set.of(areas),
     carriers: Set.of(carriers),
-    outboxes: Map.of(neighbors, neighbor => (neighbor, List<Message>())),
+    outboxes: Outboxes(neighbors),
   }
 }
 
@@ -103,65 +92,6 @@ pub fn Store.last_number(self, area: AreaId?) -> Int { @last_numbers.get(area) e
 // Every host carries the plain messages.
 pub fn Store.carries(self, area: AreaId?) -> Bool {
   if area is some(named) { @areas.has(named) } else { true }
-}
-
-pub spec fn is_carrier(carriers: Carriers, neighbor: HostId, area: AreaId?) -> Bool {
-  if area is some(named) { carriers.has((neighbor, named)) } else { true }
-}
-
-// The message joins the outbox of each neighbor that's known to carry its area and that it hasn't
-// visited, and nothing else changes.
-pub spec fn is_queued(
-  message: Message,
-  carriers: Carriers,
-  before: Map<HostId, List<Message>>,
-  after: Map<HostId, List<Message>>,
-) -> Bool {
-  (every neighbor, _ in after { before.has(neighbor) }) and every neighbor, outbox in before {
-    after.get(neighbor)
-      == if is_carrier(carriers, neighbor, message.id.area) and not message.path.has(neighbor) {
-        outbox + [message]
-      } else {
-        outbox
-      }
-  }
-}
-
-spec fn times_in(messages: [Message], id: MessageId) -> Int {
-  messages.count(message => message.id == id)
-}
-
-spec fn times_queued(outboxes: Map<HostId, List<Message>>, id: MessageId) -> Int {
-  // A map and a list each hold at most 2^56 items, so a count fits in an i128 with room to spare.
-  claim 0 <= result <= 1 << 112 by {
-    sum_bounds(outboxes.values(), outbox => times_in(outbox, id), 0, 1 << 56)
-  }
-
-  outboxes.values().sum(outbox => times_in(outbox, id))
-}
-
-// Returns how many outboxes the message joined.
-fn queue(edit outboxes: Map<HostId, List<Message>>, message: Message, carriers: Carriers) -> Int {
-  claim is_queued(message, carriers, old outboxes, outboxes)
-  claim every id: MessageId {
-    times_queued(outboxes, id)
-      == times_queued(old outboxes, id) + if id == message.id { result } else { 0 }
-  }
-
-  var count = 0
-  for neighbor, edit outbox in outboxes {
-    invariant every id: MessageId {
-      times_queued(outboxes, id)
-        == times_queued(old outboxes, id) + if id == message.id { count } else { 0 }
-    }
-
-    if message.id.area is some(area) and not carriers.has((neighbor, area)) { continue }
-    if message.path.has(neighbor) { continue }
-    outbox.push(message)
-    count += 1
-  }
-
-  count
 }
 
 pub spec fn Store.archived(self, area: AreaId) -> [Message] { posts_in(@archives, area) }
@@ -266,14 +196,14 @@ pub fn Store.write(edit self, text: Str, area: AreaId? = none) -> Message {
   claim result.id.origin == @owner and result.id.area == area and not (old @posted).has(result.id)
   claim result.text == text and result.path == [@owner]
   claim @posted == old @posted + [result.id]
-  claim is_queued(result, @carriers, old @outboxes, @outboxes)
+  claim @outboxes.has_queued(result, @carriers, old @outboxes)
   claim @has_archived(result, old self)
 
   id = MessageId { origin: @owner, area, number: @last_number(area) + 1 }
   @last_numbers[area] = id.number
   message = Message { id, text: Frozen.of(copy text), path: Frozen.of([@owner]) }
   @seen.add(id, @record_limit)
-  @queue_counts.add(id, queue(edit @outboxes, message, @carriers))
+  @outboxes.queue(message, @carriers)
   archive(edit @archives, message)
   prove every each: AreaId {
     is_archive(posts_in(@archives, each), each, @posted + [id], @purged)
@@ -297,7 +227,7 @@ pub fn Store.accept(edit self, message: Message) -> Message? {
       and post.text == message.text
       and post.path == message.path + [@owner]
       and @posted == old @posted + [message.id]
-      and is_queued(post, @carriers, old @outboxes, @outboxes)
+      and @outboxes.has_queued(post, @carriers, old @outboxes)
       and @has_archived(post, old self)
   } else {
     identical(self, old self)
@@ -312,7 +242,7 @@ pub fn Store.accept(edit self, message: Message) -> Message? {
   path.push(@owner)
   post = Message { ..message, path: Frozen.of(path) }
   @seen.add(post.id, @record_limit)
-  @queue_counts.add(post.id, queue(edit @outboxes, post, @carriers))
+  @outboxes.queue(post, @carriers)
   archive(edit @archives, post)
   prove every area: AreaId {
     is_archive(posts_in(@archives, area), area, @posted + [post.id], @purged)
@@ -335,43 +265,13 @@ pub fn Store.summary(self) -> Seen {
   @seen
 }
 
-fn uncount_confirmed(edit counts: Counts, outbox: [Message], summary: Seen) {
-  proved require every id: MessageId { id.area is none or 0 <= counts.of(id) <= 1 << 112 }
-  claim every id: MessageId {
-    id.area is none
-      or counts.of(id)
-        == (old counts).of(id) - if summary.has(id) { times_in(outbox, id) } else { 0 }
-  }
-
-  for index, message in outbox {
-    invariant every id: MessageId {
-      id.area is none
-        or counts.of(id)
-          == (old counts).of(id) - if summary.has(id) { times_in(outbox[..index], id) } else { 0 }
-    }
-
-    if message.id.area is not none and summary.has(message.id) { counts.add(message.id, -1) }
-  }
-}
-
 // Lets go of the messages that a neighbor's summary says it has. An old summary is harmless,
 // because a host never forgets an ID.
 pub fn Store.confirm(edit self, neighbor: HostId, summary: Seen) {
-  claim every host, outbox in old @outboxes {
-    @outboxes.get(host)
-      == if host == neighbor {
-        outbox.filter(message => not summary.has(message.id))
-      } else {
-        outbox
-      }
-  }
+  claim @outboxes.has_released(neighbor, summary, old @outboxes)
+  claim identical(self, Store { ..old self, outboxes: @outboxes })
 
-  claim every host, _ in @outboxes { (old @outboxes).has(host) }
-  claim identical(self, Store { ..old self, outboxes: @outboxes, queue_counts: @queue_counts })
-
-  edit outbox = @outboxes.get(neighbor) else panic("calls are only made between neighbors")
-  uncount_confirmed(edit @queue_counts, outbox, summary)
-  outbox.retain(message => not summary.has(message.id))
+  @outboxes.release(neighbor, summary)
 }
 
 pub fn Store.join(edit self, area: AreaId) {
@@ -426,45 +326,18 @@ fn Store.posts_lacking(self, area: AreaId, neighbor: HostId, summary: Seen) -> L
   posts.filter(post => not summary.has(post.id) and not post.path.has(neighbor))
 }
 
-fn count_queued(edit counts: Counts, posts: [Message]) {
-  proved require every id: MessageId { id.area is none or 0 <= counts.of(id) <= 1 << 112 }
-  claim every id: MessageId {
-    id.area is none or counts.of(id) == (old counts).of(id) + times_in(posts, id)
-  }
-
-  for index, post in posts {
-    invariant every id: MessageId {
-      id.area is none or counts.of(id) == (old counts).of(id) + times_in(posts[..index], id)
-    }
-
-    counts.add(post.id, 1)
-  }
-}
-
 // Takes note of the areas that a neighbor's hello names, and queues the old posts that it's owed.
 pub fn Store.learn(edit self, neighbor: HostId, areas: [AreaId], summary: Seen) {
-  claim every host, outbox in old @outboxes {
-    @outboxes.get(host)
-      == if host == neighbor { outbox + (old self).owed(neighbor, areas, summary) } else { outbox }
-  }
-
-  claim every host, _ in @outboxes { (old @outboxes).has(host) }
+  claim @outboxes.has_appended(neighbor, (old self).owed(neighbor, areas, summary), old @outboxes)
   claim every host: HostId, area: AreaId {
     @carriers.has((host, area))
       == ((old @carriers).has((host, area)) or (host == neighbor and areas.has(area)))
   }
 
-  claim identical(self, Store {
-    ..old self,
-    outboxes: @outboxes,
-    queue_counts: @queue_counts,
-    carriers: @carriers,
-  })
+  claim identical(self, Store { ..old self, outboxes: @outboxes, carriers: @carriers })
 
   backlog = @backlog(neighbor, areas, summary)
-  edit outbox = @outboxes.get(neighbor) else panic("calls are only made between neighbors")
-  count_queued(edit @queue_counts, backlog)
-  outbox.append(backlog)
+  @outboxes.append(neighbor, backlog)
   for area in areas { @carriers.add((neighbor, area)) }
 }
 
@@ -475,15 +348,11 @@ pub fn Store.prune(edit self) {
   @seen.prune()
 }
 
-spec fn is_unqueued(id: MessageId, outboxes: Map<HostId, List<Message>>) -> Bool {
-  every _, outbox in outboxes { not outbox.any(message => message.id == id) }
-}
-
 // Whether this host has finished passing a post on. `joiners` are the neighbors that have joined
 // the area or are going to. Nothing is queued for one until its hello says that it has, so until
 // then the posts that it will be owed aren't finished either.
 pub spec fn Store.is_finished(self, post: Message, area: AreaId, joiners: [HostId]) -> Bool {
-  is_unqueued(post.id, @outboxes)
+  not @outboxes.holds(post.id)
     and every joiner in joiners { @carriers.has((joiner, area)) or post.path.has(joiner) }
 }
 
@@ -506,16 +375,12 @@ fn Store.finished(self, area: AreaId, joiners: [HostId]) -> Set<MessageId> {
   posts = @archives.get(area) else return Set()
   unheard = joiners.filter(joiner => not @carriers.has((joiner, area)))
   var ids = Set<MessageId>()
-  prove every id: MessageId {
-    (times_queued(@outboxes, id) == 0) == is_unqueued(id, @outboxes)
-  }
-
   for index, post in posts {
     invariant every id: MessageId {
       ids.has(id) == posts[..index].any(each => each.id == id and @is_finished(each, area, joiners))
     }
 
-    if unheard.all(joiner => post.path.has(joiner)) and @queue_counts.of(post.id) == 0 {
+    if unheard.all(joiner => post.path.has(joiner)) and not @outboxes.is_waiting(post.id) {
       ids.add(post.id)
     }
   }
@@ -581,5 +446,4 @@ pub fn Store.kept_count(self, area: AreaId) -> Size {
   @archives.get(area)?.size else 0
 }
 
-// Counts a message once for each neighbor that it's waiting for.
-pub fn Store.queued_count(self) -> Int { @outboxes.map((_, outbox) => outbox.size).sum() }
+pub fn Store.queued_count(self) -> Int { @outboxes.message_count() }

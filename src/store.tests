@@ -51,7 +51,7 @@ test "a message is accepted after later ones, and after pruning" {
 test "a message is queued only for neighbors that it hasn't visited" {
   var origin = new_attic(), store = new_barn()
   post = store.accept(origin.write("hello")) else panic("it's new")
-  expect store.outboxes[attic] == [] and store.outboxes[cellar] == [post]
+  expect store.outboxes.of(attic) == [] and store.outboxes.of(cellar) == [post]
 }
 
 test "an area's message is queued only for neighbors that are known to carry it" {
@@ -59,7 +59,7 @@ test "an area's message is queued only for neighbors that are known to carry it"
   _ = store.accept(origin.write("e4", chess))
   reply = store.write("e5", chess)
   offer = store.accept(origin.write("For sale", modems)) else panic("it's new")
-  expect store.outboxes[attic] == [reply] and store.outboxes[cellar] == [offer]
+  expect store.outboxes.of(attic) == [reply] and store.outboxes.of(cellar) == [offer]
 }
 
 test "a message stays queued until that neighbor's summary has it" {
@@ -71,7 +71,7 @@ test "a message stays queued until that neighbor's summary has it" {
 
   store.confirm(attic, neighbor.summary())
   store.confirm(attic, old_summary)
-  expect store.outboxes[attic] == [first] and store.outboxes[cellar] == [first, second]
+  expect store.outboxes.of(attic) == [first] and store.outboxes.of(cellar) == [first, second]
   expect store.queued_count() == 3
 }
 
@@ -88,14 +88,14 @@ test "on learning of a join, a host queues the old posts that the neighbor may l
   _ = store.accept(neighbor.write("It wrote this one since", chess))
   news = store.write("News")
   store.prune()
-  expect store.outboxes[cellar] == [news]
+  expect store.outboxes.of(cellar) == [news]
 
   // A second hello changes nothing, and nor does an old one that names no area.
   hellos: List<List<AreaId>> = [[chess, modems], [chess, modems], [], [chess]]
   for areas in hellos {
     store.learn(cellar, areas, summary)
-    expect store.outboxes[cellar] == [news, second, reply, late, offer]
-    expect store.outboxes[attic] == [news]
+    expect store.outboxes.of(cellar) == [news, second, reply, late, offer]
+    expect store.outboxes.of(attic) == [news]
   }
 }
 
@@ -104,7 +104,7 @@ test "a host remembers a neighbor's join of an area that it only joins later" {
   store.learn(cellar, [chess], Seen())
   store.join(chess)
   move = store.write("e4", chess)
-  expect store.outboxes[cellar] == [move] and store.outboxes[attic] == []
+  expect store.outboxes.of(cellar) == [move] and store.outboxes.of(attic) == []
 }
 
 test "a purge keeps a message until every neighbor that it's queued for has it" {
@@ -146,7 +146,7 @@ test "a purge keeps what a joiner will be owed, until the joiner has it" {
 
   store.learn(attic, [chess], joiner.summary())
   store.purge(chess, [attic])
-  expect store.archives[chess] == [move] and store.outboxes[attic] == [move]
+  expect store.archives[chess] == [move] and store.outboxes.of(attic) == [move]
 
   _ = joiner.accept(move)
   store.confirm(attic, joiner.summary())
