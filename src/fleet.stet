@@ -104,7 +104,7 @@ pub spec fn Fleet.outbox(self, host: HostId, neighbor: HostId) -> [Message] {
 }
 
 pub spec fn Fleet.archived(self, host: HostId, area: AreaId) -> [Message] {
-  if @has(host) { @machines[Int(host)].store().archived(area) } else { [] }
+  if @has(host) { @machines[Int(host)].store().history.archived(area) } else { [] }
 }
 
 // Every host carries the plain messages, and its neighbors know that.
@@ -121,11 +121,11 @@ pub spec fn Fleet.knows_carrier(self, host: HostId, neighbor: HostId, area: Area
 }
 
 pub spec fn Fleet.has_posted(self, host: HostId, id: MessageId) -> Bool {
-  @has(host) and @machines[Int(host)].store().posted.has(id)
+  @has(host) and @machines[Int(host)].store().history.posted.has(id)
 }
 
 spec fn Fleet.has_purged(self, host: HostId, id: MessageId) -> Bool {
-  @has(host) and @machines[Int(host)].store().purged.has(id)
+  @has(host) and @machines[Int(host)].store().history.purged.has(id)
 }
 
 spec fn Fleet.may_join(self, host: HostId, area: AreaId) -> Bool { @joins.has((host, area)) }

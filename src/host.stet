@@ -69,14 +69,15 @@ pub fn Host.handle(edit self, input: Input) -> Output {
 
   // A message is posted only if it never has been, and the store's history misses no post.
   claim if result.posted is some(post) {
-    not (old @store.posted).has(post.id) and @store.posted == old @store.posted + [post.id]
+    not (old @store.history.posted).has(post.id)
+      and @store.history.posted == old @store.history.posted + [post.id]
   } else {
-    @store.posted == old @store.posted
+    @store.history.posted == old @store.history.posted
   }
 
   // Any new message from elsewhere is posted, whether or not it comes during a call.
   claim if input is :receive(_, :message(message)) {
-    if message.id.origin != @store.owner and not (old @store.posted).has(message.id) {
+    if message.id.origin != @store.owner and not (old @store.history.posted).has(message.id) {
       result.posted is some(post) and post.id == message.id and post.text == message.text
     }
   }
@@ -112,13 +113,15 @@ pub fn Host.handle(edit self, input: Input) -> Output {
   }
 
   // An area's posts are kept, just as they were posted, until a purge finds them finished.
-  claim input is :purge(_, _) or @store.purged == old @store.purged
+  claim input is :purge(_, _) or @store.history.purged == old @store.history.purged
   claim if result.posted is some(post) {
-    @store.has_archived(post, old @store)
+    @store.history.has_added(post, old @store.history)
   } else if input is :purge(area, joiners) {
     @store.has_purged(area, joiners, old @store)
   } else {
-    every area: AreaId { @store.archived(area) == (old @store).archived(area) }
+    every area: AreaId {
+      @store.history.archived(area) == (old @store.history).archived(area)
+    }
   }
 
   // A host takes up an area only by joining it, and learns of a neighbor's only from that
@@ -197,7 +200,7 @@ pub fn Host.handle(edit self, input: Input) -> Output {
   // that neighbor is on its path.
   claim if input is :receive(from, :hello(summary, areas)) {
     every area in areas {
-      (old @store.carriers).has((from, area)) or every post in (old @store).archived(area) {
+      (old @store.carriers).has((from, area)) or every post in (old @store.history).archived(area) {
         summary.has(post.id) or post.path.has(from) or @store.outboxes.of(from).has(post)
       }
     }
@@ -218,7 +221,7 @@ pub fn Host.handle(edit self, input: Input) -> Output {
   // A host says that it has just what it has posted.
   claim every packet in result.packets {
     if packet is :hello(summary, _) | :receipt(summary) {
-      every id: MessageId { summary.has(id) == @store.posted.has(id) }
+      every id: MessageId { summary.has(id) == @store.history.posted.has(id) }
     }
   }
 

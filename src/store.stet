@@ -1,6 +1,7 @@
 // Everything that a host keeps on its disk. Each call that edits a Store is one save, which a crash
 // leaves whole or undone. So a message can't be posted without being recorded and queued, and a
 // number can't be used without being counted.
+import ./history { History }
 import ./message { AreaId, HostId, Message, MessageId, Number }
 import ./outboxes { Carriers, Outboxes, is_carrier }
 import ./seen { Seen }
@@ -15,26 +16,18 @@ pub type Store {
   last_numbers: Map<AreaId?, Number> = Map(),
   pub readonly seen: Seen = Seen.new(),
   pub readonly outboxes: Outboxes,
-  // Each area's posts that haven't been purged, oldest first, for neighbors that join later.
-  archives: Map<AreaId, List<Message>> = Map(),
-  // Every ID that this host has ever posted. It exists only in proofs, so it takes no space.
-  pub readonly posted: ProofOnly<List<MessageId>> = proof_only([]),
-  // Those of them that it has purged, also only in proofs.
-  pub readonly purged: ProofOnly<List<MessageId>> = proof_only([]),
+  pub readonly history: History = History.new(),
 }
-  // No message is posted twice.
-  claim every id in @posted { @posted.count_of(id) == 1 }
-
   // However much has been pruned, the host knows exactly what it has posted.
-  claim every id: MessageId { @seen.has(id) == @posted.has(id) }
+  claim every id: MessageId { @seen.has(id) == @history.posted.has(id) }
 
   // The numbers after the last one are all unused.
   claim every area: AreaId? { @last_number(area) >= 0 }
-  claim every id in @posted { id.origin != @owner or id.number <= @last_number(id.area) }
+  claim every id in @history.posted { id.origin != @owner or id.number <= @last_number(id.area) }
 
   // No number is skipped, since other hosts would wait for it forever, and never prune past it.
   claim every id: MessageId {
-    if id.origin == @owner and id.number <= @last_number(id.area) { @posted.has(id) }
+    if id.origin == @owner and id.number <= @last_number(id.area) { @history.posted.has(id) }
   }
 
   // Records don't pile up.
@@ -42,28 +35,15 @@ pub type Store {
 
   // Nothing is posted from an area that this host doesn't carry, or queued for a neighbor that
   // isn't known to carry it.
-  claim every id in @posted { @carries(id.area) }
+  claim every id in @history.posted { @carries(id.area) }
   claim every neighbor: HostId {
     every message in @outboxes.of(neighbor) { is_carrier(@carriers, neighbor, message.id.area) }
   }
 
-  // However much has been pruned, an area's archive has all of its posts that haven't been purged,
-  // in the order of posting.
-  claim every area: AreaId { is_archive(@archived(area), area, @posted, @purged) }
-  claim every area: AreaId { are_distinct(@archived(area)) }
-
-  // What has been purged from an area, and what's kept, add up to what has been posted there.
-  claim every id in @purged { @posted.has(id) }
-  claim every area: AreaId {
-    count_in(@purged, area) + @archived(area).size == count_in(@posted, area)
-  }
-
   // Nothing that's queued has been purged.
   claim every neighbor: HostId {
-    every message in @outboxes.of(neighbor) { not @purged.has(message.id) }
+    every message in @outboxes.of(neighbor) { not @history.purged.has(message.id) }
   }
-
-pub spec fn count_in(ids: [MessageId], area: AreaId) -> Int { ids.count(id => id.area == area) }
 
 pub fn Store.new(
   owner: HostId,
@@ -72,7 +52,8 @@ pub fn Store.new(
   areas: [AreaId] = [],
   carriers: [(HostId, AreaId)] = [],
 ) -> Store {
-  claim result.owner == owner and result.record_limit == record_limit and result.posted.is_empty()
+  claim result.owner == owner and result.record_limit == record_limit
+  claim result.history.posted.is_empty()
   claim every host: HostId { result.outboxes.has_neighbor(host) == neighbors.has(host) }
   claim every host: HostId { result.outboxes.of(host).is_empty() }
   claim every area: AreaId { result.areas.has(area) == areas.has(area) }
@@ -94,125 +75,50 @@ pub fn Store.carries(self, area: AreaId?) -> Bool {
   if area is some(named) { @areas.has(named) } else { true }
 }
 
-pub spec fn Store.archived(self, area: AreaId) -> [Message] { posts_in(@archives, area) }
+// How many of an area's messages this host still stores.
+pub fn Store.kept_count(self, area: AreaId) -> Size { @history.archived(area).size }
 
-spec fn posts_in(archives: Map<AreaId, List<Message>>, area: AreaId) -> [Message] {
-  if archives.get(area) is some(posts) { posts } else { [] }
+pub fn Store.queued_count(self) -> Int { @outboxes.message_count() }
+
+// What this host tells its neighbors that it has.
+pub fn Store.summary(self) -> Seen {
+  claim every id: MessageId { result.has(id) == @history.posted.has(id) }
+
+  // Every call makes four of these, and late packets hold on to them, so none takes new memory.
+  claim never allocates
+
+  @seen
 }
 
-spec fn is_archive(
-  posts: [Message],
-  area: AreaId,
-  posted: [MessageId],
-  purged: [MessageId],
-) -> Bool {
-  opaque
-
-  claim if result {
-    (every post in posts {
-      post.id.area == area and posted.has(post.id) and not purged.has(post.id)
-    })
-      and every id in posted {
-        id.area != area or purged.has(id) or posts.any(post => post.id == id)
-      }
-  }
-
-  posts.map(post => post.id) == posted.filter(id => id.area == area and not purged.has(id))
+pub spec fn Store.has_added(self, post: Message, before: Store) -> Bool {
+  @history.has_added(post, before.history)
+    and @outboxes.has_queued(post, @carriers, before.outboxes)
 }
 
-spec fn are_distinct(posts: [Message]) -> Bool {
-  every a in posts {
-    every b in posts { a.id != b.id or a == b }
-  }
-}
+// Records, queues and archives a new message, which is all that it takes to post one.
+fn Store.add(edit self, post: Message) {
+  proved require @carries(post.id.area) and not @history.posted.has(post.id)
+  proved require post.id.origin != @owner or post.id.number == @last_number(post.id.area) + 1
+  claim @has_added(post, old self)
 
-proof fn archive_keeps_up(
-  posts: [Message],
-  area: AreaId,
-  posted: [MessageId],
-  purged: [MessageId],
-  post: Message,
-) {
-  require is_archive(posts, area, posted, purged) and not purged.has(post.id)
-  claim is_archive(
-    if post.id.area == area { posts + [post] } else { posts },
-    area,
-    posted + [post.id],
-    purged,
-  )
-
-  filter_join(posted, [post.id], id => id.area == area and not purged.has(id))
-  map_join(posts, [post], each => each.id)
-}
-
-proof fn archive_shrinks(
-  posts: [Message],
-  area: AreaId,
-  posted: [MessageId],
-  purged: [MessageId],
-  gone: [MessageId],
-) {
-  require is_archive(posts, area, posted, purged)
-  claim is_archive(posts.filter(post => not gone.has(post.id)), area, posted, purged + gone)
-
-  ids_of_rest(posts, gone)
-  rest_of_rest(posted, area, purged, gone)
-}
-
-proof fn ids_of_rest(posts: [Message], gone: [MessageId]) {
-  claim posts.filter(post => not gone.has(post.id)).map(post => post.id)
-    == posts.map(post => post.id).filter(id => not gone.has(id))
-}
-
-proof fn rest_of_rest(posted: [MessageId], area: AreaId, purged: [MessageId], gone: [MessageId]) {
-  claim posted.filter(id => id.area == area and not purged.has(id)).filter(id => not gone.has(id))
-    == posted.filter(id => id.area == area and not (purged + gone).has(id))
-}
-
-// The post joins its own area's archive, and no other.
-pub spec fn Store.has_archived(self, post: Message, before: Store) -> Bool {
-  every area: AreaId {
-    @archived(area)
-      == if post.id.area == area { before.archived(area) + [post] } else { before.archived(area) }
-  }
-}
-
-fn archive(edit archives: Map<AreaId, List<Message>>, post: Message) {
-  claim every area: AreaId {
-    posts_in(archives, area)
-      == if post.id.area == area {
-        posts_in(old archives, area) + [post]
-      } else {
-        posts_in(old archives, area)
-      }
-  }
-
-  if post.id.area is some(area) { archives.get_or_insert(area, []).push(post) }
+  if post.id.origin == @owner { @last_numbers[post.id.area] = post.id.number }
+  @seen.add(post.id, @record_limit)
+  @outboxes.queue(post, @carriers)
+  @history.add(post)
 }
 
 // Posts a message that begins here, under a new ID.
 pub fn Store.write(edit self, text: Str, area: AreaId? = none) -> Message {
   require @carries(area)
-  claim result.id.origin == @owner and result.id.area == area and not (old @posted).has(result.id)
+  claim result.id.origin == @owner and result.id.area == area
+  claim not (old @history.posted).has(result.id)
   claim result.text == text and result.path == [@owner]
-  claim @posted == old @posted + [result.id]
-  claim @outboxes.has_queued(result, @carriers, old @outboxes)
-  claim @has_archived(result, old self)
+  claim @has_added(result, old self)
 
   id = MessageId { origin: @owner, area, number: @last_number(area) + 1 }
-  @last_numbers[area] = id.number
-  message = Message { id, text: Frozen.of(copy text), path: Frozen.of([@owner]) }
-  @seen.add(id, @record_limit)
-  @outboxes.queue(message, @carriers)
-  archive(edit @archives, message)
-  prove every each: AreaId {
-    is_archive(posts_in(@archives, each), each, @posted + [id], @purged)
-  } by {
-    archive_keeps_up(posts_in(old @archives, each), each, @posted, @purged, message)
-  }
-
-  @posted = proof_only(@posted + [id])
-  message
+  post = Message { id, text: Frozen.of(copy text), path: Frozen.of([@owner]) }
+  @add(post)
+  post
 }
 
 // Posts a message from another host, and returns it with this host added to its path. Returns none
@@ -221,14 +127,12 @@ pub fn Store.accept(edit self, message: Message) -> Message? {
   proved require @carries(message.id.area)
 
   // It makes no difference how late the message is, or what has come before it.
-  claim (result is none) == (message.id.origin == @owner or (old @posted).has(message.id))
+  claim (result is none) == (message.id.origin == @owner or (old @history.posted).has(message.id))
   claim if result is some(post) {
     post.id == message.id
       and post.text == message.text
       and post.path == message.path + [@owner]
-      and @posted == old @posted + [message.id]
-      and @outboxes.has_queued(post, @carriers, old @outboxes)
-      and @has_archived(post, old self)
+      and @has_added(post, old self)
   } else {
     identical(self, old self)
   }
@@ -241,28 +145,8 @@ pub fn Store.accept(edit self, message: Message) -> Message? {
   path.extend(message.path.value)
   path.push(@owner)
   post = Message { ..message, path: Frozen.of(path) }
-  @seen.add(post.id, @record_limit)
-  @outboxes.queue(post, @carriers)
-  archive(edit @archives, post)
-  prove every area: AreaId {
-    is_archive(posts_in(@archives, area), area, @posted + [post.id], @purged)
-  } by {
-    // The post is new, so it can't be one that was purged.
-    archive_keeps_up(posts_in(old @archives, area), area, @posted, @purged, post)
-  }
-
-  @posted = proof_only(@posted + [post.id])
+  @add(post)
   post
-}
-
-// What this host tells its neighbors that it has.
-pub fn Store.summary(self) -> Seen {
-  claim every id: MessageId { result.has(id) == @posted.has(id) }
-
-  // Every call makes four of these, and late packets hold on to them, so none takes new memory.
-  claim never allocates
-
-  @seen
 }
 
 // Lets go of the messages that a neighbor's summary says it has. An old summary is harmless,
@@ -272,6 +156,13 @@ pub fn Store.confirm(edit self, neighbor: HostId, summary: Seen) {
   claim identical(self, Store { ..old self, outboxes: @outboxes })
 
   @outboxes.release(neighbor, summary)
+}
+
+pub fn Store.prune(edit self) {
+  claim identical(self, Store { ..old self, seen: @seen })
+  claim @seen.is_within(0)
+
+  @seen.prune()
 }
 
 pub fn Store.join(edit self, area: AreaId) {
@@ -292,12 +183,12 @@ pub spec fn Store.owed(self, neighbor: HostId, areas: [AreaId], summary: Seen) -
   claim every post in result {
     post.id.area is some(area)
       and areas.has(area)
-      and @archived(area).has(post)
+      and @history.archived(area).has(post)
       and not summary.has(post.id)
   }
 
   claim every area in areas {
-    @carriers.has((neighbor, area)) or every post in @archived(area) {
+    @carriers.has((neighbor, area)) or every post in @history.archived(area) {
       summary.has(post.id) or post.path.has(neighbor) or result.has(post)
     }
   }
@@ -305,7 +196,7 @@ pub spec fn Store.owed(self, neighbor: HostId, areas: [AreaId], summary: Seen) -
   areas
     .filter(area => not @carriers.has((neighbor, area)))
     .flat_map(
-      area => @archived(area)
+      area => @history.archived(area)
         .filter(post => not summary.has(post.id) and not post.path.has(neighbor))
     )
 }
@@ -319,11 +210,10 @@ fn Store.backlog(self, neighbor: HostId, areas: [AreaId], summary: Seen) -> List
 }
 
 fn Store.posts_lacking(self, area: AreaId, neighbor: HostId, summary: Seen) -> List<Message> {
-  claim result
-    == @archived(area).filter(post => not summary.has(post.id) and not post.path.has(neighbor))
+  claim result == @history.archived(area)
+    .filter(post => not summary.has(post.id) and not post.path.has(neighbor))
 
-  posts = @archives.get(area) else return []
-  posts.filter(post => not summary.has(post.id) and not post.path.has(neighbor))
+  @history.archived(area).filter(post => not summary.has(post.id) and not post.path.has(neighbor))
 }
 
 // Takes note of the areas that a neighbor's hello names, and queues the old posts that it's owed.
@@ -341,13 +231,6 @@ pub fn Store.learn(edit self, neighbor: HostId, areas: [AreaId], summary: Seen) 
   for area in areas { @carriers.add((neighbor, area)) }
 }
 
-pub fn Store.prune(edit self) {
-  claim identical(self, Store { ..old self, seen: @seen })
-  claim @seen.is_within(0)
-
-  @seen.prune()
-}
-
 // Whether this host has finished passing a post on. `joiners` are the neighbors that have joined
 // the area or are going to. Nothing is queued for one until its hello says that it has, so until
 // then the posts that it will be owed aren't finished either.
@@ -356,23 +239,27 @@ pub spec fn Store.is_finished(self, post: Message, area: AreaId, joiners: [HostI
     and every joiner in joiners { @carriers.has((joiner, area)) or post.path.has(joiner) }
 }
 
-// The area's finished posts leave its archive, and no others do.
+// The area's finished posts have left its archive, and no others have.
 pub spec fn Store.has_purged(self, area: AreaId, joiners: [HostId], before: Store) -> Bool {
-  @archived(area)
-      == before.archived(area).filter(post => not before.is_finished(post, area, joiners))
-    and (every other: AreaId { other == area or @archived(other) == before.archived(other) })
+  posts = before.history.archived(area)
+  @history.posted == before.history.posted
+    and @history.archived(area) == posts.filter(post => not before.is_finished(post, area, joiners))
+    and (every other: AreaId {
+      other == area or @history.archived(other) == before.history.archived(other)
+    })
     and every id: MessageId {
-      @purged.has(id)
-        == (before.purged.has(id)
-          or before.archived(area)
-            .any(post => post.id == id and before.is_finished(post, area, joiners)))
+      @history.purged.has(id)
+        == (before.history.purged.has(id)
+          or posts.any(post => post.id == id and before.is_finished(post, area, joiners)))
     }
 }
 
 fn Store.finished(self, area: AreaId, joiners: [HostId]) -> Set<MessageId> {
-  claim every post in @archived(area) { result.has(post.id) == @is_finished(post, area, joiners) }
+  claim every post in @history.archived(area) {
+    result.has(post.id) == @is_finished(post, area, joiners)
+  }
 
-  posts = @archives.get(area) else return Set()
+  posts = @history.archived(area)
   unheard = joiners.filter(joiner => not @carriers.has((joiner, area)))
   var ids = Set<MessageId>()
   for index, post in posts {
@@ -390,60 +277,7 @@ fn Store.finished(self, area: AreaId, joiners: [HostId]) -> Set<MessageId> {
 
 pub fn Store.purge(edit self, area: AreaId, joiners: [HostId]) {
   claim @has_purged(area, joiners, old self)
-  claim identical(self, Store { ..old self, archives: @archives, purged: @purged })
+  claim identical(self, Store { ..old self, history: @history })
 
-  finished = @finished(area, joiners)
-  spec gone = @archived(area).filter(post => finished.has(post.id)).map(post => post.id)
-  prove every id: MessageId {
-    gone.has(id) == (finished.has(id) and @archived(area).any(post => post.id == id))
-  }
-
-  prove every id in gone { id.area == area }
-  prove @archived(area).filter(post => not finished.has(post.id))
-    == @archived(area).filter(post => not gone.has(post.id))
-  prove @archived(area).filter(post => not finished.has(post.id))
-    == @archived(area).filter(post => not @is_finished(post, area, joiners))
-  prove every each: AreaId {
-    each == area or every post in @archived(each) { not gone.has(post.id) }
-  }
-
-  if edit @archives.get(area) is some(posts) { posts.retain(post => not finished.has(post.id)) }
-  prove every each: AreaId {
-    posts_in(@archives, each) == posts_in(old @archives, each).filter(post => not gone.has(post.id))
-  } by {
-    cases each == area
-  }
-
-  prove every each: AreaId {
-    is_archive(posts_in(@archives, each), each, @posted, @purged + gone)
-  } by {
-    archive_shrinks(posts_in(old @archives, each), each, @posted, @purged, gone)
-  }
-
-  prove every each: AreaId {
-    count_in(@purged + gone, each) + posts_in(@archives, each).size == count_in(@posted, each)
-  } by {
-    count_join(@purged, gone, id => id.area == each)
-    prove count_in(gone, each) == if each == area { gone.size } else { 0 }
-    prove gone.size + posts_in(@archives, area).size == posts_in(old @archives, area).size by {
-      permutation_partition(
-        posts_in(old @archives, area),
-        post => finished.has(post.id),
-        post => not finished.has(post.id),
-      )
-    }
-
-    cases each == area
-  }
-
-  @purged = proof_only(@purged + gone)
+  @history.purge(area, @finished(area, joiners))
 }
-
-// How many of an area's messages this host still stores.
-pub fn Store.kept_count(self, area: AreaId) -> Size {
-  claim result == @archived(area).size
-
-  @archives.get(area)?.size else 0
-}
-
-pub fn Store.queued_count(self) -> Int { @outboxes.message_count() }

@@ -119,7 +119,7 @@ test "a purge keeps a message until every neighbor that it's queued for has it" 
 
   unsent = store.write("Sold", modems)
   store.purge(modems, [])
-  expect store.archives[modems] == [unsent]
+  expect store.history.archived(modems) == [unsent]
 }
 
 test "a purge touches only its own area's messages, and a copy of one is still refused" {
@@ -142,11 +142,11 @@ test "a purge keeps what a joiner will be owed, until the joiner has it" {
   move = store.write("e4", chess)
   _ = store.accept(joiner.write("It has this one already", chess))
   store.purge(chess, [attic])
-  expect store.archives[chess] == [move] and store.queued_count() == 0
+  expect store.history.archived(chess) == [move] and store.queued_count() == 0
 
   store.learn(attic, [chess], joiner.summary())
   store.purge(chess, [attic])
-  expect store.archives[chess] == [move] and store.outboxes.of(attic) == [move]
+  expect store.history.archived(chess) == [move] and store.outboxes.of(attic) == [move]
 
   _ = joiner.accept(move)
   store.confirm(attic, joiner.summary())
