@@ -4,6 +4,7 @@ import ./clock { Seconds }
 import ./host { Host, Input, Output, Packet }
 import ./message { AreaId, HostId, Message, MessageId }
 import ./outboxes { is_carrier }
+import ./promises
 import ./scenario { Site }
 import ./seen { Seen }
 import ./store { Store }
@@ -312,7 +313,14 @@ pub fn Fleet.give(edit self, id: HostId, input: Input) -> Output {
   }
 
   :up(host) = edit @machines[Int(id)] else panic("a host that's down is given nothing")
+  spec before = host
   output = host.handle(input)
+  proof {
+    promises.sends_only_what_is_owed(before, input, output, host.store)
+    promises.sends_all_that_is_owed(before, input, output, host.store)
+    promises.queues_old_posts(before.store, input, output, host.store)
+  }
+
   if input is :write(draft) and output.posted is some(post) {
     @written = proof_only(@written + [(post.id, draft.text)])
   }
