@@ -1,5 +1,7 @@
 // The machines that all of the hosts run on. Only this module can give a host an input, or crash or
-// restart it.
+// restart it. The words that its claims use are defined in src/fleet_terms.stet.
+part fleet_terms, proofs/fleet
+
 import ./clock { Seconds }
 import ./host { Host, Input, Output, Packet }
 import ./message { AreaId, HostId, Message, MessageId }
@@ -94,119 +96,6 @@ pub type Fleet {
     every message in @archived(host, area) { @is_genuine(message, host) }
   }
 
-pub spec fn Fleet.has(self, host: HostId) -> Bool { 0 <= Int(host) < @machines.size }
-
-pub spec fn Fleet.is_linked(self, host: HostId, neighbor: HostId) -> Bool {
-  @has(host) and @machines[Int(host)].store().outboxes.has_neighbor(neighbor)
-}
-
-pub spec fn Fleet.outbox(self, host: HostId, neighbor: HostId) -> [Message] {
-  if @is_linked(host, neighbor) { @machines[Int(host)].store().outboxes.of(neighbor) } else { [] }
-}
-
-pub spec fn Fleet.archived(self, host: HostId, area: AreaId) -> [Message] {
-  if @has(host) { @machines[Int(host)].store().history.archived(area) } else { [] }
-}
-
-// Every host carries the plain messages, and its neighbors know that.
-pub spec fn Fleet.carries(self, host: HostId, area: AreaId?) -> Bool {
-  if area is some(named) {
-    @has(host) and @machines[Int(host)].store().areas.has(named)
-  } else {
-    true
-  }
-}
-
-pub spec fn Fleet.knows_carrier(self, host: HostId, neighbor: HostId, area: AreaId?) -> Bool {
-  @is_linked(host, neighbor) and is_carrier(@machines[Int(host)].store().carriers, neighbor, area)
-}
-
-pub spec fn Fleet.has_posted(self, host: HostId, id: MessageId) -> Bool {
-  @has(host) and @machines[Int(host)].store().history.posted.has(id)
-}
-
-spec fn Fleet.has_purged(self, host: HostId, id: MessageId) -> Bool {
-  @has(host) and @machines[Int(host)].store().history.purged.has(id)
-}
-
-spec fn Fleet.may_join(self, host: HostId, area: AreaId) -> Bool { @joins.has((host, area)) }
-
-spec fn Fleet.will_want(self, host: HostId, id: MessageId) -> Bool {
-  id.area is some(area) and (@carries(host, area) or @may_join(host, area))
-}
-
-// These are just the neighbors of this host that have joined the area or are going to.
-pub spec fn Fleet.are_joiners(self, joiners: [HostId], host: HostId, area: AreaId) -> Bool {
-  every neighbor: HostId {
-    joiners.has(neighbor) == (@is_linked(host, neighbor) and @may_join(neighbor, area))
-  }
-}
-
-// The neighbor has posted this message, or the host has it queued for that neighbor.
-spec fn Fleet.is_provided(self, host: HostId, neighbor: HostId, id: MessageId) -> Bool {
-  @has_posted(neighbor, id) or @outbox(host, neighbor).any(message => message.id == id)
-}
-
-pub spec fn Fleet.awaits_hello(self, host: HostId, peer: HostId) -> Bool {
-  @has(host) and @machines[Int(host)] is :up(running) and running.awaits_hello(peer)
-}
-
-// A user wrote this text under this ID. Its path runs from its origin to the host that holds this
-// copy, with no host twice, and every host on it has posted it.
-pub spec fn Fleet.is_genuine(self, message: Message, holder: HostId) -> Bool {
-  @written.has((message.id, message.text))
-    and message.path.first() == message.id.origin
-    and message.path.last() == holder
-    and (every host in message.path { message.path.count_of(host) == 1 })
-    and every host in message.path { @has_posted(host, message.id) }
-}
-
-pub spec fn Fleet.has_posted_all(self, host: HostId, summary: Seen) -> Bool {
-  every id: MessageId {
-    if summary.has(id) { @has_posted(host, id) }
-  }
-}
-
-// A host only says what's true, and that stays true however long the packet takes to arrive.
-pub spec fn Fleet.is_truthful(self, from: HostId, packet: Packet) -> Bool {
-  match packet {
-    :hello(summary, areas) => {
-      @has_posted_all(from, summary) and every area in areas { @carries(from, area) }
-    }
-    :receipt(summary) => @has_posted_all(from, summary)
-    :message(message) => @is_genuine(message, from)
-    :done => true
-  }
-}
-
-// A packet may go to this host unless it has a message from an area that the host doesn't carry.
-pub spec fn Fleet.is_welcome(self, to: HostId, packet: Packet) -> Bool {
-  if packet is :message(message) { @carries(to, message.id.area) } else { true }
-}
-
-// The hosts and links are the same, and nothing that was written, posted, joined or learned has
-// been forgotten.
-pub spec fn Fleet.follows(self, earlier: Fleet) -> Bool {
-  (every message in earlier.written { @written.has(message) })
-    and (every host: HostId { @has(host) == earlier.has(host) })
-    and (every a: HostId, b: HostId { @is_linked(a, b) == earlier.is_linked(a, b) })
-    and (every host: HostId, area: AreaId {
-      if earlier.carries(host, area) { @carries(host, area) }
-    })
-    and (every a: HostId, b: HostId, area: AreaId {
-      if earlier.knows_carrier(a, b, area) { @knows_carrier(a, b, area) }
-    })
-    and every host: HostId, id: MessageId {
-      if earlier.has_posted(host, id) { @has_posted(host, id) }
-    }
-}
-
-pub spec fn Fleet.differs_only_at(self, id: HostId, earlier: Fleet) -> Bool {
-  @machines.size == earlier.machines.size and every index, machine in @machines {
-    index == Int(id) or identical(machine, earlier.machines[index])
-  }
-}
-
 pub fn Fleet.new(sites: [Site], record_limit: Size, joins: [(HostId, AreaId)] = []) -> Fleet {
   claim every host: HostId { result.has(host) == (0 <= Int(host) < sites.size) }
   claim every host: HostId, neighbor: HostId {
@@ -284,33 +173,9 @@ pub fn Fleet.give(edit self, id: HostId, input: Input) -> Output {
   // Once a message has arrived, the host has posted it, now or earlier. There's no exception.
   claim if input is :receive(_, :message(message)) { @has_posted(id, message.id) }
 
-  // A call opens with a hello, and what one host does leaves the others' calls alone.
-  claim if input is :connect(peer) { @awaits_hello(id, peer) and result.packets is [:hello(_, _)] }
-  claim every other: HostId, peer: HostId {
-    other == id or @awaits_hello(other, peer) == (old self).awaits_hello(other, peer)
-  }
-
-  // A hello names every area that its sender carries, and whoever hears it knows of them from then
-  // on.
-  claim if result.packets is [:hello(_, areas)] {
-    every area: AreaId { areas.has(area) == @carries(id, area) }
-  }
-
-  claim if input is :receive(peer, :hello(_, areas)) {
-    every area in areas { @knows_carrier(id, peer, area) }
-  }
-
-  // The reply to a call's first hello has every message that the peer lacks in the areas that it's
-  // known to carry, however old the hello.
-  claim if input is :receive(peer, :hello(_, _)) and (old self).awaits_hello(id, peer) {
-    every posted: MessageId {
-      if @knows_carrier(id, peer, posted.area)
-          and @has_posted(id, posted)
-          and not @has_posted(peer, posted) {
-        result.packets.any(packet => packet is :message(message) and message.id == posted)
-      }
-    }
-  }
+  // These two are stepping stones, from which src/delivery.stet proves that a good call delivers.
+  claim @has_followed_hellos(id, input, result, old self)
+  claim @has_answered_in_full(id, input, result, old self)
 
   :up(host) = edit @machines[Int(id)] else panic("a host that's down is given nothing")
   spec before = host
@@ -318,89 +183,20 @@ pub fn Fleet.give(edit self, id: HostId, input: Input) -> Output {
   proof {
     promises.sends_only_what_is_owed(before, input, output, host.store)
     promises.sends_all_that_is_owed(before, input, output, host.store)
-    promises.queues_old_posts(before.store, input, output, host.store)
+    messages_stay_genuine(old self, id, input, output, host.store)
+    carriers_stay_true(old self, id, input, output, host.store)
+    neighbors_stay_provided(old self, id, input, output, host.store)
+    purges_cost_nothing(old self, id, input, output, host.store)
   }
 
   if input is :write(draft) and output.posted is some(post) {
     @written = proof_only(@written + [(post.id, draft.text)])
   }
 
-  // So each queued message is genuine: it's either this post, or was queued or archived already.
   prove @follows(old self)
   prove if output.posted is some(post) { @is_genuine(post, id) }
-  prove every holder: HostId, neighbor: HostId {
-    every message in @outbox(holder, neighbor) {
-      (old self).outbox(holder, neighbor).has(message)
-        or (message.id.area is some(area) and (old self).archived(holder, area).has(message))
-        or (holder == id and output.posted == message)
-    }
-  }
-
-  // A neighbor whose join is news has each old post, or else it's now queued.
-  prove if input is :receive(peer, :hello(summary, areas)) {
-    every area in areas {
-      (old self).knows_carrier(id, peer, area) or every post in (old self).archived(id, area) {
-        summary.has(post.id) or post.path.has(peer) or @outbox(id, peer).has(post)
-      }
-    }
-  }
-
-  prove if input is :receive(peer, :hello(_, areas)) {
-    every area in areas {
-      (old self).knows_carrier(id, peer, area)
-        or every post in (old self).archived(id, area) { @is_provided(id, peer, post.id) }
-    }
-  }
-
-  prove every posted: MessageId {
-    if (old self).has_posted(id, posted) and posted.area is some(area) {
-      (old self).has_purged(id, posted)
-        or (old self).archived(id, area).any(post => post.id == posted)
-    }
-  }
-
-  // Any other neighbor is still provided for, with the new post too.
-  prove every neighbor: HostId, posted: MessageId {
-    if (old self).is_provided(id, neighbor, posted) { @is_provided(id, neighbor, posted) }
-  }
-
-  prove if output.posted is some(post) {
-    every neighbor: HostId {
-      if @knows_carrier(id, neighbor, post.id.area) { @is_provided(id, neighbor, post.id) }
-    }
-  }
-
-  prove every neighbor: HostId, posted: MessageId {
-    if @knows_carrier(id, neighbor, posted.area) and @has_posted(id, posted) {
-      @is_provided(id, neighbor, posted)
-    }
-  }
-
-  prove every neighbor: HostId, area: AreaId {
-    if @knows_carrier(id, neighbor, area) { @carries(neighbor, area) }
-  }
-
-  // A purged post wasn't queued, so each known carrier had it. Any other joiner is on its path.
-  prove if input is :purge(area, joiners) {
-    every post in (old self).archived(id, area) {
-      every neighbor: HostId {
-        if (old self).store(id).is_finished(post, area, joiners)
-            and (old self).is_linked(id, neighbor)
-            and (old self).will_want(neighbor, post.id) {
-          (old self).has_posted(neighbor, post.id)
-        }
-      }
-    }
-  }
-
   prove every neighbor: HostId, posted: MessageId {
     if @will_want(neighbor, posted) { (old self).will_want(neighbor, posted) }
-  }
-
-  prove every neighbor: HostId, posted: MessageId {
-    if @is_linked(id, neighbor) and @has_purged(id, posted) and @will_want(neighbor, posted) {
-      (old self).has_posted(neighbor, posted)
-    }
   }
 
   output
