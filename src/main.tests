@@ -1,6 +1,7 @@
 // These tests run the real main on a simulated machine.
 import server/scenarios { CommandResult, run_command }
 import ./event { Envelope }
+import ./tests/runs { Run }
 
 const unfinished = """
   hosts attic barn cellar
@@ -114,15 +115,14 @@ test "a scenario that can't be read exits with 2" with scenarios {
 }
 
 test "a broken rule is spelled out, and exits with 3" {
-  scenario = parser.parse(finished)
-  var ledger = Ledger(scenario)
-  _ = network.run(scenario, (at, event) => {
-    ledger.add(at, event)
-    if event is :posted(_, _) and ledger.violations.is_empty() { ledger.add(at, event) }
-  })
+  var run = Run.of(finished)
+  first_post =
+    run.events.find_where(((_, event)) => event is :posted(_, _)) else panic("barn posts")
+  run.events.insert(first_post, run.events[first_post])
 
+  ledger = run.ledger()
   expect exit_code(ledger.verdict()) == 3
-  expect report.outcome(scenario, ledger)
+  expect report.outcome(run.scenario, ledger)
     .ends_with("A RULE WAS BROKEN:\n  0d 01:00:03  attic:1: barn posted it twice\n")
 }
 

@@ -1,7 +1,6 @@
 // Checks the report's numbers against the trace of the same run, and not against the ledger.
-import ./network { Ending }
 import ./parser
-import ./trace
+import ./tests/runs { Run }
 
 const storm = """
   hosts a b c
@@ -34,13 +33,9 @@ fn count_out_of_order(lines: [Text], host: Str) -> Int {
 }
 
 test "the totals are those of the trace" {
-  scenario = parser.parse(storm + "\nseed {each(1..=3)}")
-  var ledger = Ledger(scenario), lines = List<Text>()
-  Ending { stores, .. } = network.run(scenario, (at, event) => {
-    ledger.add(at, event)
-    lines.push(trace.line(scenario, at, event)[13..])
-  })
-
+  run = Run.of(storm + "\nseed {each(1..=3)}")
+  ledger = run.ledger()
+  lines = run.lines_with("")
   totals = [
     "connects", "drops", "modem busy", "no answer", "is lost", "is delayed", "be repeated",
   ].map(words => lines.count(line => line.contains(words)))
@@ -50,7 +45,7 @@ test "the totals are those of the trace" {
     "Packets: {totals[4]} lost, {totals[5]} delayed, {totals[6]} repeated.",
   ]
 
-  rows = hosts(scenario, ledger, stores).lines().map(row => row.words().list().join(" "))
+  rows = hosts(run.scenario, ledger, run.disks).lines().map(row => row.words().list().join(" "))
   for index, host in ["a", "b", "c"] {
     own = lines.filter(line => line.starts_with("{host} "))
     counts = [
@@ -59,9 +54,9 @@ test "the totals are those of the trace" {
       own.count(line => line.contains("refuses")),
       own.count(line => line.contains("its record was pruned")),
       own.count(line => line.contains("crashes")),
-      stores[index].seen.record_count(),
-      stores[index].seen.mark_count(),
-      stores[index].queued_count(),
+      run.disks[index].seen.record_count(),
+      run.disks[index].seen.mark_count(),
+      run.disks[index].queued_count(),
     ]
 
     expect rows[index + 1] == "{host} {counts.map(count => "{count}").join(" ")}"
@@ -74,10 +69,8 @@ test "a message that was never written can't send escape codes to the terminal" 
 }
 
 fn area_lines(text: Str) -> List<Text> {
-  scenario = parser.parse(text)
-  var ledger = Ledger(scenario)
-  _ = network.run(scenario, (at, event) => ledger.add(at, event))
-  areas(scenario, ledger).lines().map(line => copy line)
+  run = Run.of(text)
+  areas(run.scenario, run.ledger()).lines().map(line => copy line)
 }
 
 test "an area's counts have commas, and include the messages that were never written" {

@@ -1,44 +1,43 @@
 // Tests that the two ends of a call take turns, on generated backlogs and faults. Every packet is
 // repeated unless something else befalls it, so the events show each one that's sent. What each end
 // has waiting is worked out here, from what it has heard.
-import ./clock { Seconds }
-import ./event { Call, Envelope, Event }
-import ./host { Packet }
-import ./message { HostId }
-import ./network
-import ./parser
+import /src/clock { Seconds }
+import /src/event { Call, Envelope, Event }
+import /src/host { Packet }
+import /src/message { HostId }
+import ../runs { Run }
 
-type Minute = Int where 0 <= it < 10
+type CallMinute = Int where 0 <= it < 10
 type Count = Int where 1 <= it <= 12
 type Length = Int where 1 <= it <= 600
 type CallTime = Int where 1 <= it < 60
 type Percent = Int where 0 <= it <= 50
 
-table Span      | text: Str {
+table Lateness  | text: Str {
   next_second   | "1s"
   within_a_call | "8s"
   a_few_calls   | "3m"
   past_the_end  | "1000d"
 }
 
-type Trouble =
+type LineTrouble =
   | write(at_a: Bool, Count, Length)
   | lose(Percent)
-  | delay(Percent, Span)
-  | repeat(Span)
+  | delay(Percent, Lateness)
+  | repeat(Lateness)
   | drop(Percent)
   | crash(Percent)
 
-data BadLine { seed: Int, cut_after: CallTime, troubles: List<(Minute, Trouble)> }
+data BadLine { seed: Int, cut_after: CallTime, troubles: List<(CallMinute, LineTrouble)> }
 
-fn Trouble.orders(self) -> List<Text> {
+fn LineTrouble.orders(self) -> List<Text> {
   match self {
     :write(at_a, count, length) => {
       List.filled(count, "write {if at_a { "a" } else { "b" }} {"x".repeat(length)}")
     }
     :lose(percent) => ["randomly lose {percent}%"]
-    :delay(percent, span) => ["randomly delay {percent}% up to {span.text}"]
-    :repeat(span) => ["randomly repeat 100% up to {span.text}"]
+    :delay(percent, lateness) => ["randomly delay {percent}% up to {lateness.text}"]
+    :repeat(lateness) => ["randomly repeat 100% up to {lateness.text}"]
     :drop(percent) => ["randomly drop {percent / 5}%"]
     :crash(percent) => ["randomly crash {percent / 5}% up to 20s"]
   }
@@ -47,7 +46,7 @@ fn Trouble.orders(self) -> List<Text> {
 // The hosts phone each other by turns. Each call is cut before the next, so no modem is ever busy.
 fn BadLine.text(self) -> Text {
   var text = "seed {@seed}\nhosts a b\nlink a b\nend 12m\n"
-  text.add("at 0s randomly repeat 100% up to {Span.past_the_end.text}\n")
+  text.add("at 0s randomly repeat 100% up to {Lateness.past_the_end.text}\n")
   for (minute, trouble) in @troubles {
     for order in trouble.orders() { text.add("at {minute}m {order}\n") }
   }
@@ -105,15 +104,15 @@ fn packet_in(event: Event) -> Envelope? {
 }
 
 fn check_turns(bad_line: BadLine) {
-  scenario = parser.parse(bad_line.text())
-  var seconds = List.filled(scenario.end + 1, List<Event>())
-  var late = List.filled(scenario.end + 1, List<Envelope>())
-  _ = network.run(scenario, (at, event) => {
+  run = Run.of(bad_line.text())
+  var seconds = List.filled(run.scenario.end + 1, List<Event>())
+  var late = List.filled(run.scenario.end + 1, List<Envelope>())
+  for (at, event) in run.events {
     seconds[at].push(event)
     if event is :delayed(envelope, wait) | :repeated(envelope, wait) and at + wait < late.size {
       late[at + wait].push(envelope)
     }
-  })
+  }
 
   var open: Referee? = none
   for now, events in seconds {
@@ -144,7 +143,7 @@ test "the ends of a call take turns, whatever their backlogs and faults" (bad_li
 }
 
 test "the ends take turns when both have a backlog and packets turn up in mid-call" {
-  span = each(Span.next_second, :within_a_call, :a_few_calls)
+  lateness = each(Lateness.next_second, :within_a_call, :a_few_calls)
   check_turns(BadLine {
     seed: each(0..5),
     cut_after: each(12, 59),
@@ -152,8 +151,8 @@ test "the ends take turns when both have a backlog and packets turn up in mid-ca
       (0, :write(true, 12, 500)),
       (0, :write(false, 12, 1)),
       (0, :lose(10)),
-      (0, :delay(30, span)),
-      (0, :repeat(span)),
+      (0, :delay(30, lateness)),
+      (0, :repeat(lateness)),
       (4, :write(false, 12, 300)),
       (4, :crash(10)),
     ],
@@ -162,15 +161,10 @@ test "the ends take turns when both have a backlog and packets turn up in mid-ca
 
 test "no backlog at the other end holds up a message" (backlog: u8, is_caller: Bool) {
   call = if is_caller { "a b" } else { "b a" }
-  scenario = parser.parse(
+  run = Run.of(
     "hosts a b\nlink a b\nat 0s write a Hi\nat 0s every 1s until {backlog}s write b News\n"
       + "at 5m call {call}\nat 5m5s cut a b for 1m\nend 1h"
   )
 
-  var has_arrived = false
-  _ = network.run(scenario, (_, event) => {
-    if event is :posted(_, message) and message.text.value == "Hi" { has_arrived = true }
-  })
-
-  expect has_arrived
+  expect run.events.any(((_, event)) => event is :posted(_, message) and message.text.value == "Hi")
 }

@@ -1,21 +1,24 @@
 // Tests the rules about areas in NOTES.md, on the generated networks and faults of rules.tests. Who
 // should end up with each message is worked out here, from the links and the lines that name areas.
-import ./event { Event }
-import ./ledger { Ledger }
-import ./message { AreaId, HostId, MessageId }
-import ./network
-import ./parser
-import ./report
+import /src/event { Event }
+import /src/message { AreaId, HostId, MessageId }
+import /src/report
+import /src/scenario { Scenario }
+import ../runs { Run }
 import ./rules { Pick, World, storm }
-import ./scenario { Scenario }
 
 pub type Topic = Int where 0 <= it < 2
 
 // The last of these leaves time for a message to cross every link, as in rules.tests.
-pub type Minute = Int where 0 <= it <= 780
+pub type ActiveMinute = Int where 0 <= it <= 780
 
 // A host that carries an area, either from the start or by joining, and then writes in it.
-pub data Member { host: Pick, topic: Topic, joins_at: Minute?, writes_after: List<Minute> }
+pub data Member {
+  host: Pick,
+  topic: Topic,
+  joins_at: ActiveMinute?,
+  writes_after: List<ActiveMinute>,
+}
 
 pub data Interests { world: World, founders: (Pick, Pick), members: List<Member> }
 
@@ -75,9 +78,10 @@ fn recipient(event: Event) -> (HostId, MessageId)? {
 
 // Returns how many times a host posted a message that was written before it joined.
 fn check_areas(interests: Interests) -> Int {
-  scenario = parser.parse(interests.text())
+  run = Run.of(interests.text())
+  scenario = run.scenario
   members = interests.all_members()
-  var ledger = Ledger(scenario), posters = Map<MessageId, List<Int>>(), caught_up = 0
+  var posters = Map<MessageId, List<Int>>(), caught_up = 0
 
   // How many messages had been written when each host began to carry each area.
   var carried = Map<(HostId, AreaId), Int>()
@@ -85,8 +89,7 @@ fn check_areas(interests: Interests) -> Int {
     carried[(HostId(interests.index(member.host)), AreaId(member.topic))] = 0
   }
 
-  ending = network.run(scenario, (at, event) => {
-    ledger.add(at, event)
+  for (_, event) in run.events {
     if event is :joined(host, area) { expect carried.put((host, area), posters.size) is none }
     if event is :written(_, message) { expect posters.put(message.id, []) is none }
     if event is :written(host, message) | :posted(host, message) {
@@ -98,7 +101,7 @@ fn check_areas(interests: Interests) -> Int {
       position = posters.position(id) else panic("it has been written")
       if event is :posted(_, _) and position < carried[(host, area)] { caught_up += 1 }
     }
-  })
+  }
 
   var lines = List<Text>(), is_delivered = true
   for topic in 0..2 {
@@ -124,9 +127,10 @@ fn check_areas(interests: Interests) -> Int {
   expect posters.all(
     (id, posted_by) => id.area is not none or posted_by.size == scenario.sites.size
   )
+  ledger = run.ledger()
   expect report.areas(scenario, ledger) == lines.join("")
   expect ledger.verdict() == if is_delivered { :delivered } else { :undelivered }
-  for store in ending.stores {
+  for store in run.disks {
     expect store.seen.record_count() == 0 and store.queued_count() == 0
   }
 

@@ -1,14 +1,16 @@
 // Tests the rules in NOTES.md on whole networks, with generated shapes, messages and faults. The
 // expectations are worked out here from the scenario, without the ledger.
-import ./clock { Seconds }
-import ./event { Call, Envelope, Event }
-import ./ledger { Ledger }
-import ./message { HostId, MessageId }
-import ./network
-import ./parser
+import /src/clock { Seconds }
+import /src/event { Call, Envelope, Event }
+import /src/ledger { Ledger }
+import /src/message { HostId, MessageId }
+import /src/parser
+import ../runs { Run }
 
 pub type Pick = Int where 0 <= it < 6
-type Minute = Int where 0 <= it < 240
+
+// Troubles and writes begin in the first four hours.
+type TroubledMinute = Int where 0 <= it < 240
 type SmallLimit = Int where 0 <= it <= 3
 
 table Chance | percent: Int {
@@ -18,21 +20,21 @@ table Chance | percent: Int {
   always     | 100
 }
 
-table Span      | text: Str {
-  within_a_call | "10s"
-  a_few_calls   | "1h"
-  past_the_calm | "8h"
+table TroubleLength | text: Str {
+  within_a_call     | "10s"
+  a_few_calls       | "1h"
+  past_the_calm     | "8h"
 }
 
 type Trouble =
-  | crash(Pick, Span)
+  | crash(Pick, TroubleLength)
   | prune(Pick)
-  | cut(Pick, Span)
+  | cut(Pick, TroubleLength)
   | lose(Chance)
   | drop(Chance)
-  | delay(Chance, Span)
-  | repeat(Chance, Span)
-  | crash_at_work(Chance, Span)
+  | delay(Chance, TroubleLength)
+  | repeat(Chance, TroubleLength)
+  | crash_at_work(Chance, TroubleLength)
 
 pub data World {
   seed: Int,
@@ -40,8 +42,8 @@ pub data World {
   // Each host after the first is linked to an earlier one, so the network is connected.
   parents: List<Pick>,
   extra_links: List<(Pick, Pick)>,
-  authors: List<(Minute, Pick)>,
-  troubles: List<(Minute, Trouble)>,
+  authors: List<(TroubledMinute, Pick)>,
+  troubles: List<(TroubledMinute, Trouble)>,
 }
 
 const messages_per_author = 4
@@ -165,12 +167,11 @@ fn Watcher.add(edit self, at: Seconds, event: Event) {
 
 // Returns the ledger, so that a caller can see how much trouble there was.
 fn check_rules(world: World) -> Ledger {
-  scenario = parser.parse(world.text())
+  run = Run.of(world.text())
   var boards = List.filled(world.host_count(), List<Text>())
-  var texts = Map<MessageId, Text>(), ledger = Ledger(scenario)
+  var texts = Map<MessageId, Text>()
   var watcher = Watcher { posted: List.filled(world.host_count(), Set<MessageId>()) }
-  ending = network.run(scenario, (at, event) => {
-    ledger.add(at, event)
+  for (at, event) in run.events {
     watcher.add(at, event)
     if event is :written(_, message) {
       expect not texts.has(message.id)
@@ -182,14 +183,14 @@ fn check_rules(world: World) -> Ledger {
       expect path.first() == message.id.origin and path.last() == host
       expect Set.of(path).size == path.size
       for hop in 1..path.size {
-        expect scenario.sites[Int(path[hop])].neighbors.has(path[hop - 1])
+        expect run.scenario.sites[Int(path[hop])].neighbors.has(path[hop - 1])
       }
 
       boards[Int(host)].push(message.text)
     }
 
     if event is :refused(host, id, _) { expect boards[Int(host)].has(texts[id]) }
-  })
+  }
 
   // Every board ends up with every message exactly once.
   var expected = List<Text>()
@@ -198,11 +199,12 @@ fn check_rules(world: World) -> Ledger {
   }
 
   for board in boards { expect board.sorted() == expected.sorted() }
+  ledger = run.ledger()
   expect ledger.verdict() == :delivered
   expect watcher.late.is_empty() and watcher.down.is_empty()
 
   // And all that a host still keeps is a mark for each origin.
-  for store in ending.stores {
+  for store in run.disks {
     expect store.seen.record_count() == 0 and store.queued_count() == 0
   }
 
@@ -240,17 +242,18 @@ test "the rules hold in a storm that brings about each of the hard cases" {
 }
 
 // Stops the run in the thick of its troubles, while there are still gaps.
-fn check_records(world: World, stop: Minute) {
+fn check_records(world: World, stop: TroubledMinute) {
   var scenario = parser.parse(world.text())
   scenario.end = stop * 60
   var posted = List.filled(world.host_count(), Set<MessageId>())
-  ending = network.run(scenario, (_, event) => {
+  run = Run(scenario)
+  for (_, event) in run.events {
     if event is :written(host, message) | :posted(host, message) {
       posted[Int(host)].add(message.id)
     }
-  })
+  }
 
-  for index, store in ending.stores {
+  for index, store in run.disks {
     var record_count = 0
     origins = posted[index].keys().group_by(id => id.origin)
     for origin, ids in origins {
@@ -269,7 +272,7 @@ fn check_records(world: World, stop: Minute) {
 
 test "at any moment, records are over the limit only behind a missing message" (
   world: World,
-  stop: Minute,
+  stop: TroubledMinute,
 ) {
   set_time_limit(120s)
   check_records(world, stop)
@@ -280,13 +283,7 @@ test "records in a storm are over the limit only behind a missing message" {
   check_records(storm(each(0..5)), each(30, 90, 150, 239))
 }
 
-fn events_of(world: World) -> List<(Seconds, Event)> {
-  var events = List<(Seconds, Event)>()
-  _ = network.run(parser.parse(world.text()), (at, event) => events.push((at, event)))
-  events
-}
-
 test "any run repeats, event for event" (world: World) {
   set_time_limit(120s)
-  expect events_of(world) == events_of(world)
+  expect Run.of(world.text()).events == Run.of(world.text()).events
 }

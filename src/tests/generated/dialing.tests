@@ -1,20 +1,19 @@
 // Tests when hosts dial, on generated schedules that keep the modems busy. The expectations come
 // from NOTES.md, and are worked out from the scenario and the events alone.
-import ./clock { Seconds }
-import ./event { Call, Event }
-import ./message { HostId }
-import ./network
-import ./parser
-import ./scenario { Scenario }
+import /src/clock { Seconds }
+import /src/event { Call, Event }
+import /src/message { HostId }
+import /src/scenario { Scenario }
+import ../runs { Run }
 
-type Pick = Int where 0 <= it < 4
+type HostNumber = Int where 0 <= it < 4
 type Step = Int where 1 <= it < 4
 type Start = Int where 0 <= it < 600
-type Span = Int where 1 <= it <= 60
+type Interval = Int where 1 <= it <= 60
 
 // The callee is `step` hosts along from the caller.
-data Schedule { caller: Pick, step: Step, start: Start, period: Span }
-data Outage { host: Pick, start: Start, length: Span }
+data Schedule { caller: HostNumber, step: Step, start: Start, period: Interval }
+data Outage { host: HostNumber, start: Start, length: Interval }
 data Exchange { seed: Int, schedules: List<Schedule>, outages: List<Outage>, is_flaky: Bool }
 
 fn Exchange.text(self) -> Text {
@@ -102,11 +101,11 @@ fn Switchboard.check_second(edit self, now: Seconds, ordered: Set<Call>, events:
 }
 
 fn check_dialing(exchange: Exchange) {
-  scenario = parser.parse(exchange.text())
-  var seconds = List.filled(scenario.end + 1, List<Event>()), switchboard = Switchboard {}
-  _ = network.run(scenario, (at, event) => seconds[at].push(event))
+  run = Run.of(exchange.text())
+  var seconds = List.filled(run.scenario.end + 1, List<Event>()), switchboard = Switchboard {}
+  for (at, event) in run.events { seconds[at].push(event) }
   for now, events in seconds {
-    switchboard.check_second(now, calls_ordered(scenario, now), events)
+    switchboard.check_second(now, calls_ordered(run.scenario, now), events)
   }
 }
 

@@ -1,22 +1,15 @@
 // Tests the rules about purges in NOTES.md, on the generated networks, joins and faults of
 // areas.tests. Each run is compared with the same run without its purges.
-import ./areas { Interests, Minute, Topic, joins_in_a_storm }
-import ./clock { Seconds }
-import ./event { Event }
-import ./message { AreaId, HostId, Message }
-import ./network
-import ./parser
+import /src/clock { Seconds }
+import /src/message { AreaId, HostId, Message }
+import /src/parser
+import /src/scenario { Scenario }
+import ../runs { Run }
+import ./areas { ActiveMinute, Interests, Topic, joins_in_a_storm }
 import ./rules { Pick }
-import ./scenario { Scenario }
 
 // Calls are ordered every 20 minutes, so purges that come as often may each fall within one.
-data Habit { host: Pick, topic: Topic, minute: Minute, second: Pick }
-
-fn events_of(scenario: Scenario) -> List<(Seconds, Event)> {
-  var events = List<(Seconds, Event)>()
-  _ = network.run(scenario, (at, event) => events.push((at, event)))
-  events
-}
+data Habit { host: Pick, topic: Topic, minute: ActiveMinute, second: Pick }
 
 // How many of a host's posts in an area a purge at `now` should keep. It goes by the disk of a host
 // that never purges, as it was a second earlier.
@@ -27,8 +20,8 @@ fn unfinished_count(
   area: AreaId,
   posts: [(Seconds, Message)],
 ) -> Int {
-  ending = network.run(Scenario { ..unpurged, end: now - 1 }, (_, _) => {})
-  store = ending.stores[Int(host)]
+  run = Run(Scenario { ..unpurged, end: now - 1 })
+  store = run.disks[Int(host)]
   readers = unpurged.sites[Int(host)].neighbors.filter(each => unpurged.area(area).hosts.has(each))
   posts.count(((at, post)) => readers.any(reader => {
     if at < now and store.carriers.has((reader, area)) {
@@ -40,7 +33,7 @@ fn unfinished_count(
 }
 
 // Returns how many of the purges deleted some messages and kept others.
-fn check_purges(interests: Interests, habits: [Habit], sample_from: Minute) -> Int {
+fn check_purges(interests: Interests, habits: [Habit], sample_from: ActiveMinute) -> Int {
   var text = interests.text()
   unpurged = parser.parse(text)
   for Habit { host, topic, minute, second } in habits {
@@ -48,8 +41,8 @@ fn check_purges(interests: Interests, habits: [Habit], sample_from: Minute) -> I
   }
 
   // Nothing else changes, so every message still goes where areas.tests expects it.
-  events = events_of(parser.parse(text))
-  expect events.filter(((_, event)) => event is not :purged(_, _, _, _)) == events_of(unpurged)
+  events = Run.of(text).events
+  expect events.filter(((_, event)) => event is not :purged(_, _, _, _)) == Run(unpurged).events
 
   var posted = Map<(HostId, AreaId?), List<(Seconds, Message)>>()
   var purged = Map<(HostId, AreaId), Int>(), sampled = Set<(HostId, AreaId)>(), partial_count = 0
@@ -79,7 +72,7 @@ fn check_purges(interests: Interests, habits: [Habit], sample_from: Minute) -> I
 test "purges delete just what has been passed on, and change nothing else" (
   interests: Interests,
   habits: List<Habit>,
-  sample_from: Minute,
+  sample_from: ActiveMinute,
 ) {
   set_time_limit(120s)
   _ = check_purges(interests, habits, sample_from)
