@@ -35,7 +35,7 @@ fn count_out_of_order(lines: [Text], host: Str) -> Int {
 test "the totals are those of the trace" {
   run = Run.of(storm + "\nseed {each(1..=3)}")
   ledger = run.ledger()
-  lines = run.lines_with("")
+  lines = run.trace().map(line => copy line[13..])
   totals = [
     "connects", "drops", "modem busy", "no answer", "is lost", "is delayed", "be repeated",
   ].map(words => lines.count(line => line.contains(words)))

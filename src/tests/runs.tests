@@ -29,7 +29,11 @@ pub fn Run.trace(self) -> List<Text> {
   @events.map(((at, event)) => trace.line(@scenario, at, event))
 }
 
-// The lines of the trace that mention a word, without their times.
-pub fn Run.lines_with(self, word: Str) -> List<Text> {
-  @trace().filter(line => line.contains(word)).map(line => copy line[13..])
+pub fn trace_of(text: Str) -> List<Text> { Run.of(text).trace() }
+
+// The events that mention a word, without their times.
+pub fn events_with(word: Str, text: Str) -> List<Text> {
+  trace_of(text).filter(line => line.contains(word)).map(line => copy line[13..])
 }
+
+pub fn disks_after(text: Str) -> List<Store> { Run.of(text).disks }
