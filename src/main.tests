@@ -90,6 +90,35 @@ test "the options choose the seed and how much is shown" with scenarios {
   })
 }
 
+test "a scenario can come from a file, and its redials from another seed" with scenarios {
+  input = """
+    hosts hub attic barn
+    link hub attic
+    link hub barn
+    at 0s write attic Hello
+    at 1h call attic hub
+    at 1h call barn hub
+    end 1d
+    """
+
+  expected = """
+    host   posted  out of order  refused  after pruning  crashes  records  marks  queued
+    hub         1             0        0              0        0        1      1       0
+    attic       1             0        0              0        0        1      1       0
+    barn        1             0        0              0        0        1      1       0
+
+    Calls: 2 connected, 0 dropped, 1 busy, 0 unanswered.
+    Packets: 0 lost, 0 delayed, 0 repeated.
+    Seed 7: 1 of 1 message reached every host. No rule was broken.
+
+    """
+
+  scenarios.run(main, autostart: false, files: [("busy.txt", input)], () => {
+    expect run_command("busy.txt --brief --seed 7")
+      == CommandResult { exit_code: 0, stdout: expected }
+  })
+}
+
 test "--runs gives each seed the outcome that it has alone, and exits with the worst"
     with scenarios {
   lossy = finished + "\nat 0s randomly lose 10%"

@@ -134,3 +134,38 @@ test "a gap in one area holds back no other, and a host is sent no area that it 
 
   expect_output("--trace --brief", input, 0, expected)
 }
+
+test "a message that was never written counts under its own area" with scenarios {
+  input = """
+    hosts attic barn
+    link attic barn
+    area chess attic barn
+    area modems attic barn
+    at 0s write attic/chess e4
+    at 1h call attic barn
+    at 2h crash barn for 2d
+    at 3h write barn/modems Wanted: a cable
+    end 1d
+    """
+
+  expected = """
+    attic/chess:1  e4
+      attic  0d 00:00:00  attic
+      barn   0d 01:00:03  attic > barn
+
+    Never written, because barn was down: Wanted: a cable
+
+    host   posted  out of order  refused  after pruning  crashes  records  marks  queued
+    attic       1             0        0              0        0        1      1       0
+    barn        1             0        0              0        1        1      1       0
+
+    Calls: 1 connected, 0 dropped, 0 busy, 0 unanswered.
+    Packets: 0 lost, 0 delayed, 0 repeated.
+    Area chess: 1 of 1 message reached its 2 hosts.
+    Area modems: 0 of 1 message reached its 2 hosts.
+    Seed 1: 1 of 2 messages reached every host. No rule was broken.
+
+    """
+
+  expect_output("", input, 1, expected)
+}

@@ -1,4 +1,6 @@
 // What a crash loses, and what waits for its host to restart.
+import server/scenarios
+import /src/main { expect_output }
 import /src/event { CrashPoint }
 import /src/message { HostId }
 import /src/store { Store }
@@ -125,4 +127,42 @@ test "a packet is on the disk after a crash only if the host had saved it" {
   for crashes in [at_message, at_receipt] {
     expect Set.of(crashes.map(crash => crash.0)) == Set.of([CrashPoint.before_save, :after_save])
   }
+}
+
+test "overlapping crashes and cuts last until the latest of their ends" with scenarios {
+  input = """
+    # Overlapping crashes and cuts last until the latest of their ends.
+    hosts attic barn
+    link attic barn
+    at 0s write attic Hi
+    at 0s crash barn for 2h
+    at 1h crash barn for 1m
+    at 2h cut attic barn for 2h
+    at 3h cut barn attic for 1m
+    at 90m every 1h until 4h30m call attic barn
+    end 1d
+    """
+
+  expected = """
+    0d 00:00:00  attic writes attic:1
+    0d 00:00:00  barn crashes
+    0d 01:30:00  call from attic to barn gets no answer
+    0d 02:00:00  barn restarts
+    0d 02:30:00  call from attic to barn gets no answer
+    0d 03:30:00  call from attic to barn gets no answer
+    0d 04:30:00  call from attic to barn connects
+    0d 04:30:03  barn posts attic:1 (attic > barn)
+    0d 04:30:07  call from attic to barn ends
+
+    host   posted  out of order  refused  after pruning  crashes  records  marks  queued
+    attic       1             0        0              0        0        1      1       0
+    barn        1             0        0              0        1        1      1       0
+
+    Calls: 1 connected, 0 dropped, 0 busy, 3 unanswered.
+    Packets: 0 lost, 0 delayed, 0 repeated.
+    Seed 1: 1 of 1 message reached every host. No rule was broken.
+
+    """
+
+  expect_output("--trace --brief", input, 0, expected)
 }

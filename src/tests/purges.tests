@@ -324,3 +324,48 @@ test "a purge of an unknown area exits with 2" with scenarios {
 
   expect_refusal(input, "relay: line 5: no earlier line declares an area \"modems\"\n")
 }
+
+test "a hub's purge keeps what a later joiner will be owed, until that host has it" with scenarios {
+  input = """
+    # The hub's purge keeps what depot will be owed when it joins.
+    hosts hub attic depot
+    link hub attic
+    link hub depot
+    area chess hub attic
+    at 0s write attic/chess e4
+    at 1h call attic hub
+    at 2h purge attic chess
+    at 2h purge hub chess
+    at 1d join depot chess
+    at 1d1h call depot hub
+    at 1d2h purge hub chess
+    end 2d
+    """
+
+  expected = """
+    0d 00:00:00  attic writes attic/chess:1
+    0d 01:00:00  call from attic to hub connects
+    0d 01:00:03  hub posts attic/chess:1 (attic > hub)
+    0d 01:00:07  call from attic to hub ends
+    0d 02:00:00  attic purges 1 message from chess, and keeps 0
+    0d 02:00:00  hub purges 0 messages from chess, and keeps 1
+    1d 00:00:00  depot joins chess
+    1d 01:00:00  call from depot to hub connects
+    1d 01:00:04  depot posts attic/chess:1 (attic > hub > depot)
+    1d 01:00:07  call from depot to hub ends
+    1d 02:00:00  hub purges 1 message from chess, and keeps 0
+
+    host   posted  out of order  refused  after pruning  crashes  records  marks  queued
+    hub         1             0        0              0        0        1      1       0
+    attic       1             0        0              0        0        1      1       0
+    depot       1             0        0              0        0        1      1       0
+
+    Calls: 2 connected, 0 dropped, 0 busy, 0 unanswered.
+    Packets: 0 lost, 0 delayed, 0 repeated.
+    Area chess: 1 of 1 message reached its 3 hosts.
+    Seed 1: 1 of 1 message reached every host. No rule was broken.
+
+    """
+
+  expect_output("--trace --brief", input, 0, expected)
+}

@@ -1,4 +1,6 @@
 // What the `randomly` orders do to packets, and what becomes of late ones.
+import server/scenarios
+import /src/main { expect_output }
 import /src/clock { Seconds }
 import /src/event { Envelope }
 import ./runs { Run, disks_after, events_with, trace_of }
@@ -77,4 +79,38 @@ test "a hello or a done that's repeated during its call is heard twice" {
     == "0d 00:00:07  call from a to b ends"
   expect trace_of(one_call + only_at(4, "repeat", "1s")).last()
     == "0d 00:00:08  call from a to b ends"
+}
+
+test "a call whose hellos are both lost ends at once" with scenarios {
+  input = """
+    hosts attic barn
+    link attic barn
+    at 0s write attic Hi
+    at 0s randomly lose 100%
+    at 1h every 1h until 2h call attic barn
+    at 90m calm
+    end 1d
+    """
+
+  expected = """
+    0d 00:00:00  attic writes attic:1
+    0d 01:00:00  call from attic to barn connects
+    0d 01:00:01  hello from attic to barn is lost
+    0d 01:00:02  hello from barn to attic is lost
+    0d 01:00:02  call from attic to barn ends
+    0d 02:00:00  call from attic to barn connects
+    0d 02:00:03  barn posts attic:1 (attic > barn)
+    0d 02:00:07  call from attic to barn ends
+
+    host   posted  out of order  refused  after pruning  crashes  records  marks  queued
+    attic       1             0        0              0        0        1      1       0
+    barn        1             0        0              0        0        1      1       0
+
+    Calls: 2 connected, 0 dropped, 0 busy, 0 unanswered.
+    Packets: 2 lost, 0 delayed, 0 repeated.
+    Seed 1: 1 of 1 message reached every host. No rule was broken.
+
+    """
+
+  expect_output("--trace --brief", input, 0, expected)
 }

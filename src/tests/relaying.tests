@@ -1,4 +1,6 @@
 // How messages spread, and how hosts tell an old copy from a late message.
+import server/scenarios
+import /src/main { expect_output }
 import ./runs { disks_after, events_with, trace_of }
 import ./scenes { chain, hourly, one_call }
 
@@ -65,4 +67,71 @@ test "a message that turns up after a later one, a prune and a crash is posted" 
     """
 
   expect events_with("posts", chain + orders) == ["b posts a:2 (a > b)", "b posts a:1 (a > b)"]
+}
+
+test "a message that one host missed comes round the ring, and a prune stops at the gap"
+    with scenarios {
+  input = """
+    # In a ring, cellar gets the message that barn missed, and a prune stops at the gap.
+    hosts attic barn cellar
+    link attic barn
+    link barn cellar
+    link cellar attic
+    at 0s every 1s until 2s write attic News
+    at 0s lose attic:2 to barn
+    at 1h call attic barn
+    at 2h prune barn
+    at 3h call attic cellar
+    at 4h call cellar barn
+    at 5h prune barn
+    end 1d
+    """
+
+  expected = """
+    0d 00:00:00  attic writes attic:1
+    0d 00:00:01  attic writes attic:2
+    0d 00:00:02  attic writes attic:3
+    0d 01:00:00  call from attic to barn connects
+    0d 01:00:03  barn posts attic:1 (attic > barn)
+    0d 01:00:05  attic:2 from attic to barn is lost
+    0d 01:00:06  barn posts attic:3 (attic > barn)
+    0d 01:00:09  call from attic to barn ends
+    0d 02:00:00  barn prunes 1 record
+    0d 03:00:00  call from attic to cellar connects
+    0d 03:00:03  cellar posts attic:1 (attic > cellar)
+    0d 03:00:05  cellar posts attic:2 (attic > cellar)
+    0d 03:00:06  cellar posts attic:3 (attic > cellar)
+    0d 03:00:09  call from attic to cellar ends
+    0d 04:00:00  call from cellar to barn connects
+    0d 04:00:03  barn posts attic:2 (attic > cellar > barn)
+    0d 04:00:07  call from cellar to barn ends
+    0d 05:00:00  barn prunes 2 records
+
+    attic:1  News
+      attic   0d 00:00:00  attic
+      barn    0d 01:00:03  attic > barn
+      cellar  0d 03:00:03  attic > cellar
+
+    attic:2  News
+      attic   0d 00:00:01  attic
+      barn    0d 04:00:03  attic > cellar > barn
+      cellar  0d 03:00:05  attic > cellar
+
+    attic:3  News
+      attic   0d 00:00:02  attic
+      barn    0d 01:00:06  attic > barn
+      cellar  0d 03:00:06  attic > cellar
+
+    host    posted  out of order  refused  after pruning  crashes  records  marks  queued
+    attic        3             0        0              0        0        3      1       1
+    barn         3             1        0              0        0        0      1       0
+    cellar       3             0        0              0        0        3      1       0
+
+    Calls: 3 connected, 0 dropped, 0 busy, 0 unanswered.
+    Packets: 1 lost, 0 delayed, 0 repeated.
+    Seed 1: 3 of 3 messages reached every host. No rule was broken.
+
+    """
+
+  expect_output("--trace", input, 0, expected)
 }

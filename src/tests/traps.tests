@@ -314,3 +314,43 @@ test "late packets that never arrived are listed among the faults that caught no
 
   expect_output("--brief", input, 0, expected)
 }
+
+test "traps that are waiting after `until` and `calm` each lose a packet" with scenarios {
+  input = """
+    # Three traps are still waiting after `until` and `calm`.
+    hosts attic barn
+    link attic barn
+    at 0s write attic Hi
+    at 0s every 1m until 2m lose attic:1 to barn
+    at 30m calm
+    at 1h every 1h until 4h call attic barn
+    end 1d
+    """
+
+  expected = """
+    0d 00:00:00  attic writes attic:1
+    0d 01:00:00  call from attic to barn connects
+    0d 01:00:03  attic:1 from attic to barn is lost
+    0d 01:00:07  call from attic to barn ends
+    0d 02:00:00  call from attic to barn connects
+    0d 02:00:03  attic:1 from attic to barn is lost
+    0d 02:00:07  call from attic to barn ends
+    0d 03:00:00  call from attic to barn connects
+    0d 03:00:03  attic:1 from attic to barn is lost
+    0d 03:00:07  call from attic to barn ends
+    0d 04:00:00  call from attic to barn connects
+    0d 04:00:03  barn posts attic:1 (attic > barn)
+    0d 04:00:07  call from attic to barn ends
+
+    host   posted  out of order  refused  after pruning  crashes  records  marks  queued
+    attic       1             0        0              0        0        1      1       0
+    barn        1             0        0              0        0        1      1       0
+
+    Calls: 4 connected, 0 dropped, 0 busy, 0 unanswered.
+    Packets: 3 lost, 0 delayed, 0 repeated.
+    Seed 1: 1 of 1 message reached every host. No rule was broken.
+
+    """
+
+  expect_output("--trace --brief", input, 0, expected)
+}
