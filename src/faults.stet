@@ -17,42 +17,62 @@ pub type Probability = F64 where 0.0 <= it <= 1.0
 
 pub data Risk { probability: Probability, longest: Period? = none }
 
+// A trap is known by the number of its line in the scenario, so the repeats of an `every` share
+// one.
+pub type TrapId = distinct Int
+
+pub type Effect = lose | delay(Period) | repeat(Period)
+
+// A `lose`, `delay` or `repeat` order. It waits at its target, and catches one packet.
+pub data Trap { id: TrapId, effect: Effect }
+
+// The packets that carry one message to one host.
+pub data Target { message: MessageId, to: HostId }
+
+// How a trap fell short of what the operator meant it to try.
+pub type Shortfall = caught_nothing | never_arrived
+pub data Miss { target: Target, trap: Trap, shortfall: Shortfall }
+
 // What happens to one packet. The times are counted from when it's sent, and `repeat` is for an
-// extra copy.
-pub data Fate { is_lost: Bool = false, delay: Seconds? = none, repeat: Seconds? = none }
+// extra copy. `caught_by` is none if it was left to chance.
+pub data Fate {
+  is_lost: Bool = false,
+  delay: Seconds? = none,
+  repeat: Seconds? = none,
+  caught_by: TrapId? = none,
+}
 
-// A fate that the operator has chosen for the next packet that carries a message to a host.
-// `line_number` is its line in the scenario, which all the repeats of an `every` share.
-pub data Trap { id: MessageId, to: HostId, fate: Fate, line_number: Int }
-
-data WaitingTrap { fate: Fate, line_number: Int }
-
-// How a trap's line fell short of what the operator meant it to try.
-pub type Miss = caught_nothing | never_arrived
+fn Trap.fate(self) -> Fate {
+  match @effect {
+    :lose => Fate { is_lost: true, caught_by: @id }
+    :delay(wait) => Fate { delay: wait, caught_by: @id }
+    :repeat(wait) => Fate { repeat: wait, caught_by: @id }
+  }
+}
 
 pub type Faults {
   risks: Map<Fault, Risk>,
-  // The traps that are waiting for each message on its way to each host, in order.
-  traps: Map<(MessageId, HostId), Deque<WaitingTrap>> = Map(),
-  // The scenario's lines whose traps have caught a packet.
-  sprung_lines: Set<Int> = Set(),
+  // The traps that are waiting at each target, in order.
+  waiting: Map<Target, Deque<Trap>> = Map(),
+  // The traps that have caught a packet.
+  sprung: Set<TrapId> = Set(),
   // Those that have had a late packet arrive.
-  arrived_lines: Set<Int> = Set(),
+  arrived: Set<TrapId> = Set(),
   // When each link that has been cut works again, under both orders of its ends.
   cuts: Map<(HostId, HostId), Seconds> = Map(),
 }
   // Only a packet can spring a trap, and nothing undoes that.
-  claim every method except [fate, spring_trap] { @sprung_lines == old @sprung_lines }
-  claim every method except [note_arrival] { @arrived_lines == old @arrived_lines }
+  claim every method except [fate, spring_trap] { @sprung == old @sprung }
+  claim every method except [note_arrival] { @arrived == old @arrived }
 
 // The trap that has waited longest for this packet's message on its way to this host.
-spec fn Faults.next_trap(self, envelope: Envelope) -> WaitingTrap? {
+spec fn Faults.next_trap(self, envelope: Envelope) -> Trap? {
   :message(message) = envelope.packet else return none
-  (try @traps.get((message.id, envelope.to))).first()
+  (try @waiting.get(Target { message: message.id, to: envelope.to })).first()
 }
 
 pub fn Faults.new() -> Faults {
-  claim result.sprung_lines.is_empty() and result.arrived_lines.is_empty()
+  claim result.sprung.is_empty() and result.arrived.is_empty()
 
   Faults { risks: Map() }
 }
@@ -61,35 +81,32 @@ pub fn Faults.set(edit self, fault: Fault, risk: Risk) { @risks[fault] = risk }
 
 pub fn Faults.calm(edit self) { @risks.clear() }
 
-pub fn Faults.add_trap(edit self, trap: Trap) {
-  // It waits behind the others for its message and host, with its own fate and line.
-  spec earlier = (old @traps).get((trap.id, trap.to)) else Deque()
-  claim @traps[(trap.id, trap.to)].into_list()
-    == earlier.into_list() + [WaitingTrap { fate: trap.fate, line_number: trap.line_number }]
+pub fn Faults.add_trap(edit self, target: Target, trap: Trap) {
+  // It waits behind the others at its target.
+  spec earlier = (old @waiting).get(target) else Deque()
+  claim @waiting[target].into_list() == earlier.into_list() + [trap]
 
-  waiting = WaitingTrap { fate: trap.fate, line_number: trap.line_number }
-  @traps.get_or_insert((trap.id, trap.to), Deque()).push_back(waiting)
+  @waiting.get_or_insert(target, Deque()).push_back(trap)
 }
 
-// A packet that this line's trap made late has reached a host that's up.
-pub fn Faults.note_arrival(edit self, trap_line: Int) {
-  claim every number: Int {
-    @arrived_lines.has(number) == ((old @arrived_lines).has(number) or number == trap_line)
-  }
+// A packet that this trap made late has reached a host that's up.
+pub fn Faults.note_arrival(edit self, trap: TrapId) {
+  claim every id: TrapId { @arrived.has(id) == ((old @arrived).has(id) or id == trap) }
 
-  @arrived_lines.add(trap_line)
+  @arrived.add(trap)
 }
 
-pub fn Faults.miss(self, trap: Trap) -> Miss? {
-  if not @sprung_lines.has(trap.line_number) { return :caught_nothing }
-  if trap.fate.is_lost or @arrived_lines.has(trap.line_number) { none } else { :never_arrived }
+pub fn Faults.miss(self, target: Target, trap: Trap) -> Miss? {
+  if not @sprung.has(trap.id) { return Miss { target, trap, shortfall: :caught_nothing } }
+  if trap.effect is :lose or @arrived.has(trap.id) { return none }
+  Miss { target, trap, shortfall: :never_arrived }
 }
 
-fn Faults.spring_trap(edit self, envelope: Envelope) -> WaitingTrap? {
+fn Faults.spring_trap(edit self, envelope: Envelope) -> Trap? {
   :message(message) = envelope.packet else return none
-  edit waiting = @traps.get((message.id, envelope.to)) else return none
-  trap = try waiting.pop_front()
-  @sprung_lines.add(trap.line_number)
+  edit traps = @waiting.get(Target { message: message.id, to: envelope.to }) else return none
+  trap = try traps.pop_front()
+  @sprung.add(trap.id)
   trap
 }
 
@@ -115,17 +132,14 @@ pub fn Faults.strikes_for(self, fault: Fault, edit rng: random.Rng) -> Seconds? 
   rng.between(1, @risks[fault].longest else panic("a fault that takes time has a longest time"))
 }
 
-// Also returns the line of the trap that caught the packet, if one did.
-pub fn Faults.fate(edit self, envelope: Envelope, edit rng: random.Rng) -> (Fate, Int?) {
-  // A line counts as sprung just when its own trap decides what happens to a packet.
+pub fn Faults.fate(edit self, envelope: Envelope, edit rng: random.Rng) -> Fate {
+  // A trap counts as sprung just when it decides what happens to a packet.
   spec trap = (old self).next_trap(envelope)
-  claim if trap is some(caught_by) { result.0 == caught_by.fate }
-  claim result.1 == trap?.line_number
-  claim every number: Int {
-    @sprung_lines.has(number) == ((old @sprung_lines).has(number) or trap?.line_number == number)
-  }
+  claim if trap is some(catcher) { result == catcher.fate() }
+  claim result.caught_by == trap?.id
+  claim every id: TrapId { @sprung.has(id) == ((old @sprung).has(id) or trap?.id == id) }
 
-  if @spring_trap(envelope) is some(sprung) { return (sprung.fate, sprung.line_number) }
-  if @strikes(:lose, edit rng) { return (Fate { is_lost: true }, none) }
-  (Fate { delay: @strikes_for(:delay, edit rng), repeat: @strikes_for(:repeat, edit rng) }, none)
+  if @spring_trap(envelope) is some(sprung) { return sprung.fate() }
+  if @strikes(:lose, edit rng) { return Fate { is_lost: true } }
+  Fate { delay: @strikes_for(:delay, edit rng), repeat: @strikes_for(:repeat, edit rng) }
 }

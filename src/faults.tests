@@ -7,9 +7,14 @@ const b = HostId(1)
 const c = HostId(2)
 const first = MessageId { origin: a, number: 1 }
 
-const lost = Fate { is_lost: true }
-const late = Fate { delay: 60 }
-const twice = Fate { repeat: 60 }
+const lose = Trap { id: TrapId(1), effect: :lose }
+const delay = Trap { id: TrapId(2), effect: :delay(60) }
+const repeat = Trap { id: TrapId(3), effect: :repeat(60) }
+
+// What each of those does to the packet that it catches.
+const lost = Fate { is_lost: true, caught_by: TrapId(1) }
+const late = Fate { delay: 60, caught_by: TrapId(2) }
+const twice = Fate { repeat: 60, caught_by: TrapId(3) }
 
 fn carrying(id: MessageId, to: HostId) -> Envelope {
   Envelope {
@@ -19,23 +24,20 @@ fn carrying(id: MessageId, to: HostId) -> Envelope {
   }
 }
 
-fn with_traps(fates: [Fate]) -> Faults {
+fn with_traps(traps: [Trap]) -> Faults {
   var faults = Faults()
-  for index, fate in fates {
-    faults.add_trap(Trap { id: first, to: b, fate, line_number: index + 1 })
-  }
-
+  for trap in traps { faults.add_trap(Target { message: first, to: b }, trap) }
   faults
 }
 
 fn Faults.fates(edit self, envelope: Envelope, count: Size) -> List<Fate> {
   var rng = random.new(1), fates = List<Fate>()
-  for _ in 0..count { fates.push(@fate(envelope, edit rng).0) }
+  for _ in 0..count { fates.push(@fate(envelope, edit rng)) }
   fates
 }
 
 test "traps catch one packet each, in order, and only the message and host that they name" {
-  var faults = with_traps([late, lost, twice])
+  var faults = with_traps([delay, lose, repeat])
   for other in [
     carrying(first, c),
     carrying(MessageId { origin: a, number: 2 }, b),
@@ -49,14 +51,14 @@ test "traps catch one packet each, in order, and only the message and host that 
 }
 
 test "a packet that a trap catches is spared the random faults" {
-  fate = each(lost, late, twice)
-  var faults = with_traps([fate])
+  (trap, fate) = each((lose, lost), (delay, late), (repeat, twice))
+  var faults = with_traps([trap])
   faults.set(each(Fault.lose, :delay, :repeat), Risk { probability: 1.0, longest: 1 })
   expect faults.fates(carrying(first, b), 1) == [fate]
 }
 
 test "calm ends every random fault, and leaves traps and cuts as they are" {
-  var faults = with_traps([lost, late, twice]), rng = random.new(1)
+  var faults = with_traps([lose, delay, repeat]), rng = random.new(1)
   for fault in Fault.all { faults.set(fault, Risk { probability: 1.0, longest: 1 }) }
   faults.cut(a, b, 100)
 
@@ -77,7 +79,7 @@ test "each kind of packet is lost, delayed and repeated as often as the scenario
   faults.set(:repeat, Risk { probability: 0.25, longest: 5 })
 
   fates = faults.fates(Envelope { from: a, to: b, packet }, 10_000)
-  expect is_about(fates.count(fate => fate == lost), 2000)
+  expect is_about(fates.count(fate => fate == Fate { is_lost: true }), 2000)
   expect is_about(fates.count(fate => fate.delay is not none), 4000)
   expect is_about(fates.count(fate => fate.repeat is not none), 2000)
   expect is_about(fates.count(fate => fate.delay is not none and fate.repeat is not none), 1000)

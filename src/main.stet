@@ -61,7 +61,7 @@ fn show_run(scenario: Scenario, options: Options, print: fn([u8]) fails io.Error
   print("{report.hosts(scenario, ledger, ending.stores)}\n")
   print(report.traffic(ledger.traffic))
   print(report.areas(scenario, ledger))
-  for (trap, miss) in ending.misses { print(report.missed(scenario, trap, miss)) }
+  for miss in ending.misses { print(report.missed(scenario, miss)) }
   print(report.outcome(scenario, ledger))
   ledger.verdict()
 }

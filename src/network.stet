@@ -1,9 +1,9 @@
-// Runs a scenario: the hosts, their modems and the lines between them. A run reads no clock and
-// takes every chance from one seeded generator, so it can always be repeated.
+// Runs a scenario: the hosts, their modems and the phone lines between them. A run reads no clock
+// and takes every chance from one seeded generator, so it can always be repeated.
 import random
 import ./clock { Seconds }
 import ./event { Call, CrashPoint, Envelope, Event }
-import ./faults { Faults, Miss, Trap }
+import ./faults { Faults, Miss, TrapId }
 import ./fleet { Fleet }
 import ./host { Input, Packet }
 import ./line { Line }
@@ -33,8 +33,8 @@ type Task =
   | order(Int)
   | redial(Call)
   | transmit(LineId)
-  // `trap_line` is the scenario's line that made the packet late, unless chance did.
-  | arrive(Envelope, trap_line: Int?)
+  // `caught_by` is the trap that made the packet late, unless chance did.
+  | arrive(Envelope, caught_by: TrapId?)
   | restart(HostId)
 
 // When a task runs within its second. Redials come last, so that one can have a modem that has just
@@ -284,26 +284,27 @@ fn Network.transmit(edit self, id: LineId) {
 fn Network.send(edit self, take envelope: Envelope) {
   proved require may_send(@fleet, envelope)
 
-  (fate, trap_line) = @faults.fate(envelope, edit @rng)
+  fate = @faults.fate(envelope, edit @rng)
   if fate.repeat is some(wait) {
     @events.push(:repeated(envelope, wait))
-    @schedule(wait, :arrive(envelope, trap_line))
+    @schedule(wait, :arrive(envelope, fate.caught_by))
   }
 
   if fate.is_lost {
     @events.push(:lost(envelope))
   } else if fate.delay is some(wait) {
     @events.push(:delayed(envelope, wait))
-    @schedule(wait, :arrive(envelope, trap_line))
+    @schedule(wait, :arrive(envelope, fate.caught_by))
   } else {
     @deliver(envelope)
   }
 }
 
-fn Network.deliver(edit self, take envelope: Envelope) {
+fn Network.deliver(edit self, take envelope: Envelope, caught_by: TrapId? = none) {
   proved require may_send(@fleet, envelope)
 
   if @fleet.is_up(envelope.to) {
+    if caught_by is some(trap) { @faults.note_arrival(trap) }
     _ = @give_at_risk(envelope.to, :receive(envelope.from, take envelope.packet))
   } else {
     @events.push(:lost(envelope))
@@ -342,7 +343,7 @@ fn Network.act(edit self, action: Action) {
     :purge(id, area) => if @fleet.is_up(id) { @purge(id, area) }
     :crash(id, downtime) => @crash(id, :between_steps, downtime)
     :cut(a, b, duration) => @cut(a, b, duration)
-    :trap(trap) => @faults.add_trap(trap)
+    :trap(target, trap) => @faults.add_trap(target, trap)
     :randomly(fault, risk) => @faults.set(fault, risk)
     :calm => @faults.calm()
   }
@@ -364,17 +365,14 @@ fn Network.perform(edit self, take task: Task) {
     :order(index) => @follow_order(index)
     :redial(call) => @redial_if_due(call)
     :transmit(id) => @transmit(id)
-    :arrive(envelope, trap_line) => {
-      if trap_line is some(number) and @fleet.is_up(envelope.to) { @faults.note_arrival(number) }
-      @deliver(envelope)
-    }
+    :arrive(envelope, caught_by) => @deliver(envelope, caught_by)
     :restart(id) => @restart_if_due(id)
   }
 }
 
 // What's on each host's disk at the end of a run, and the traps that fell short, in the file's
 // order.
-pub data Ending { stores: List<Store>, misses: List<(Trap, Miss)> }
+pub data Ending { stores: List<Store>, misses: List<Miss> }
 
 // Tells `observe` of each event as it happens.
 pub fn run<E>(scenario: Scenario, observe: fn(Seconds, Event) fails E) -> Ending uses nothing {
@@ -392,6 +390,6 @@ pub fn run<E>(scenario: Scenario, observe: fn(Seconds, Event) fails E) -> Ending
 
   Ending {
     stores: scenario.hosts().map(id => copy network.fleet.store(id)),
-    misses: scenario.traps().filter_map(trap => (trap, try network.faults.miss(trap))),
+    misses: scenario.traps().filter_map(((target, trap)) => network.faults.miss(target, trap)),
   }
 }

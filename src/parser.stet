@@ -1,6 +1,6 @@
 // Reads a scenario file. README.md describes the format.
 import ./clock { Period, Seconds }
-import ./faults { Fate, Fault, Probability, Risk, Trap }
+import ./faults { Effect, Fault, Probability, Risk, Target, Trap, TrapId }
 import ./message { AreaId, Draft, HostId, MessageId, Number, Series }
 import ./scenario { Action, Area, Order, Scenario, Site }
 
@@ -143,7 +143,7 @@ fn Parser.as_message_id(self, line: Line, word: Str) -> MessageId? {
 }
 
 // Reads words such as "attic:3 to barn".
-fn Parser.target(self, edit line: Line) -> (MessageId, HostId) {
+fn Parser.target(self, edit line: Line) -> Target {
   id = @as_message_id(line, line.peek()) else fail line.unexpected("a message ID, as in HOST:1")
   line.skip_word()
   line.keyword("to")
@@ -152,7 +152,13 @@ fn Parser.target(self, edit line: Line) -> (MessageId, HostId) {
     fail line.invalid("a message is never sent back to its origin")
   }
 
-  (id, to)
+  Target { message: id, to }
+}
+
+// Reads the rest of a `lose`, `delay` or `repeat` order. `effect` reads what follows its target.
+fn Parser.trap(self, edit line: Line, effect: fn(edit Line) -> Effect fails Invalid) -> Action {
+  target = @target(edit line)
+  :trap(target, Trap { id: TrapId(line.number), effect: effect(edit line) })
 }
 
 fn Parser.action(self, edit line: Line) -> Action {
@@ -179,16 +185,11 @@ fn Parser.action(self, edit line: Line) -> Action {
     (a, b) = @linked_hosts(edit line)
     :cut(a, b, line.period_after("for"))
   } else if line.accept("lose") {
-    (id, to) = @target(edit line)
-    :trap(Trap { id, to, fate: Fate { is_lost: true }, line_number: line.number })
+    @trap(edit line, (edit _) => :lose)
   } else if line.accept("delay") {
-    (id, to) = @target(edit line)
-    fate = Fate { delay: line.period_after("by") }
-    :trap(Trap { id, to, fate, line_number: line.number })
+    @trap(edit line, (edit rest) => :delay(rest.period_after("by")))
   } else if line.accept("repeat") {
-    (id, to) = @target(edit line)
-    fate = Fate { repeat: line.period_after("after") }
-    :trap(Trap { id, to, fate, line_number: line.number })
+    @trap(edit line, (edit rest) => :repeat(rest.period_after("after")))
   } else if line.accept("randomly") {
     line.random_fault()
   } else if line.accept("calm") {

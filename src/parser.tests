@@ -91,12 +91,10 @@ test "reads each fault with its chance and its time" {
     == :randomly(:crash, Risk { probability: 0.5, longest: 432_000 })
   expect order_of("at 0s crash b for 3d").action == :crash(b, 259_200)
   expect order_of("at 0s cut b a for 3d").action == :cut(b, a, 259_200)
-  expect order_of("at 0s delay a:12 to b by 3d").action == :trap(Trap {
-    id: MessageId { origin: a, number: 12 },
-    to: b,
-    fate: Fate { delay: 259_200 },
-    line_number: 4,
-  })
+  expect order_of("at 0s delay a:12 to b by 3d").action == :trap(
+    Target { message: MessageId { origin: a, number: 12 }, to: b },
+    Trap { id: TrapId(4), effect: :delay(259_200) },
+  )
 }
 
 test "`until` may be the start itself" {
@@ -119,7 +117,7 @@ test "reads areas, and the writes and IDs that name them" {
     == [Area { name: "chess", hosts: [a, b] }, Area { name: "modems", hosts: [b] }]
   expect scenario.sites.map(site => copy site.areas) == [[chess], [chess, modems], []]
   expect scenario.orders[0].action == :write(a, Draft { text: "e4/e5", area: chess })
-  expect scenario.traps()[0].id == MessageId { origin: b, area: modems, number: 2 }
+  expect scenario.traps()[0].0.message == MessageId { origin: b, area: modems, number: 2 }
 }
 
 // Returns what's wrong with the first of these lines, when they follow `two_areas`.

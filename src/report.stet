@@ -2,7 +2,7 @@
 import printf
 import unicode
 import ./clock
-import ./faults { Miss, Trap }
+import ./faults { Effect, Miss }
 import ./ledger { Entry, Ledger, Traffic }
 import ./message { HostId, MessageId }
 import ./scenario { Scenario }
@@ -77,13 +77,19 @@ pub fn areas(scenario: Scenario, ledger: Ledger) -> Text {
   text
 }
 
-pub fn missed(scenario: Scenario, trap: Trap, miss: Miss) -> Text {
-  fate = trap.fate
-  action = if fate.is_lost { "lose" } else if fate.delay is not none { "delay" } else { "repeat" }
-  target = "{id_text(scenario, trap.id)} to {scenario.name(trap.to)}"
-  match miss {
-    :caught_nothing => "Line {trap.line_number} caught no packet: {action} {target}\n"
-    :never_arrived => "Line {trap.line_number}'s late packet never arrived: {action} {target}\n"
+table keyword(effect: Effect) -> Str {
+  :lose      => "lose"
+  :delay(_)  => "delay"
+  :repeat(_) => "repeat"
+}
+
+pub fn missed(scenario: Scenario, miss: Miss) -> Text {
+  line_number = Int(miss.trap.id)
+  target = "{id_text(scenario, miss.target.message)} to {scenario.name(miss.target.to)}"
+  order = "{keyword(miss.trap.effect)} {target}"
+  match miss.shortfall {
+    :caught_nothing => "Line {line_number} caught no packet: {order}\n"
+    :never_arrived => "Line {line_number}'s late packet never arrived: {order}\n"
   }
 }
 

@@ -1,7 +1,7 @@
 // What an operator asks the simulator to do.
 import graph
 import ./clock { Period, Seconds }
-import ./faults { Fault, Risk, Trap }
+import ./faults { Fault, Risk, Target, Trap }
 import ./message { AreaId, Draft, HostId }
 
 // `areas` are those that it carries from the start.
@@ -18,7 +18,7 @@ pub type Action =
   | purge(HostId, AreaId)
   | crash(HostId, downtime: Period)
   | cut(HostId, HostId, Period)
-  | trap(Trap)
+  | trap(Target, Trap)
   | randomly(Fault, Risk)
   | calm
 
@@ -66,6 +66,10 @@ pub fn Scenario.joins(self) -> List<(HostId, AreaId)> {
 }
 
 // One for each `lose`, `delay` or `repeat` line, in the order of the file.
-pub fn Scenario.traps(self) -> List<Trap> {
-  @orders.filter_map(order => if order.action is :trap(trap) { trap } else { none })
+pub fn Scenario.traps(self) -> List<(Target, Trap)> {
+  @orders.filter_map(order => if order.action is :trap(target, trap) {
+    (target, trap)
+  } else {
+    none
+  })
 }
