@@ -27,25 +27,26 @@ pub type Input =
 // or says can be undone by a crash. The packets go to the other end of the current call.
 pub data Output { posted: Message? = none, packets: List<Packet> = [] }
 
-type Call { peer: HostId, has_sent_messages: Bool = false }
+// One host's side of a call.
+type Session { peer: HostId, has_sent_messages: Bool = false }
 
-// `store` is on the disk, and `call` is only in memory.
-pub type Host { pub readonly store: Store, call: Call? = none }
+// `store` is on the disk, and `session` is only in memory.
+pub type Host { pub readonly store: Store, session: Session? = none }
 
 pub spec fn Host.is_on_line(self, peer: HostId) -> Bool {
-  @call is some(call) and call.peer == peer
+  @session is some(session) and session.peer == peer
 }
 
 // It's on a call with this peer, and hasn't yet answered a hello.
-pub spec fn Host.awaits_hello(self, peer: HostId) -> Bool { @call == Call { peer } }
+pub spec fn Host.awaits_hello(self, peer: HostId) -> Bool { @session == Session { peer } }
 
-pub spec fn Host.is_idle(self) -> Bool { @call is none }
+pub spec fn Host.is_idle(self) -> Bool { @session is none }
 
-pub spec fn Host.has_same_call(self, before: Host) -> Bool { @call == before.call }
+pub spec fn Host.has_same_session(self, before: Host) -> Bool { @session == before.session }
 
 // Starts a host from what's on its disk, for the first time or after a crash.
 pub fn Host.start(take store: Store) -> Host {
-  claim identical(result.store, old store) and result.call is none
+  claim identical(result.store, old store) and result.session is none
 
   Host { store }
 }
@@ -83,7 +84,7 @@ pub fn Host.handle(edit self, input: Input) -> Output {
   match input {
     :write(draft) => Output { posted: @store.write(draft.text, draft.area) }
     :connect(peer) => {
-      @call = Call { peer }
+      @session = Session { peer }
       Output { packets: [:hello(@store.summary(), @store.areas.keys().sorted())] }
     }
     :receive(_, :message(message)) => Output { posted: @store.accept(message) }
@@ -97,7 +98,7 @@ pub fn Host.handle(edit self, input: Input) -> Output {
       Output { packets: @answer_hello(from) }
     }
     :receive(from, :done) => {
-      is_on_line = @call is some(call) and call.peer == from
+      is_on_line = @session is some(session) and session.peer == from
       if is_on_line { Output { packets: [:receipt(@store.summary())] } } else { Output {} }
     }
     :receive(from, :receipt(summary)) => {
@@ -105,7 +106,7 @@ pub fn Host.handle(edit self, input: Input) -> Output {
       Output {}
     }
     :hang_up => {
-      @call = none
+      @session = none
       Output {}
     }
     :join(area) => {
@@ -127,10 +128,10 @@ pub fn Host.handle(edit self, input: Input) -> Output {
 // well as this call's, since at worst it asks for some duplicates, or leaves a newly joined area
 // for the next call.
 fn Host.answer_hello(edit self, from: HostId) -> List<Packet> {
-  edit call = @call else return []
-  if call.peer != from or call.has_sent_messages { return [] }
+  edit session = @session else return []
+  if session.peer != from or session.has_sent_messages { return [] }
 
-  call.has_sent_messages = true
+  session.has_sent_messages = true
   @store.outboxes.of(from).map(message => packet_for(message)) + [Packet.done]
 }
 

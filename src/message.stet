@@ -2,7 +2,7 @@
 
 pub type HostId = distinct Int
 
-// It's narrow so that a Series fits in 16 bytes, and hashes as fast as a key can.
+// It's narrow to keep a MessageId small, since every stored message holds one.
 pub type AreaId = distinct u32
 
 // One short of the largest Int, so that a host can always look for the next number.

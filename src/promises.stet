@@ -125,7 +125,7 @@ pub spec fn follows_calls(before: Host, input: Input, after: Host) -> Bool {
     :receive(from, :hello(_, _)) if before.awaits_hello(from) => {
       after.is_on_line(from) and not after.awaits_hello(from)
     }
-    else => after.has_same_call(before)
+    else => after.has_same_session(before)
   }
 }
 

@@ -1,6 +1,9 @@
-// The IDs that a host has seen. A new ID gets a record of its own. Pruning replaces an unbroken run
-// of records with one number for their series, which says "everything up to here". It never steps
-// over a gap, so it saves space without changing the answer for any ID.
+// The IDs that a host has seen. A real host would keep a record of each new ID, and prune an
+// unbroken run of records to one mark for their series, which says "everything up to here". A mark
+// never steps over a gap, so pruning doesn't change the answer for any ID.
+//
+// Here such a run is just a count, and only the records behind a gap are stored one by one. So
+// pruning changes what the report counts as records, but frees no memory.
 import ./message { AreaId, HostId, MessageId, Number, largest_number }
 
 // What has been seen of one series: every number up to `mark`, and those that have a record.
