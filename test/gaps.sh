@@ -3,6 +3,16 @@
 set -eu
 . "$(dirname "$0")/quick"
 
+expect_quick 'a long gap that was filled' <<END
+hosts a b
+link a b
+at 1s every 1s until 200000s write a Hi
+at 0s lose a:1 to b
+at 3d call a b
+at 6d every 1m call a b
+end 200d
+END
+
 expect_quick 'one record that still waits' 1 <<END
 hosts a b c
 link a b

@@ -1,6 +1,7 @@
 #!/bin/sh
 # Checks that the built program, $PROGRAM, doesn't slow down as things pile up in a run. Each case
 # takes about a second. If a step's work grew with the steps before it, it would take minutes.
+# Gaps, purges and idle calls have scripts of their own.
 set -eu
 . "$(dirname "$0")/quick"
 
@@ -15,16 +16,6 @@ printf '%s\n' "$steady" 'at 0s every 10s lose b:1 to a' | expect_quick 'traps th
 printf '%s\n' "$steady" 'records 1000000' | expect_quick 'records that are never pruned'
 { echo 'end 0s'; printf 'hosts '; seq -f 'h%g' 0 799999 | tr '\n' ' '; } | expect_quick 'a long line'
 { echo 'end 0s'; seq -f 'hosts h%g' 0 799999; seq -f 'link h0 h%g' 1 799999; } | expect_quick 'a hub'
-
-expect_quick 'a long gap that was filled' <<END
-hosts a b
-link a b
-at 1s every 1s until 200000s write a Hi
-at 0s lose a:1 to b
-at 3d call a b
-at 6d every 1m call a b
-end 200d
-END
 
 # Host b gathers a long history from a, and calls c every minute. Host c carries the area from the
 # start, joins it early or late, or never does. The crashes pause while a late joiner catches up, since
@@ -47,16 +38,6 @@ area chess a b
 area chess a b c
 area chess a b\nat 1h every 1m join c chess
 area chess a b\nat 70d join c chess
-END
-
-expect_quick 'purges after a long history has gone' <<END
-hosts a b
-link a b
-area chess a b
-at 1m every 1m until 200000m write a/chess Move
-at 1m10s every 1m call a b
-at 100000m every 20s purge a chess
-end 200010m
 END
 
 # No order may make the rest of the run slower, however often it's given and whatever the limit.

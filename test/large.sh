@@ -1,7 +1,9 @@
 #!/bin/sh
-# Runs a long backlog and a wide network through the built program, $PROGRAM.
+# Checks what the built program, $PROGRAM, delivers in three large runs: a long backlog, a wide network
+# and a late joiner's history.
 set -eu
 
+# 100,000 messages cross two faulty links, one of which is cut for ten days.
 cat > backlog <<END
 hosts a b c
 link a b
@@ -24,6 +26,7 @@ grep -qF '100,000 of 100,000 messages reached every host' out
 # Each host is left with no records, one mark and nothing queued.
 [ "$(grep -cE '^[abc] +100000 .* 0 +1 +0$' out)" = 3 ]
 
+# 100 hosts, with four neighbors each, write and relay through three days of every fault.
 {
   echo hosts $(seq -f h%g 0 99)
   for host in $(seq 0 99); do
@@ -73,31 +76,3 @@ Seed 1: 100,000 of 100,000 messages reached every host. No rule was broken.
 END
 "$PROGRAM" history --brief > out
 cmp expected out
-
-# A hub with 100,000 messages or more purges ten times with all of them queued, ten times after half
-# have gone, and then with none queued. The whole run takes under a second.
-cat > purges <<END
-hosts hub attic barn
-link hub attic
-link hub barn
-area chess hub attic barn
-at 1s every 1s until 50000s write hub/chess Move
-at 50001s every 1s until 100000s write barn/chess Move
-at 2d call barn hub
-at 4d every 1s until 4d9s purge hub chess
-at 5d call attic hub
-at 7d every 1s until 7d99999s write hub/chess Move
-at 9d every 1s until 9d9s purge hub chess
-at 10d call attic hub
-at 12d call barn hub
-at 14d purge hub chess
-end 14d
-END
-cat > expected <<END
-10 hub purges 0 messages from chess, and keeps 100,000
-1 hub purges 100,000 messages from chess, and keeps 100,000
-9 hub purges 0 messages from chess, and keeps 100,000
-1 hub purges 100,000 messages from chess, and keeps 0
-END
-(ulimit -t 10; "$PROGRAM" purges --trace --brief > out)
-grep -o 'hub purges.*' out | uniq -c | sed 's/^ *//' | cmp expected -
