@@ -25,23 +25,25 @@ area_writes() {
 grep -qxF 'Calls: 429240 connected, 0 dropped, 1054 busy, 0 unanswered.' out
 
 # The same goes for many origins, many areas or some of each, whether or not a little news keeps coming,
-# and whether or not late packets hold on to old hellos and receipts.
-while read -r host_count area_count days; do
-  for news in '' "at 0s every 1h until $((days - 2))d write h1/x1 News"; do
+# and whether or not late packets hold on to old hellos and receipts. With both, each post copies its host's
+# list of origins, so that run has a number of days of its own.
+while read -r host_count area_count usual_days costly_days; do
+  for news in no yes; do
     for chance in 0% 20%; do
+      if [ "$news $chance" = 'yes 20%' ]; then days=$costly_days; else days=$usual_days; fi
       {
         tree "$host_count"
         area_writes "$host_count" "$area_count"
-        echo "$news"
+        [ "$news" = no ] || echo "at 0s every 1h until $((days - 2))d write h1/x1 News"
         echo "at 0s randomly repeat $chance up to 5d"
         echo "at 0s randomly delay $chance up to 2d"
         echo "at $((days - 2))d calm"
         echo "end ${days}d"
-      } | expect_quick "$host_count hosts and $area_count areas, with $chance late and '$news'"
+      } | expect_quick "$host_count hosts and $area_count areas, with $chance late (news: $news)"
     done
   done
 done <<END
-500 1 40
-50 50 100
-10 500 200
+500 1 40 20
+50 50 100 100
+10 500 200 200
 END
