@@ -1,104 +1,111 @@
 # Dial-up message relay simulator
 
-Bulletin hosts spread messages by phoning one another. This program has the rules that each host
-follows, and a simulated network in which calls drop, packets are lost, delayed or repeated, and hosts
-crash. You give it a scenario, and it shows what arrived where.
+Hobbyist bulletin boards, or *hosts*, pass public messages along by phoning one another and trading what's new.
+Each host keeps a *record* of every message that it has posted, so that it can spot duplicates, and has to
+*prune* those records to save space. Even so, it must never post an old copy twice, or turn away a message that's
+merely late.
 
-Build it with `stet build`, which writes tmp/main. Then:
+This program has the rules that each host follows, and a simulated network in which calls drop, packets are lost,
+delayed or repeated, and hosts crash. You give it a scenario, and it shows what arrived where.
 
-    tmp/main examples/late-copy.txt --trace     # every event, and then the report
-    tmp/main examples/storm.txt --brief         # just the totals
-    tmp/main examples/storm.txt --seed 7        # the same scenario with other luck
-    tmp/main examples/storm.txt --runs 100      # a line for each of 100 seeds
+## A first run
+This scenario is in examples/late-copy.txt:
 
-With no file, it reads standard input. It exits with 0 if every message reached every host that it's
-for, 1 if some hadn't by the end, 2 for a bad scenario or option, 3 if a host broke a rule, and 101 if
-the output couldn't be written.
-
-## Speed
-Each call goes through all that's queued for its peer, and the list of areas that each end carries. So a huge
-backlog that takes many calls to clear is slow, and so is a long history that a late joiner takes many calls to
-fetch. Long messages take more memory, but hardly more time. Otherwise a call isn't slowed by an area's history,
-by how many marks a host has or by a gap that has been filled. Records that wait behind a missing message can
-slow it, if news comes while a late hello or receipt is on its way.
-
-A purge goes through all that its host keeps in the area, each time, even if none can be deleted. What's queued
-in other areas doesn't slow it. One purge may take over a second on a hub with a huge backlog for hundreds of
-neighbors.
-
-These times are from one machine, with `--brief`. Machines differ, and yours may take several times as long.
-
-| Scenario | Time |
-|-|-|
-| The backlog below, of 100,000 messages | 6 seconds |
-| The same, with 2,000 bytes in each message | 6 seconds |
-| The same, with a and b each writing `until 50000s` | 7 seconds |
-| The same, with a writing `until 25000s` | 0.4 seconds |
-| The purges below: 1,000 of them, which each keep 100,000 messages | 2 seconds, or 2 ms a purge |
-| The same, with `at 2d call a b`, so that the first purge deletes them all | 0.2 seconds |
-
-The backlog:
-
-    hosts a b
-    link a b
-    at 0s randomly drop 3%
-    at 1s every 1s until 100000s write a Hi
-    at 2d every 1h call a b
-    end 200d
-
-The purges:
-
-    hosts a b
-    link a b
-    area x a b
-    at 1s every 1s until 100000s write a/x Hi
-    at 5d every 1s until 5d999s purge a x
-    end 9d
-
-## How the hosts work
-- **IDs.** A host numbers its own messages attic:1, attic:2 and so on, and each area's separately, as
-  in attic/chess:1. The count is saved with the message, before anyone hears of it.
-- **Pruning.** Each ID that a host posts gets a record. Pruning replaces an unbroken run of records
-  with one *mark* for their origin and area, which means "everything up to here". A mark never steps
-  over a gap, so an old copy is under the mark and a late message is above it. No clock is involved.
-- **Calls.** Each end says `hello` with its marks and remaining records, sends the messages that the
-  other lacks, and says `done`. The other answers with a `receipt` for what it now has. The two
-  ends take turns, a packet at a time, so neither's messages wait for the other's whole backlog.
-- **Relaying.** A host adds itself to a message's path, and queues it for each neighbor that isn't on
-  the path. It stays queued until that neighbor's hello or receipt shows that it has it.
-- **Areas.** A plain message goes to every host. An area's is queued only for neighbors that are known
-  to carry it, so no other host relays it.
-- **Joining.** Hosts know the `area` lines from the start. A hello names the areas that its sender carried
-  when the call connected. Only from that, even if it's late, does a neighbor learn of a join, and it
-  never forgets. It then queues all that it has posted in the area, except what the hello shows or
-  has been through the joiner. These go behind what's already queued, area by area as declared, in the
-  order that it posted them. If that hello is the one that it answers, they go in that call.
-- **Purging.** A host stores an area's messages until a purge deletes those that it has finished passing
-  on. One that's still queued stays. So does one that it will owe a neighbor whose `join` it hasn't yet
-  learned of, even if that join is later in the scenario. So a late joiner still gets the whole history.
-
-The rules are in src/host.stet, src/store.stet and src/seen.stet, which know nothing of the simulator.
-src/fleet.stet holds all of a run's hosts, and the claims that join them.
-
-## Scenarios
-    # A line that begins with # is a comment.
+    # The two cases that pruning has to tell apart. Both packets reach the barn days late, after it has
+    # pruned and crashed. One is a copy of a message that it has posted, and the other is new to it.
     hosts attic barn
     link attic barn
-    at 0s write attic Hello, world
-    at 1h every 2h call attic barn
-    at 0s randomly lose 30%
-    end 2d
+
+    at 0s write attic Swap meet on Saturday
+    at 0s write attic Bring spare modems
+    at 0s write attic Moved to Sunday
+    at 0s repeat attic:1 to barn after 2d
+    at 0s delay attic:2 to barn by 3d
+    at 1h call attic barn
+    at 1d prune barn
+    at 1d crash barn for 1h
+    end 4d
+
+Build the program, and run it on that file:
+
+    stet build
+    tmp/main examples/late-copy.txt
+
+It prints this report:
+
+    attic:1  Swap meet on Saturday
+      attic  0d 00:00:00  attic
+      barn   0d 01:00:03  attic > barn
+
+    attic:2  Bring spare modems
+      attic  0d 00:00:00  attic
+      barn   3d 01:00:05  attic > barn
+
+    attic:3  Moved to Sunday
+      attic  0d 00:00:00  attic
+      barn   0d 01:00:06  attic > barn
+
+    host   posted  out of order  refused  after pruning  crashes  records  marks  queued
+    attic       3             0        0              0        0        3      1       1
+    barn        3             1        1              1        1        2      1       0
+
+    Calls: 1 connected, 0 dropped, 0 busy, 0 unanswered.
+    Packets: 0 lost, 1 delayed, 1 repeated.
+    Seed 1: 3 of 3 messages reached every host. No rule was broken.
+
+Each message is listed with when it reached each host, and by what path. The barn posted attic:2 though it came
+three days late, and refused the second copy of attic:1 though it had pruned that record.
+
+## Running it
+    tmp/main examples/late-copy.txt --trace     # Print every event, and then the report.
+    tmp/main examples/storm.txt --brief         # Leave out the list of messages.
+    tmp/main examples/storm.txt --seed 7        # Run the same scenario with other luck.
+    tmp/main examples/storm.txt --runs 100      # Print a line for each of 100 seeds.
+
+With no file, the program reads standard input. It exits with 0 if every message reached every host that it's
+for, 1 if some hadn't by the end, 2 for a bad scenario or option, 3 if a host broke a rule, and 101 if the output
+couldn't be written.
+
+## How the hosts work
+- **Areas.** A plain message goes to every host. A message can instead be written in an *area*, such as chess,
+  and then it goes only to the hosts that carry that area. No other host relays it.
+- **IDs.** A message's *origin* is the host where it was written. A host numbers its own messages attic:1,
+  attic:2 and so on, and each area's separately, as in attic/chess:1. It saves the count with the message,
+  before anyone hears of it.
+- **Pruning.** Each ID that a host posts gets a record. Pruning replaces an unbroken run of records with one
+  *mark* for their origin and area, which means "everything up to here". A mark never steps over a gap, so an old
+  copy is under the mark and a late message is above it. No clock is involved.
+- **Calls.** Each end says `hello` with its marks and remaining records, sends the messages that the other
+  lacks, oldest first, and says `done`. The other answers with a `receipt` for what it now has. Each of those is
+  one packet. The caller goes first, and then the two ends take turns, a packet at a time, so neither's messages
+  wait for the other's whole backlog. A short message doesn't overtake a long one from the same end.
+- **Relaying.** A host adds itself to a message's path, and queues it for each neighbor that isn't on the path.
+  If the message has an area, the neighbor must also be known to carry it. The message stays queued until that
+  neighbor's hello or receipt shows that it has it.
+- **Joining.** Hosts know from the start who carries each area, but a host can also *join* one later. A hello
+  names the areas that its sender carried when the call connected. Only from that, even if it's late, does a
+  neighbor learn of a join, and it never forgets. It then queues all that it has posted in the area, except what
+  the hello shows or what has been through the joiner. These messages go behind what's already queued, area by
+  area as declared, in the order that it posted them. If that hello is the one that it answers, they go in that
+  call.
+- **Purging.** Pruning deletes no messages. A host stores an area's messages until a *purge* deletes those that
+  it has finished passing on. One that's still queued stays. So does one that it will owe a neighbor whose `join`
+  it hasn't yet learned of, even if that join is later in the scenario. So a late joiner still gets the whole
+  history.
+
+## Scenarios
+A scenario is a text file made of the lines below. A line that begins with # is a comment.
 
 | Line | Meaning |
 |-|-|
-| `hosts NAME...` | Declares hosts, before any line that names them. |
-| `link A B` | Makes two hosts neighbors, so that either may call the other. |
-| `area NAME HOST...` | Declares an area, before any line that names it, and the hosts that carry it from the start. |
+| `hosts NAME...` | This declares hosts, before any line that names them. |
+| `link A B` | This makes two hosts neighbors, so that either may call the other. |
+| `area NAME HOST...` | This declares an area, before any line that names it, and the hosts that carry it from the start. |
 | `records N` | A host prunes its records for an origin and area once it has more than N of them. The default is 16. |
-| `seed N` | Decides everything that's random. The default is 1. |
-| `at TIME ACTION` | Does something. A time is written as in `90s`, `2h` or `1d12h`. |
-| `at TIME every TIME [until TIME] ACTION` | Does it again and again. |
-| `end TIME` | When the run stops. |
+| `seed N` | The seed decides everything that's random. The default is 1. |
+| `at TIME ACTION` | The action happens then. A time is written as in `90s`, `2h` or `1d12h`. |
+| `at TIME every TIME [until TIME] ACTION` | The action happens again and again. |
+| `end TIME` | The run stops then. |
 
 Hosts, links and areas are the same for a whole run. Calls happen only when the scenario orders them, so a host
 with no route of calls to it gets nothing.
@@ -106,32 +113,33 @@ with no route of calls to it gets nothing.
 | Action | Meaning |
 |-|-|
 | `write HOST TEXT` | A user writes a message there, for every host. |
-| `write HOST/AREA TEXT` | The same, in an area. Unless the host is on the `area` line, this can't start before its first `join`. Within a second, the order of the file decides. |
+| `write HOST/AREA TEXT` | A user writes a message in that area. Unless the host is on the `area` line, this can't start before its first `join`. Within a second, the order of the file decides. |
 | `join HOST AREA` | The host carries that area for good, if it doesn't already. If it's down, it makes its joins in order as it restarts, before any waiting write. |
 | `call A B` | A phones B, and they trade messages both ways. |
 | `prune HOST` | The host prunes all that it can, now. |
 | `purge HOST AREA` | The host deletes the messages of that area that it has finished passing on, unless it's down. The trace says `attic purges 2 messages from chess, and keeps 1`. Records, marks and the report don't change. |
-| `crash HOST for TIME` | It goes down, and restarts with only what it saved. |
+| `crash HOST for TIME` | The host goes down, and restarts with only what it saved. |
 | `cut A B for TIME` | No call between them gets through. |
-| `lose ID to HOST` | Loses the next packet that carries that message, such as `attic:1` or `attic/chess:1`, to that host. |
-| `delay ID to HOST by TIME` | Delays that packet. |
-| `repeat ID to HOST after TIME` | Delivers that packet, and later a copy of it. |
+| `lose ID to HOST` | The next packet that carries that message, such as `attic:1` or `attic/chess:1`, to that host is lost. |
+| `delay ID to HOST by TIME` | That packet is delayed. |
+| `repeat ID to HOST after TIME` | That packet arrives, and later so does a copy of it. |
 | `randomly lose N%` | From now on, each packet has this chance of being lost. |
-| `randomly delay N% up to TIME` | The same, for being delayed. |
-| `randomly repeat N% up to TIME` | The same, for being repeated. |
-| `randomly drop N%` | The chance, at each packet, that the call drops. |
-| `randomly crash N% up to TIME` | The chance that a host crashes as it handles a packet or a write, either before it saves or just after. |
-| `calm` | Ends all of the `randomly` faults. |
+| `randomly delay N% up to TIME` | Each packet has this chance of being delayed. |
+| `randomly repeat N% up to TIME` | Each packet has this chance of being repeated. |
+| `randomly drop N%` | At each packet, the call has this chance of dropping. |
+| `randomly crash N% up to TIME` | A host has this chance of crashing as it handles a packet or a write, either before it saves or just after. |
+| `calm` | All of the `randomly` faults end. |
 
 `until` ends an order's repeats. Neither it nor `calm` cancels a `lose`, `delay` or `repeat` that's waiting
 for a packet. Each repeat waits for a packet of its own, so `at 0s every 1m until 1h lose attic:1 to barn`
 loses the next 61 packets that carry that message there, however late they're sent.
 
 ## The report
-It lists each message with when and by what path it reached each host. A table then gives, for each
-host, the messages that it `posted`, how many of those came `out of order`, the copies that it
-`refused`, how many of those came `after pruning`, and its `crashes`. The last three columns are what it
-still keeps: `records`, `marks`, and messages `queued` for its neighbors.
+The report lists each message with when and by what path it reached each host. A table then gives, for each
+host, the messages that it `posted`, how many of those came `out of order`, the copies that it `refused`, how
+many of those came `after pruning`, and its `crashes`. The last three columns are what it still keeps: `records`,
+`marks`, and messages `queued` for its neighbors. `records` counts what a real host would keep, and not the
+simulator's memory, where an unbroken run of records is just a count.
 
 An area's hosts are those on its `area` line or in a `join` for it. Only they are listed under its
 messages, and only they count toward "reached every host". `out of order`, `records` and `marks` go by
@@ -158,7 +166,54 @@ A line with `every` is listed once, and only if none of its repeats caught a pac
 arrived. Lines that aim at the same message and host each answer for themselves. None of this changes the exit
 code, and `--runs` leaves it out.
 
+## Speed
+Each call goes through all that's queued for its peer, and the list of areas that each end carries. So a huge
+backlog that takes many calls to clear is slow, and so is a long history that a late joiner takes many calls to
+fetch. Long messages take more memory, but hardly more time. Otherwise a call isn't slowed by an area's history,
+by how many marks a host has or by a gap that has been filled. Records that wait behind a missing message can
+slow it, if news comes while a late hello or receipt is on its way.
+
+A purge goes through all that its host keeps in the area, each time, even if none can be deleted. What's queued
+in other areas doesn't slow it. One purge may take over a second on a hub with a huge backlog for hundreds of
+neighbors.
+
+These times were measured on one machine, with `--brief`. Machines differ, and yours may take several times as
+long.
+
+| Scenario | Time |
+|-|-|
+| The backlog below, of 100,000 messages | 6 seconds |
+| The same, with 2,000 bytes in each message | 6 seconds |
+| The same, with a and b each writing `until 50000s` | 7 seconds |
+| The same, with a writing `until 25000s` | 0.4 seconds |
+| The purges below: 1,000 of them, which each keep 100,000 messages | 2 seconds, or 2 ms a purge |
+| The same, with `at 2d call a b`, so that the first purge deletes them all | 0.2 seconds |
+
+This is the backlog's scenario:
+
+    hosts a b
+    link a b
+    at 0s randomly drop 3%
+    at 1s every 1s until 100000s write a Hi
+    at 2d every 1h call a b
+    end 200d
+
+This is the purges' scenario:
+
+    hosts a b
+    link a b
+    area x a b
+    at 1s every 1s until 100000s write a/x Hi
+    at 5d every 1s until 5d999s purge a x
+    end 9d
+
 ## What's proved, and what's tested
+It's proved that no host posts a message twice or reuses an ID, that a late message is still accepted, and that
+faultless calls along a route, made one at a time, take a message to every host on it. For an area's message, they
+all have to carry the area. Delivery in whole simulated runs is only tested, and so are the scenario reader, the
+timing and the report. The sections below give the details. `stet prove` checks the proofs, and
+`stet test --scripts` runs the tests.
+
 ### Proved of one host
 These hold for any series of writes, joins, packets, prunes, purges and restarts:
 - It never posts an ID twice. A message that's written there gets an ID that it has never used, and no
@@ -244,24 +299,38 @@ So is which lines it lists for a late packet that never arrived.
   tested, and so are the other events and the report.
 
 ### Only tested
-- Delivery in whole runs, on generated networks, areas, joins and faults, and with 100 hosts and with
-  100,000 messages.
-- That a host that's down skips a purge, and makes its joins as it restarts.
-- That a purge changes nothing else in a run.
-- That the network is as harsh as it says: every fault can strike every kind of packet, at the chance
-  that's given, late packets arrive when they're due, and a crash before a save loses that work.
-- That packets travel only along links, and so that each step of a path is a link.
-- That the same scenario and seed give the same run. The compiler does check that the simulator uses no
-  clock, file or outside source of chance.
-- That waiting `lose`, `delay` and `repeat` orders, records and one area's history don't slow a run down as
-  they pile up, and that a scenario with many hosts and links starts quickly.
-- That calls stay quick with many marks, after a filled gap and with long messages, and that what's queued in
-  other areas doesn't slow a purge. The times under "Speed", and the memory that late packets take, were only
-  measured by hand.
-- That calls take turns in whole runs, and that the report lists just the faults that caught nothing or whose
-  late packets never arrived. Both are checked on generated scenarios, against what the run's events show.
-- The timing of calls and redials, the scenario reader, the trace and the report.
+- Messages are delivered in whole runs. The tests use generated networks, areas, joins and faults, and also runs
+  with 100 hosts and with 100,000 messages.
+- A host that's down skips a purge, and makes its joins as it restarts.
+- A purge changes nothing in a run but its own line of the trace, and what later purges count.
+- The network is as harsh as it says. Every fault can strike every kind of packet, at the chance that's given.
+  Late packets arrive when they're due, and a crash before a save loses that work.
+- Packets travel only along links, so each step of a path is a link.
+- The same scenario and seed give the same run. The compiler does check that the simulator uses no clock, file or
+  outside source of chance.
+- Waiting `lose`, `delay` and `repeat` orders, records and one area's history don't slow a run down as they pile
+  up. A scenario with many hosts and links starts quickly.
+- Calls stay quick with many marks, after a filled gap and with long messages. What's queued in other areas
+  doesn't slow a purge. The times under "Speed", and the memory that late packets take, were only measured by
+  hand.
+- Calls take turns in whole runs, and the report lists just the faults that caught nothing or whose late packets
+  never arrived. Both are checked on generated scenarios, against what the run's events show.
+- Calls and redials are timed as NOTES.md says. The scenario reader, the trace and the report work as this page
+  says.
 
 ### Checked as it runs
 Every run is audited by a ledger that never prunes, for a double post, a reused ID, a new message that was
 refused, a text that nobody wrote or a post from an area that its host doesn't carry.
+
+## Finding your way in the code
+- src/host.stet has the rules that a host follows, and src/promises.stet spells out what it's proved to do.
+- src/store.stet is a host's disk. Its records are in src/seen.stet, its queues in src/outboxes.stet, and the
+  messages that it stores in src/history.stet. None of these files knows of the simulator.
+- src/fleet.stet holds all of a run's hosts, and the claims that join them. src/network.stet runs a scenario on
+  them, with the faults in src/faults.stet.
+- src/parser.stet reads a scenario, src/ledger.stet audits a run, and src/report.stet and src/trace.stet put it
+  into words.
+- src/proofs has the lemmas, which only guide the prover.
+- A module's own tests are beside it. src/tests has those of whole runs, by topic, and src/tests/generated checks
+  generated scenarios against separate models. The scripts in test/ try the built program, mostly for speed.
+- NOTES.md lists the rules that must always hold, and the finer ones that this page leaves out.

@@ -3,6 +3,15 @@
 set -eu
 examples=$(dirname "$0")/../examples
 
+# README.md shows this scenario and its report, each as an indented block.
+"$PROGRAM" "$examples/late-copy.txt" > report
+for shown in "$examples/late-copy.txt" report; do
+  case $(sed 's/^    //' "$examples/../README.md") in
+    *"$(cat "$shown")"*) ;;
+    *) echo "README.md doesn't show $shown as it is"; exit 1 ;;
+  esac
+done
+
 "$PROGRAM" "$examples/late-copy.txt" --trace > out
 grep -qxF '2d 01:00:03  barn refuses a copy of attic:1 (its record was pruned)' out
 grep -qxF '3d 01:00:05  barn posts attic:2 (attic > barn)' out
