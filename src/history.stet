@@ -87,8 +87,6 @@ pub fn History.add(edit self, post: Message) {
   @posted = proof_only(@posted + [post.id])
   prove every area: AreaId {
     is_archive(posts_in(@archives, area), area, @posted, @purged)
-  } by {
-    archive_keeps_up((old self).archived(area), area, old @posted, @purged, post)
   }
 }
 

@@ -1,25 +1,6 @@
 // Lemmas for src/history.stet. They only guide the prover.
 part of history
 
-proof fn archive_keeps_up(
-  posts: [Message],
-  area: AreaId,
-  posted: [MessageId],
-  purged: [MessageId],
-  post: Message,
-) {
-  require is_archive(posts, area, posted, purged) and not purged.has(post.id)
-  claim is_archive(
-    if post.id.area == area { posts + [post] } else { posts },
-    area,
-    posted + [post.id],
-    purged,
-  )
-
-  filter_join(posted, [post.id], id => id.area == area and not purged.has(id))
-  map_join(posts, [post], each => each.id)
-}
-
 proof fn archive_shrinks(
   posts: [Message],
   area: AreaId,
@@ -62,11 +43,10 @@ proof fn purge_keeps_archive(
 
   prove every id in gone { id.area == area }
   prove each == area or every post in posts { not gone.has(post.id) }
-  prove kept == posts.filter(post => not gone.has(post.id)) by { cases each == area }
+  prove kept == posts.filter(post => not gone.has(post.id))
   archive_shrinks(posts, each, before.posted, before.purged, gone)
 
   count_join(before.purged, gone, id => id.area == each)
-  permutation_partition(posts, post => ids.has(post.id), post => not ids.has(post.id))
   prove count_in(gone, each) == if each == area { gone.size } else { 0 }
   cases each == area
 }
