@@ -193,6 +193,7 @@ pub fn Fleet.give(edit self, id: HostId, input: Input) -> Output {
     @written = proof_only(@written + [(post.id, draft.text)])
   }
 
+  // The lemmas speak of the fleet as it was. These steps carry that over to the fleet as it is.
   prove @follows(old self)
   prove if output.posted is some(post) { @is_genuine(post, id) }
   prove every neighbor: HostId, posted: MessageId {

@@ -19,12 +19,13 @@ pub type History {
   claim every area: AreaId {
     is_archive(posts_in(@archives, area), area, @posted, @purged)
   }
+
   claim every area: AreaId { are_distinct(posts_in(@archives, area)) }
 
   // What has been purged from an area, and what's kept, add up to what has been posted there.
   claim every id in @purged { @posted.has(id) }
   claim every area: AreaId {
-    count_in(@purged, area) + posts_in(@archives, area).size == count_in(@posted, area)
+    count_in_area(@purged, area) + posts_in(@archives, area).size == count_in_area(@posted, area)
   }
 
 spec fn posts_in(archives: Map<AreaId, List<Message>>, area: AreaId) -> [Message] {
@@ -57,7 +58,7 @@ spec fn are_distinct(posts: [Message]) -> Bool {
   }
 }
 
-spec fn count_in(ids: [MessageId], area: AreaId) -> Int { ids.count(id => id.area == area) }
+spec fn count_in_area(ids: [MessageId], area: AreaId) -> Int { ids.count(id => id.area == area) }
 
 pub fn History.new() -> History {
   claim result.posted.is_empty()
@@ -108,7 +109,8 @@ pub fn History.purge(edit self, area: AreaId, ids: Set<MessageId>) {
   @purged = proof_only(@purged + ids_among((old self).archived(area), ids))
   prove every each: AreaId {
     is_archive(posts_in(@archives, each), each, @posted, @purged)
-      and count_in(@purged, each) + posts_in(@archives, each).size == count_in(@posted, each)
+      and count_in_area(@purged, each) + posts_in(@archives, each).size
+        == count_in_area(@posted, each)
   } by {
     purge_keeps_archive(old self, area, ids, each, posts_in(@archives, each))
   }

@@ -90,6 +90,7 @@ pub fn Store.summary(self) -> Seen {
   @seen
 }
 
+// The post is in the history, and queued for each neighbor that should have it.
 pub spec fn Store.has_added(self, post: Message, before: Store) -> Bool {
   @history.has_added(post, before.history)
     and @outboxes.has_queued(post, @carriers, before.outboxes)

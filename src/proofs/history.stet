@@ -39,7 +39,7 @@ proof fn purge_keeps_archive(
   require kept == if each == area { posts.filter(post => not ids.has(post.id)) } else { posts }
 
   claim is_archive(kept, each, before.posted, before.purged + gone)
-  claim count_in(before.purged + gone, each) + kept.size == count_in(before.posted, each)
+  claim count_in_area(before.purged + gone, each) + kept.size == count_in_area(before.posted, each)
 
   prove every id in gone { id.area == area }
   prove each == area or every post in posts { not gone.has(post.id) }
@@ -47,6 +47,6 @@ proof fn purge_keeps_archive(
   archive_shrinks(posts, each, before.posted, before.purged, gone)
 
   count_join(before.purged, gone, id => id.area == each)
-  prove count_in(gone, each) == if each == area { gone.size } else { 0 }
+  prove count_in_area(gone, each) == if each == area { gone.size } else { 0 }
   cases each == area
 }

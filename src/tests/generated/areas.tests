@@ -1,4 +1,4 @@
-// Tests the rules about areas in NOTES.md, on the generated networks and faults of rules.tests. Who
+// Tests the rules about areas, on the generated networks and faults of rules.tests. Who
 // should end up with each message is worked out here, from the links and the lines that name areas.
 import /src/event { Event }
 import /src/message { AreaId, HostId, MessageId }

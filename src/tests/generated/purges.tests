@@ -1,4 +1,4 @@
-// Tests the rules about purges in NOTES.md, on the generated networks, joins and faults of
+// Tests the rules about purges, on the generated networks, joins and faults of
 // areas.tests. Each run is compared with the same run without its purges.
 import /src/clock { Seconds }
 import /src/message { AreaId, HostId, Message }
